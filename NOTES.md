@@ -1,0 +1,22 @@
+# Notes
+
+## Open questions about the spec
+- **Do two mortises that just touch "run into each other"?** Taken as yes. With no wood between
+  them they are one hole, so the frame is rejected. Any wall at all, however thin, is accepted,
+  since the spec gives no least thickness.
+- **The spec only speaks of collisions inside a post.** They would spoil a beam just as much, so
+  they are rejected in every timber.
+- **Is the end that's measured from a tenon's tip or its shoulder?** Taken as the tip, since that's
+  where a tape hooks on once the timber is cut to length.
+- **May a tenon stick out of the far side of its mate?** Taken as no. It may end flush.
+
+## Rules that must always hold
+1. If I cut both halves of a joint as their sheets say, they line up, however either timber is
+   turned and whichever end and faces I marked.
+2. Every timber has a sheet, and every joint is on two of them: once as a tenon, and once as a
+   mortise. A timber is long enough for everything on its sheet.
+3. I never get sheets for a frame in which two mortises run into each other, and I'm told both
+   joints' names. Mortises with wood between them aren't called a collision.
+4. A mistake in my file is reported with its line, and then I get no sheets at all.
+5. No measurement is ever rounded.
+6. A sheet can't be followed correctly and give me the mirror image of the timber.
