@@ -1,0 +1,113 @@
+// Reads and writes lengths. A length is a whole number of ticks, so nothing is ever rounded.
+
+// Both a thousandth of a unit and a sixty-fourth are a whole number of ticks.
+pub const ticks_per_unit = 8000
+
+// This is far beyond any building, and keeps every sum of lengths well inside an Int.
+const max_units = 1_000_000_000
+const max_ticks = max_units * ticks_per_unit
+
+pub type Length = Int where -max_ticks <= it <= max_ticks
+
+pub table Units | word: Str | title: Str {
+  millimeters   | "mm"      | "millimeters"
+  inches        | "in"      | "inches"
+}
+
+pub table BadLength | message: Str {
+  malformed         | "isn't a number"
+  too_fine          | "is too fine: use up to 3 decimal places, or fractions down to 1/64"
+  too_large         | "is too large: the limit is 1,000,000,000"
+  not_metric        | "is in feet or inches, but the units are mm"
+}
+
+// Reads 40, -12.5, 3/4 or 1-1/2. In inches it also reads 6", 8' and 8'6-1/2".
+pub fn read(word: Str, units: Units) -> Length {
+  unsigned = word.trim_prefix("-")
+  ticks = match units {
+    :inches => read_feet_and_inches(unsigned)
+    :millimeters if unsigned.has('\'') or unsigned.has('"') => fail BadLength.not_metric
+    :millimeters => read_number(unsigned)
+  }
+
+  Length.of(if word.starts_with("-") { -ticks } else { ticks }) else fail BadLength.too_large
+}
+
+fn read_feet_and_inches(word: Str) -> Int {
+  (feet, some(inches)) = word.cut('\'') else return read_number(word.trim_suffix("\""))
+  ticks = read_digits(feet) * 12 * ticks_per_unit
+  if inches.is_empty() { return ticks }
+
+  // Drawings put a hyphen after the feet, as in 8'-6". It isn't a minus sign.
+  ticks + read_number(inches.trim_prefix("-").trim_suffix("\""))
+}
+
+fn read_number(word: Str) -> Int {
+  if word.cut('.') is (whole, some(places)) {
+    return read_digits(whole) * ticks_per_unit + read_decimal_places(places)
+  }
+
+  if word.cut('-') is (whole, some(fraction)) {
+    return read_digits(whole) * ticks_per_unit + read_fraction(fraction)
+  }
+
+  if word.has('/') { read_fraction(word) } else { read_digits(word) * ticks_per_unit }
+}
+
+fn read_decimal_places(places: Str) -> Int {
+  if not is_digits(places) { fail BadLength.malformed }
+
+  // A tick is 0.000125, so no length needs more than six places.
+  if places.bytes.last_items(max(places.size - 6, 0)).any(digit => digit != '0') {
+    fail BadLength.too_fine
+  }
+
+  exact_ticks(read_digits(places.first_bytes(6).pad_end(6, '0')), 1_000_000)
+}
+
+// The fraction has to be less than 1, since 11/2 is most likely a slip for 1-1/2.
+fn read_fraction(word: Str) -> Int {
+  (above, some(below)) = word.cut('/') else fail BadLength.malformed
+  numerator = read_digits(above)
+  denominator = read_digits(below)
+  if numerator >= denominator { fail BadLength.malformed }
+  exact_ticks(numerator, denominator)
+}
+
+fn exact_ticks(numerator: Int, denominator: Int) -> Int {
+  require numerator >= 0, denominator > 0
+  claim if succeeds { result * denominator == numerator * ticks_per_unit }
+
+  if numerator * ticks_per_unit % denominator != 0 { fail BadLength.too_fine }
+  numerator * ticks_per_unit / denominator
+}
+
+fn read_digits(digits: Str) -> Int {
+  if not is_digits(digits) { fail BadLength.malformed }
+  number = digits.to_int() else fail BadLength.too_large
+  if number > max_units { fail BadLength.too_large }
+  number
+}
+
+fn is_digits(text: Str) -> Bool {
+  not text.is_empty() and text.bytes.all(byte => byte.is_digit())
+}
+
+// Writes a distance exactly. Inches are written as a tape shows them, where that's exact.
+pub fn Units.write(self, ticks: Int) -> Text {
+  require ticks >= 0
+
+  whole = ticks / ticks_per_unit
+  rest = ticks % ticks_per_unit
+  if rest == 0 { return "{whole}" }
+
+  common = rest.gcd(ticks_per_unit)
+  denominator = ticks_per_unit / common
+  if self is :inches and 64 % denominator == 0 {
+    fraction = "{rest / common}/{denominator}"
+    return if whole == 0 { fraction } else { "{whole}-{fraction}" }
+  }
+
+  millionths = rest * 1_000_000 / ticks_per_unit
+  "{whole}.{millionths.zero_pad(6)}".without_trailing_zeros()
+}

@@ -1,0 +1,53 @@
+test "whole numbers, decimals and fractions" {
+  units = each(Units.all)
+  expect read("40", units) == 40 * ticks_per_unit
+  expect read("-12.5", units) == -100_000
+  expect read("0.001", units) == 8
+  expect read("2.50000000000000000000000", units) == 20_000
+  expect read("3/4", units) == 6000
+  expect read("-1-1/64", units) == -8125
+}
+
+test "feet and inches" {
+  expect read(`8'`, :inches) == 96 * ticks_per_unit
+  expect read(`6"`, :inches) == 6 * ticks_per_unit
+  expect read(each(`8'6-1/2`, `8'6.5"`, `8'-6-1/2"`), :inches) == 820_000
+  expect read(`-1'6"`, :inches) == -18 * ticks_per_unit
+  expect read(each(`8'`, `6"`), :millimeters) fails :not_metric
+}
+
+test "what isn't a number is refused" {
+  word = each("", "-", "--1", "+1", "1.", ".5", "1.2.3", "1,5", "1e3", "1-2", "1/0", "11/2", "4mm")
+  expect read(word, each(Units.all)) fails :malformed
+  expect read(each(`'`, `"`, `8'-`, `8'"`, `1.5'`, `8'6'`, `6""`), :inches) fails :malformed
+}
+
+test "a length that would have to be rounded is refused" {
+  expect read(each("1/3", "1/128", "0.0001", "1.0000001"), each(Units.all)) fails :too_fine
+}
+
+test "the largest length" {
+  expect read("1000000000", :millimeters) == max_ticks
+  expect read("-1000000000", :millimeters) == -max_ticks
+  word = each("1000000000.001", "-1000000001", "99999999999999999999999", `1000000000'`)
+  expect read(word, :inches) fails :too_large
+}
+
+test "lengths are written as a tape shows them" {
+  expect Units.millimeters.write(800_000) == "100"
+  expect Units.millimeters.write(12_000) == "1.5"
+  expect Units.inches.write(0) == "0"
+  expect Units.inches.write(12_000) == "1-1/2"
+  expect Units.inches.write(125) == "1/64"
+  expect Units.inches.write(8800) == "1.1"
+}
+
+test "every part of a unit reads back as it was written" {
+  for units in Units.all {
+    for ticks in 0..2 * ticks_per_unit { expect read(units.write(ticks), units) == ticks }
+  }
+}
+
+test "any length reads back as it was written" (length: Length, units: Units) {
+  expect read(units.write(length.abs()), units) == length.abs()
+}
