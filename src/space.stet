@@ -1,0 +1,104 @@
+// Rectangular blocks in the building's space, and distances from their sides. All are in ticks.
+
+pub table Axis | title: Str {
+  east         | "east-west"
+  north        | "north-south"
+  up           | "vertically"
+}
+
+pub table Side | axis: Axis | is_high: Bool {
+  west         | :east      | false
+  east         | :east      | true
+  south        | :north     | false
+  north        | :north     | true
+  bottom       | :up        | false
+  top          | :up        | true
+}
+
+pub table opposite(side: Side) -> Side {
+  :west   => :east
+  :east   => :west
+  :south  => :north
+  :north  => :south
+  :bottom => :top
+  :top    => :bottom
+}
+
+pub data Span { low: Int, high: Int } where low < high
+
+pub fn Span.size(self) -> Int { @high - @low }
+
+pub data Block { east: Span, north: Span, up: Span }
+
+pub fn Block.span(self, axis: Axis) -> Span {
+  match axis {
+    :east => @east
+    :north => @north
+    :up => @up
+  }
+}
+
+// Returns how far in from one of this block's sides `part` begins and ends. A distance is negative
+// if it's outside that side.
+pub fn Block.measure(self, part: Block, from: Side) -> Span {
+  claim result.low == depth_below(self, from, corner_toward(part, from))
+  claim result.high == depth_below(self, from, corner_toward(part, opposite(from)))
+
+  whole = @span(from.axis)
+  span = part.span(from.axis)
+  if from.is_high {
+    Span { low: whole.high - span.high, high: whole.high - span.low }
+  } else {
+    Span { low: span.low - whole.low, high: span.high - whole.low }
+  }
+}
+
+// Returns `part`, moved and resized along one axis to lie at `distances` in from one of this
+// block's sides.
+pub fn Block.place(self, part: Block, from: Side, distances: Span) -> Block {
+  claim @measure(result, from) == distances
+  claim every axis: Axis { axis == from.axis or result.span(axis) == part.span(axis) }
+
+  whole = @span(from.axis)
+  span = if from.is_high {
+    Span { low: whole.high - distances.high, high: whole.high - distances.low }
+  } else {
+    Span { low: whole.low + distances.low, high: whole.low + distances.high }
+  }
+
+  match from.axis {
+    :east => Block { ..part, east: span }
+    :north => Block { ..part, north: span }
+    :up => Block { ..part, up: span }
+  }
+}
+
+// The claims speak of points. These terms spell out each side, and use none of the code above.
+pub data Point { east: Int, north: Int, up: Int }
+
+// A block includes its surface.
+pub spec fn is_in(point: Point, block: Block) -> Bool {
+  block.east.low <= point.east <= block.east.high
+    and block.north.low <= point.north <= block.north.high
+    and block.up.low <= point.up <= block.up.high
+}
+
+// What a rule reads when it's held from one side of a block in to a point.
+pub spec fn depth_below(block: Block, side: Side, point: Point) -> Int {
+  match side {
+    :west => point.east - block.east.low
+    :east => block.east.high - point.east
+    :south => point.north - block.north.low
+    :north => block.north.high - point.north
+    :bottom => point.up - block.up.low
+    :top => block.up.high - point.up
+  }
+}
+
+spec fn corner_toward(block: Block, side: Side) -> Point {
+  if side is :west | :south | :bottom {
+    Point { east: block.east.low, north: block.north.low, up: block.up.low }
+  } else {
+    Point { east: block.east.high, north: block.north.high, up: block.up.high }
+  }
+}
