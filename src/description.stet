@@ -1,0 +1,103 @@
+// Parses the description language, which README.md documents. This checks each line by itself.
+import ./lengths { Units }
+import ./mistakes { Mistake, reject_if_any }
+import ./space { Block, Span }
+import ./timbers { Kind, Marks, Timber, are_square }
+import ./words { Words }
+
+pub data Description { units: Units, timbers: List<Timber> }
+
+type Parser { units: Units? = none, has_begun: Bool = false, timbers: List<Timber> = [] }
+
+// Fails with Rejected, which has the first mistake of every line that has one.
+pub fn parse(lines: [List<u8>]) -> Description {
+  var parser = Parser {}, mistakes = List<Mistake>()
+  for index, line in lines {
+    parser.read_statement(Words(index + 1, line)) catch mistake { mistakes.push(mistake) }
+  }
+
+  if mistakes.is_empty() and parser.timbers.is_empty() {
+    mistakes.push(Mistake { line: max(lines.size, 1), message: "there are no posts or beams" })
+  }
+
+  reject_if_any(mistakes)
+  units = parser.units else panic("a first statement that gives no units is a mistake")
+  Description { units, timbers: take parser.timbers }
+}
+
+fn Parser.read_statement(edit self, take words: Words) {
+  if words.is_finished() { return }
+  if not replace(edit @has_begun, true) {
+    if not words.accept("units") { fail words.expected("`units mm` or `units in` first") }
+    @units = words.units()
+    words.finish()
+    return
+  }
+
+  // Missing units have been reported. Inches allow every way to write a length, so the other lines
+  // can still be checked.
+  units = @units else :inches
+  if words.accept("post") {
+    @timbers.push(read_timber(edit words, :post, units))
+  } else if words.accept("beam") {
+    @timbers.push(read_timber(edit words, :beam, units))
+  } else if words.accept("units") {
+    fail words.mistake("`units` must be given just once, before anything else")
+  } else {
+    fail words.expected("`post` or `beam`")
+  }
+
+  words.finish()
+}
+
+// NAME at EAST NORTH UP size EAST NORTH UP end SIDE faces SIDE SIDE
+fn read_timber(edit words: Words, kind: Kind, units: Units) -> Timber {
+  name = words.word("the {kind.name}'s name")
+  body = read_body(edit words, units)
+  timber = Timber { name, line: words.line, body, marks: read_marks(edit words) }
+  if timber.kind() != kind {
+    fail words.mistake(match kind {
+      :post => "a post stands upright, so its end must be top or bottom"
+      :beam => "a beam lies level, so its end must be north, south, east or west"
+    })
+  }
+
+  timber
+}
+
+fn read_body(edit words: Words, units: Units) -> Block {
+  words.keyword("at")
+  west = words.length("the distance east", units)
+  south = words.length("the distance north", units)
+  bottom = words.length("the distance up", units)
+  words.keyword("size")
+  east = west + words.positive_length("the east-west size", units)
+  north = south + words.positive_length("the north-south size", units)
+  top = bottom + words.positive_length("the height", units)
+  Block {
+    east: Span { low: west, high: east },
+    north: Span { low: south, high: north },
+    up: Span { low: bottom, high: top },
+  }
+}
+
+fn read_marks(edit words: Words) -> Marks {
+  words.keyword("end")
+  end = words.side()
+  words.keyword("faces")
+  face_a = words.side()
+  face_b = words.side()
+  for face in [face_a, face_b] {
+    if face.axis == end.axis {
+      fail words.mistake("{face.name} is an end of this timber, so it can't be a reference face")
+    }
+  }
+
+  if not are_square(end, face_a, face_b) {
+    fail words.mistake(
+      "reference faces must be adjacent, and {face_a.name} and {face_b.name} aren't"
+    )
+  }
+
+  Marks { end, face_a, face_b }
+}

@@ -1,0 +1,77 @@
+import ./samples { lines_of, mistakes_of }
+
+const post = "post P at -100 0 0.5 size 200 150 3000 end bottom faces south west"
+
+fn mistakes_in(text: Str) -> List<Text> {
+  mistakes_of(() => { _ = parse(lines_of(text)) })
+}
+
+// The mistakes when one piece of a good line is replaced.
+fn mistakes_after(line: Str, good: Str, bad: Str) -> List<Text> {
+  mistakes_in("units mm\n{line.replace(good, bad)}")
+}
+
+test "a post is read, around comments and blank lines" {
+  description = parse(lines_of("# A shed\n\n  units\tmm\n{post}# the corner\n"))
+  body = Block {
+    east: Span { low: -800_000, high: 800_000 },
+    north: Span { low: 0, high: 1_200_000 },
+    up: Span { low: 4000, high: 24_004_000 },
+  }
+
+  marks = Marks { end: :bottom, face_a: :south, face_b: :west }
+  expect description.units == :millimeters
+  expect description.timbers == [Timber { name: "P", line: 4, body, marks }]
+}
+
+test "the units come first, and just once" {
+  expect mistakes_in("{post}\n{post}")
+    == ["1: expected `units mm` or `units in` first, but found `post`"]
+  expect mistakes_in("units cm\n{post}") == ["1: expected `mm` or `in`, but found `cm`"]
+  expect mistakes_in("units mm in\n{post}") == ["1: expected the end of the line, but found `in`"]
+  expect mistakes_in("units mm\n{post}\nunits in")
+    == ["3: `units` must be given just once, before anything else"]
+}
+
+test "a description needs a timber" {
+  expect mistakes_in(each("", "# nothing", "units in")) == ["1: there are no posts or beams"]
+}
+
+test "a timber's words are checked" {
+  expect mistakes_after(post, "size", "sise") == ["2: expected `size`, but found `sise`"]
+  expect mistakes_after(post, " 0.5", "")
+    == ["2: expected the distance up, but `size` isn't a number"]
+  expect mistakes_after(post, "150", each("0", "-1"))
+    == ["2: the north-south size must be more than 0"]
+  expect mistakes_after(post, " west", "")
+    == ["2: expected a side (north, south, east, west, top or bottom), but the line ends"]
+  expect mistakes_after(post, "west", "west top")
+    == ["2: expected the end of the line, but found `top`"]
+}
+
+test "a timber's marks are checked" {
+  expect mistakes_after(post, "west", "north")
+    == ["2: reference faces must be adjacent, and south and north aren't"]
+  expect mistakes_after(post, "west", "south")
+    == ["2: reference faces must be adjacent, and south and south aren't"]
+  expect mistakes_after(post, each("west", "south"), "top")
+    == ["2: top is an end of this timber, so it can't be a reference face"]
+  expect mistakes_after(post, "post", "beam")
+    == ["2: a beam lies level, so its end must be north, south, east or west"]
+  expect mistakes_after(post, "bottom faces south", "north faces top")
+    == ["2: a post stands upright, so its end must be top or bottom"]
+}
+
+test "every line with a mistake is reported" {
+  expect mistakes_in("units mm\nbrace\n{post}\npost") == [
+    "2: expected `post` or `beam`, but found `brace`",
+    "4: expected the post's name, but the line ends",
+  ]
+}
+
+test "what isn't plain text is refused" {
+  expect mistakes_after(post, "P", "P\u{1b}[2J") == ["2: the line has a control character in it"]
+  expect mistakes_after(post, "west", "west # note\rbeam")
+    == ["2: lines must end with LF or CR LF, and not CR alone"]
+  expect mistakes_of(() => { _ = parse([[0xff]]) }) == ["1: the line isn't UTF-8 text"]
+}

@@ -1,0 +1,84 @@
+// Reads one line of a description a word at a time. Each reader fails with a Mistake on that line.
+import ./lengths { Length, Units }
+import ./mistakes { Mistake }
+import ./space { Side }
+
+pub type Words { pub readonly line: Int, rest: Deque<Text> }
+
+// Splits a line into words, and leaves out its comment.
+pub fn Words.new(line: Int, bytes: [u8]) -> Words {
+  var words = Words { line, rest: Deque() }
+
+  // An editor may show a lone CR as a line break, so a comment could hide the joint after one.
+  if bytes.has('\r') {
+    fail words.mistake("lines must end with LF or CR LF, and not CR alone")
+  }
+
+  text = bytes.cut('#').0.utf8() else fail words.mistake("the line isn't UTF-8 text")
+  for word in text.words() {
+    if word.chars.any(char => char.is_unsafe_to_print()) {
+      fail words.mistake("the line has a control character in it")
+    }
+
+    words.rest.push_back(word)
+  }
+
+  words
+}
+
+pub fn Words.mistake(self, message: Str) -> Mistake { Mistake { line: @line, message } }
+
+pub fn Words.is_finished(self) -> Bool { @rest.is_empty() }
+
+// Returns the mistake of having something other than `wanted` next.
+pub fn Words.expected(self, wanted: Str) -> Mistake {
+  found = @rest.first() else return @mistake("expected {wanted}, but the line ends")
+  @mistake("expected {wanted}, but found `{found}`")
+}
+
+// Skips the next word if it's this one.
+pub fn Words.accept(edit self, keyword: Str) -> Bool {
+  is_next = @rest.first() is some(word) and word == keyword
+  if is_next { _ = @rest.pop_front() }
+  is_next
+}
+
+pub fn Words.keyword(edit self, keyword: Str) {
+  if not @accept(keyword) { fail @expected("`{keyword}`") }
+}
+
+pub fn Words.finish(self) {
+  if not @is_finished() { fail @expected("the end of the line") }
+}
+
+// Returns the next word, whatever it is.
+pub fn Words.word(edit self, wanted: Str) -> Text { @rest.pop_front() else fail @expected(wanted) }
+
+pub fn Words.units(edit self) -> Units {
+  for units in Units.all {
+    if @accept(units.word) { return units }
+  }
+
+  fail @expected("`mm` or `in`")
+}
+
+pub fn Words.side(edit self) -> Side {
+  for side in Side.all {
+    if @accept(side.name) { return side }
+  }
+
+  fail @expected("a side (north, south, east, west, top or bottom)")
+}
+
+pub fn Words.length(edit self, wanted: Str, units: Units) -> Length {
+  word = @word(wanted)
+  lengths.read(word, units) catch e { fail @mistake("expected {wanted}, but `{word}` {e.message}") }
+}
+
+pub fn Words.positive_length(edit self, wanted: Str, units: Units) -> Length {
+  claim if succeeds { result > 0 }
+
+  length = @length(wanted, units)
+  if length <= 0 { fail @mistake("{wanted} must be more than 0") }
+  length
+}
