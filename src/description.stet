@@ -1,13 +1,19 @@
 // Parses the description language, which README.md documents. This checks each line by itself.
+import ./joints { Extent, Request }
 import ./lengths { Units }
 import ./mistakes { Mistake, reject_if_any }
 import ./space { Block, Span }
 import ./timbers { Kind, Marks, Timber, are_square }
 import ./words { Words }
 
-pub data Description { units: Units, timbers: List<Timber> }
+pub data Description { units: Units, timbers: List<Timber>, joints: List<Request> }
 
-type Parser { units: Units? = none, has_begun: Bool = false, timbers: List<Timber> = [] }
+type Parser {
+  units: Units? = none,
+  has_begun: Bool = false,
+  timbers: List<Timber> = [],
+  joints: List<Request> = [],
+}
 
 // Fails with Rejected, which has the first mistake of every line that has one.
 pub fn parse(lines: [List<u8>]) -> Description {
@@ -22,7 +28,7 @@ pub fn parse(lines: [List<u8>]) -> Description {
 
   reject_if_any(mistakes)
   units = parser.units else panic("a first statement that gives no units is a mistake")
-  Description { units, timbers: take parser.timbers }
+  Description { units, timbers: take parser.timbers, joints: take parser.joints }
 }
 
 fn Parser.read_statement(edit self, take words: Words) {
@@ -41,10 +47,12 @@ fn Parser.read_statement(edit self, take words: Words) {
     @timbers.push(read_timber(edit words, :post, units))
   } else if words.accept("beam") {
     @timbers.push(read_timber(edit words, :beam, units))
+  } else if words.accept("joint") {
+    @joints.push(read_joint(edit words, units))
   } else if words.accept("units") {
     fail words.mistake("`units` must be given just once, before anything else")
   } else {
-    fail words.expected("`post` or `beam`")
+    fail words.expected("`post`, `beam` or `joint`")
   }
 
   words.finish()
@@ -100,4 +108,42 @@ fn read_marks(edit words: Words) -> Marks {
   }
 
   Marks { end, face_a, face_b }
+}
+
+// NAME tenon TIMBER into TIMBER length LENGTH EXTENT EXTENT [depth LENGTH]
+fn read_joint(edit words: Words, units: Units) -> Request {
+  name = words.word("the joint's name")
+  words.keyword("tenon")
+  tenoned = words.word("the name of the timber with the tenon")
+  words.keyword("into")
+  mortised = words.word("the name of the timber with the mortise")
+  words.keyword("length")
+  tenon_length = words.positive_length("the tenon's length", units)
+  first = read_extent(edit words, units)
+  second = read_extent(edit words, units)
+  mortise_depth = if words.accept("depth") {
+    words.length("the mortise's depth", units)
+  } else {
+    tenon_length
+  }
+
+  if mortise_depth < tenon_length {
+    fail words.mistake("the mortise's depth must be at least the tenon's length")
+  }
+
+  Request { name, line: words.line, tenoned, mortised, first, second, tenon_length, mortise_depth }
+}
+
+// from SIDE LENGTH to LENGTH
+fn read_extent(edit words: Words, units: Units) -> Extent {
+  words.keyword("from")
+  face = words.side()
+  low = words.length("the distance to the tenon's near side", units)
+  words.keyword("to")
+  high = words.length("the distance to the tenon's far side", units)
+  if high <= low {
+    fail words.mistake("from {face.name}, the second distance must be the larger")
+  }
+
+  Extent { face, distances: Span { low, high } }
 }

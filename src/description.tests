@@ -1,6 +1,7 @@
 import ./samples { lines_of, mistakes_of }
 
 const post = "post P at -100 0 0.5 size 200 150 3000 end bottom faces south west"
+const joint = "joint J tenon B into P length 100 from south 40 to 80 from top 0 to 150"
 
 fn mistakes_in(text: Str) -> List<Text> {
   mistakes_of(() => { _ = parse(lines_of(text)) })
@@ -64,7 +65,7 @@ test "a timber's marks are checked" {
 
 test "every line with a mistake is reported" {
   expect mistakes_in("units mm\nbrace\n{post}\npost") == [
-    "2: expected `post` or `beam`, but found `brace`",
+    "2: expected `post`, `beam` or `joint`, but found `brace`",
     "4: expected the post's name, but the line ends",
   ]
 }
@@ -74,4 +75,32 @@ test "what isn't plain text is refused" {
   expect mistakes_after(post, "west", "west # note\rbeam")
     == ["2: lines must end with LF or CR LF, and not CR alone"]
   expect mistakes_of(() => { _ = parse([[0xff]]) }) == ["1: the line isn't UTF-8 text"]
+}
+
+test "a joint is read" {
+  request = Request {
+    name: "J",
+    line: 3,
+    tenoned: "B",
+    mortised: "P",
+    first: Extent { face: :south, distances: Span { low: 320_000, high: 640_000 } },
+    second: Extent { face: :top, distances: Span { low: 0, high: 1_200_000 } },
+    tenon_length: 800_000,
+    mortise_depth: 800_000,
+  }
+
+  expect parse(lines_of("units mm\n{post}\n{joint}")).joints == [request]
+  expect parse(lines_of("units mm\n{post}\n{joint} depth 105")).joints
+    == [Request { ..request, mortise_depth: 840_000 }]
+}
+
+test "a joint's words are checked" {
+  expect mistakes_after(joint, "into", "in") == ["2: expected `into`, but found `in`"]
+  expect mistakes_after(joint, "100", "0") == ["2: the tenon's length must be more than 0"]
+  expect mistakes_after(joint, "80", each("40", "39"))
+    == ["2: from south, the second distance must be the larger"]
+  expect mistakes_after(joint, "150", "150 depth 99")
+    == ["2: the mortise's depth must be at least the tenon's length"]
+  expect mistakes_after(joint, " from top 0 to 150", "")
+    == ["2: expected `from`, but the line ends"]
 }

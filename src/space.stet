@@ -28,6 +28,8 @@ pub data Span { low: Int, high: Int } where low < high
 
 pub fn Span.size(self) -> Int { @high - @low }
 
+pub fn Span.holds(self, other: Span) -> Bool { @low <= other.low and other.high <= @high }
+
 pub data Block { east: Span, north: Span, up: Span }
 
 pub fn Block.span(self, axis: Axis) -> Span {
@@ -35,6 +37,20 @@ pub fn Block.span(self, axis: Axis) -> Span {
     :east => @east
     :north => @north
     :up => @up
+  }
+}
+
+pub fn Block.holds(self, other: Block) -> Bool {
+  @east.holds(other.east) and @north.holds(other.north) and @up.holds(other.up)
+}
+
+// Returns true if `other` begins just where this block's side is, and goes on outward. It may be
+// off to one side.
+pub fn Block.meets(self, other: Block, side: Side) -> Bool {
+  if side.is_high {
+    other.span(side.axis).low == @span(side.axis).high
+  } else {
+    other.span(side.axis).high == @span(side.axis).low
   }
 }
 

@@ -1,0 +1,134 @@
+// Works out where a joint's tenon and mortise are in the building, and checks that they can be cut.
+import ./lengths { Units }
+import ./mistakes { Mistake }
+import ./space { Axis, Block, Side, Span, opposite }
+import ./timbers { Timber, are_square }
+
+// Where a tenon begins and ends, measured in from one face of its timber.
+pub data Extent { face: Side, distances: Span }
+
+// A joint as the description gives it. `tenoned` and `mortised` are timbers' names.
+pub data Request {
+  name: Text,
+  line: Int,
+  tenoned: Text,
+  mortised: Text,
+  first: Extent,
+  second: Extent,
+  tenon_length: Int,
+  mortise_depth: Int,
+} where 0 < tenon_length <= mortise_depth
+
+pub type Joint {
+  pub readonly name: Text,
+  pub readonly line: Int,
+  pub readonly tenoned: Timber,
+  pub readonly mortised: Timber,
+  pub readonly end: Side,  // This is the end of `tenoned` that has the tenon.
+  pub readonly tenon: Block,
+  pub readonly mortise: Block,
+}
+  // The timbers meet at a right angle.
+  claim @end.axis == @tenoned.marks.end.axis and @end.axis != @mortised.marks.end.axis
+
+  // The tenon starts at its timber's shoulder, and the mortise opens in the face against it.
+  claim @tenoned.body.meets(@tenon, @end) and @tenoned.body.meets(@mortise, @end)
+  claim @tenoned.body.meets(@mortised.body, @end)
+
+  // The tenon fills the mortise from side to side, and is no wider than its own timber.
+  claim every axis: Axis {
+    if axis != @end.axis {
+      @tenon.span(axis) == @mortise.span(axis) and @tenoned.body.span(axis).holds(@tenon.span(axis))
+    }
+  }
+
+  // The tenon goes all the way in, and the mortise is all in wood.
+  claim @mortise.holds(@tenon) and @mortised.body.holds(@mortise)
+
+// Fails with a Mistake if the joint can't be made. `units` are only for its message.
+pub fn fit(request: Request, tenoned: Timber, mortised: Timber, units: Units) -> Joint {
+  // The joint is the one that was asked for.
+  claim if succeeds {
+    result.name == request.name
+      and result.line == request.line
+      and result.tenoned == tenoned
+      and result.mortised == mortised
+      and tenoned.body.measure(result.tenon, request.first.face) == request.first.distances
+      and tenoned.body.measure(result.tenon, request.second.face) == request.second.distances
+      and result.tenon.span(result.end.axis).size() == request.tenon_length
+      and result.mortise.span(result.end.axis).size() == request.mortise_depth
+  }
+
+  end = meeting_end(request, tenoned, mortised, units)
+  section = cross_section(request, tenoned, units)
+  tenon = tenoned.body.place(section, end, Span { low: -request.tenon_length, high: 0 })
+  mortise = tenoned.body.place(section, end, Span { low: -request.mortise_depth, high: 0 })
+  if not mortised.body.holds(mortise) { fail overhang(request, mortised, mortise, end, units) }
+  Joint { name: request.name, line: request.line, tenoned, mortised, end, tenon, mortise }
+}
+
+pub fn Request.mistake(self, message: Str) -> Mistake {
+  Mistake { line: @line, message: "joint {@name}: {message}" }
+}
+
+// Returns the end of `tenoned` that's level with a face of `mortised`.
+fn meeting_end(request: Request, tenoned: Timber, mortised: Timber, units: Units) -> Side {
+  if tenoned.axis() == mortised.axis() {
+    fail request.mistake("{tenoned.title()} and {mortised.title()} aren't at right angles")
+  }
+
+  near = tenoned.marks.end
+  far = opposite(near)
+  if tenoned.body.meets(mortised.body, near) { return near }
+  if tenoned.body.meets(mortised.body, far) { return far }
+
+  for end in [near, far] {
+    gap = -tenoned.body.measure(mortised.body, end).high
+    if gap > 0 {
+      fail request.mistake(
+        "the {end.name} end of {tenoned.title()} stops {units.write(gap)} short of {mortised.title()}"
+      )
+    }
+  }
+
+  fail request.mistake("neither end of {tenoned.title()} is against a face of {mortised.title()}")
+}
+
+// Returns the timber's body, narrowed to the tenon's width and thickness.
+fn cross_section(request: Request, timber: Timber, units: Units) -> Block {
+  if not are_square(timber.marks.end, request.first.face, request.second.face) {
+    fail request.mistake(
+      "the tenon must be measured from two adjacent faces of {timber.title()}, "
+        + "and {request.first.face.name} and {request.second.face.name} aren't"
+    )
+  }
+
+  check_extent(request, request.first, timber, units)
+  check_extent(request, request.second, timber, units)
+  slab = timber.body.place(timber.body, request.first.face, request.first.distances)
+  timber.body.place(slab, request.second.face, request.second.distances)
+}
+
+fn check_extent(request: Request, extent: Extent, timber: Timber, units: Units) {
+  size = timber.body.span(extent.face.axis).size()
+  if extent.distances.low < 0 or extent.distances.high > size {
+    fail request.mistake(
+      "the tenon must lie within {timber.title()}, "
+        + "between 0 and {units.write(size)} from its {extent.face.name} face"
+    )
+  }
+}
+
+// Says where a mortise that doesn't fit its timber sticks out.
+fn overhang(request: Request, timber: Timber, mortise: Block, end: Side, units: Units) -> Mistake {
+  side = Side.all.first_where(each => timber.body.measure(mortise, each).low < 0)
+    else panic("a block that another doesn't hold sticks out of one of its sides")
+  excess = units.write(-timber.body.measure(mortise, side).low)
+  request.mistake(
+    if side == end {
+      "the mortise is {excess} deeper than {timber.title()} is thick"
+    } else {
+      "the mortise would reach {excess} past the {side.name} of {timber.title()}"
+    }
+  )
+}
