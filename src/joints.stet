@@ -45,18 +45,23 @@ pub type Joint {
   // The tenon goes all the way in, and the mortise is all in wood.
   claim @mortise.holds(@tenon) and @mortised.body.holds(@mortise)
 
+// The joint is the one that was asked for.
+pub spec fn follows(joint: Joint, request: Request) -> Bool {
+  joint.name == request.name
+    and joint.line == request.line
+    and joint.tenoned.name == request.tenoned
+    and joint.mortised.name == request.mortised
+    and joint.tenoned.body.measure(joint.tenon, request.first.face) == request.first.distances
+    and joint.tenoned.body.measure(joint.tenon, request.second.face) == request.second.distances
+    and joint.tenon.span(joint.end.axis).size() == request.tenon_length
+    and joint.mortise.span(joint.end.axis).size() == request.mortise_depth
+}
+
 // Fails with a Mistake if the joint can't be made. `units` are only for its message.
 pub fn fit(request: Request, tenoned: Timber, mortised: Timber, units: Units) -> Joint {
-  // The joint is the one that was asked for.
+  require tenoned.name == request.tenoned, mortised.name == request.mortised
   claim if succeeds {
-    result.name == request.name
-      and result.line == request.line
-      and result.tenoned == tenoned
-      and result.mortised == mortised
-      and tenoned.body.measure(result.tenon, request.first.face) == request.first.distances
-      and tenoned.body.measure(result.tenon, request.second.face) == request.second.distances
-      and result.tenon.span(result.end.axis).size() == request.tenon_length
-      and result.mortise.span(result.end.axis).size() == request.mortise_depth
+    follows(result, request) and result.tenoned == tenoned and result.mortised == mortised
   }
 
   end = meeting_end(request, tenoned, mortised, units)

@@ -30,6 +30,10 @@ pub fn Span.size(self) -> Int { @high - @low }
 
 pub fn Span.holds(self, other: Span) -> Bool { @low <= other.low and other.high <= @high }
 
+// Returns the length that two spans share. It's 0 if they just touch, and negative if they're
+// apart.
+pub fn Span.shared_with(self, other: Span) -> Int { min(@high, other.high) - max(@low, other.low) }
+
 pub data Block { east: Span, north: Span, up: Span }
 
 pub fn Block.span(self, axis: Axis) -> Span {
@@ -42,6 +46,13 @@ pub fn Block.span(self, axis: Axis) -> Span {
 
 pub fn Block.holds(self, other: Block) -> Bool {
   @east.holds(other.east) and @north.holds(other.north) and @up.holds(other.up)
+}
+
+// Returns true if the blocks share some volume, and don't just touch.
+pub fn Block.overlaps(self, other: Block) -> Bool {
+  @east.shared_with(other.east) > 0
+    and @north.shared_with(other.north) > 0
+    and @up.shared_with(other.up) > 0
 }
 
 // Returns true if `other` begins just where this block's side is, and goes on outward. It may be

@@ -1,0 +1,95 @@
+// Puts a description's timbers and joints together, and checks them against each other.
+import ./description { Description }
+import ./joints { Joint, Request }
+import ./lengths { Units }
+import ./mistakes { Mistake, reject_if_any }
+import ./timbers { Timber }
+
+// A frame that has passed every check.
+pub type Frame {
+  pub readonly units: Units,
+  pub readonly timbers: List<Timber>,
+  pub readonly joints: List<Joint>,
+}
+  claim every joint in @joints { @timbers.has(joint.tenoned) and @timbers.has(joint.mortised) }
+
+// Fails with Rejected. Each round of checks has to pass before the next begins, so that one slip
+// isn't reported again as everything that follows from it.
+pub fn assemble(description: Description) -> Frame {
+  // The frame has all that was described, and nothing else.
+  claim if succeeds {
+    result.timbers == description.timbers
+      and result.joints.size == description.joints.size
+      and every index, joint in result.joints { joints.follows(joint, description.joints[index]) }
+  }
+
+  Description { units, timbers, joints: requests } = description
+  reject_if_any(
+    repeated_names("timber", timbers.map(timber => (timber.name, timber.line)))
+      + repeated_names("joint", requests.map(request => (request.name, request.line)))
+  )
+
+  var mistakes = overlapping_timbers(timbers), fitted = List<Joint>()
+  for done, request in requests {
+    invariant if mistakes.is_empty() {
+      fitted.size == done
+        and every index, joint in fitted { joints.follows(joint, requests[index]) }
+    }
+
+    fitted.push(fit_joint(request, timbers, units)) catch mistake { mistakes.push(mistake) }
+  }
+
+  reject_if_any(mistakes)
+  Frame { units, timbers, joints: fitted }
+}
+
+// `named` has each name with its line.
+fn repeated_names(noun: Str, named: [(Text, Int)]) -> List<Mistake> {
+  var first_lines = Map<Text, Int>(), mistakes = List<Mistake>()
+  for (name, line) in named {
+    first_line = first_lines.get_or_insert(name, line)
+    if first_line != line {
+      mistakes.push(Mistake {
+        line,
+        message: "there's already a {noun} named {name}, on line {first_line}",
+      })
+    }
+  }
+
+  mistakes
+}
+
+// Reports each timber that runs into an earlier one.
+fn overlapping_timbers(timbers: [Timber]) -> List<Mistake> {
+  var mistakes = List<Mistake>()
+  for index, timber in timbers {
+    other =
+      timbers[..index].first_where(earlier => earlier.body.overlaps(timber.body)) else continue
+    mistakes.push(Mistake {
+      line: timber.line,
+      message: "{timber.title()} overlaps {other.title()} (line {other.line}); "
+        + "sizes are from shoulder to shoulder, without tenons",
+    })
+  }
+
+  mistakes
+}
+
+fn fit_joint(request: Request, timbers: [Timber], units: Units) -> Joint {
+  claim if succeeds {
+    joints.follows(result, request) and timbers.has(result.tenoned) and timbers.has(result.mortised)
+  }
+
+  if request.tenoned == request.mortised {
+    fail request.mistake("a timber can't be joined to itself")
+  }
+
+  tenoned = find_timber(request, request.tenoned, timbers)
+  mortised = find_timber(request, request.mortised, timbers)
+  joints.fit(request, tenoned, mortised, units)
+}
+
+fn find_timber(request: Request, name: Str, timbers: [Timber]) -> Timber {
+  timbers.first_where(timber => timber.name == name)
+    else fail request.mistake("there's no timber named {name}")
+}
