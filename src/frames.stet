@@ -1,4 +1,5 @@
 // Puts a description's timbers and joints together, and checks them against each other.
+import ./collisions
 import ./description { Description }
 import ./joints { Joint, Request }
 import ./lengths { Units }
@@ -12,6 +13,13 @@ pub type Frame {
   pub readonly joints: List<Joint>,
 }
   claim every joint in @joints { @timbers.has(joint.tenoned) and @timbers.has(joint.mortised) }
+
+  // There's wood between any two mortises in a timber.
+  claim every later in 0..@joints.size {
+    every earlier in 0..later {
+      not collisions.run_together(@joints[earlier], @joints[later])
+    }
+  }
 
 // Fails with Rejected. Each round of checks has to pass before the next begins, so that one slip
 // isn't reported again as everything that follows from it.
@@ -40,6 +48,10 @@ pub fn assemble(description: Description) -> Frame {
   }
 
   reject_if_any(mistakes)
+  reject_if_any(
+    collisions.find(fitted)
+      .map(pair => collisions.explain(fitted[pair.earlier], fitted[pair.later], units))
+  )
   Frame { units, timbers, joints: fitted }
 }
 

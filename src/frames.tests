@@ -46,3 +46,55 @@ test "timbers may touch, but not overlap" {
   expect mistakes_in("{corner}\n{prop.replace("2000", "2000.001")}")
     == ["7: post Q overlaps beam E (line 3); sizes are from shoulder to shoulder, without tenons"]
 }
+
+// JE's mortise is 100 to 200 east and 40 to 80 north. JN's is 100 to 200 north.
+test "mortises from adjacent faces collide, and both joints are named" {
+  deeper = corner.replace("length 100 from west 40 to 80", "length 130 from west 90 to 130")
+  expect mistakes_in(deeper) == [
+    "6: joints JE (line 5) and JN collide inside post P: "
+      + "their mortises overlap by 30 east-west, 10 north-south, 200 vertically",
+  ]
+  expect mistakes_in(deeper.replace("0 200 2000", "0 200 2201")) == []
+}
+
+test "mortises need some wood between them" {
+  near = corner.replace("length 100 from west 40 to 80", "length LENGTH from west 90 to 130")
+  expect mistakes_in(near.replace("LENGTH", "119.999")) == []
+  expect mistakes_in(near.replace("LENGTH", "120")) == [
+    "6: joints JE (line 5) and JN collide inside post P: "
+      + "their mortises meet with no wood between them",
+  ]
+}
+
+test "it's the mortise that collides, even where the tenon is too short to" {
+  near = corner.replace("from west 40 to 80", "from west 90 to 130")
+  expect mistakes_in(near) == []
+  expect mistakes_in("{near} depth 125").size == 1
+}
+
+test "every pair that collides is reported" {
+  crowded = corner.replace("length 100", "length 180") + "\n" + """
+    beam W at -3000 0 2000 size 3000 200 200 end east faces top south
+    joint JW tenon W into P length 100 from south 40 to 80 from top 0 to 200
+    """
+
+  expect mistakes_in(crowded).map(mistake => "{mistake.cut_text(" collide").0}") == [
+    "6: joints JE (line 5) and JN",
+    "8: joints JE (line 5) and JW",
+    "8: joints JN (line 6) and JW",
+  ]
+}
+
+test "mortises collide inside a beam too" {
+  studs = """
+    post U at 900 0 2200 size 100 200 500 end top faces north east
+    post D at 900 0 0 size 100 200 2000 end top faces north east
+    joint JU tenon U into E length 110 from south 40 to 80 from west 0 to 100
+    joint JD tenon D into E length 110 from south 40 to 80 from west 0 to 100
+    """
+
+  expect mistakes_in("{corner}\n{studs}") == [
+    "10: joints JU (line 9) and JD collide inside beam E: "
+      + "their mortises overlap by 100 east-west, 40 north-south, 20 vertically",
+  ]
+}

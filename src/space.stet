@@ -55,6 +55,24 @@ pub fn Block.overlaps(self, other: Block) -> Bool {
     and @up.shared_with(other.up) > 0
 }
 
+// Returns true if the blocks overlap or touch, even if that's only at a corner.
+pub fn Block.touches(self, other: Block) -> Bool {
+  claim result == any point: Point { is_in(point, self) and is_in(point, other) }
+
+  // If they share any point, they share this one.
+  spec corner = Point {
+    east: max(@east.low, other.east.low),
+    north: max(@north.low, other.north.low),
+    up: max(@up.low, other.up.low),
+  }
+
+  touches = @east.shared_with(other.east) >= 0
+    and @north.shared_with(other.north) >= 0
+    and @up.shared_with(other.up) >= 0
+  prove touches == (is_in(corner, self) and is_in(corner, other))
+  touches
+}
+
 // Returns true if `other` begins just where this block's side is, and goes on outward. It may be
 // off to one side.
 pub fn Block.meets(self, other: Block, side: Side) -> Bool {

@@ -1,0 +1,63 @@
+// Finds mortises that run into each other.
+import ./joints { Joint }
+import ./lengths { Units }
+import ./mistakes { Mistake }
+import ./space { Axis, Point, is_in }
+
+// Two joints' positions in a list.
+pub data Pair { earlier: Int, later: Int }
+
+// Some point is in both mortises of one timber, so there's no wood between them there.
+pub spec fn run_together(first: Joint, second: Joint) -> Bool {
+  first.mortised.name == second.mortised.name
+    and any point: Point { is_in(point, first.mortise) and is_in(point, second.mortise) }
+}
+
+fn collide(first: Joint, second: Joint) -> Bool {
+  claim result == run_together(first, second)
+
+  first.mortise.touches(second.mortise) and first.mortised.name == second.mortised.name
+}
+
+pub fn find(joints: [Joint]) -> List<Pair> {
+  // No collision is missed, and none is made up.
+  claim every later in 0..joints.size {
+    every earlier in 0..later {
+      if run_together(joints[earlier], joints[later]) { result.has(Pair { earlier, later }) }
+    }
+  }
+
+  claim every pair in result {
+    0 <= pair.earlier < pair.later < joints.size
+      and run_together(joints[pair.earlier], joints[pair.later])
+  }
+
+  var pairs = List<Pair>()
+  for later in 0..joints.size {
+    for earlier in 0..later {
+      if collide(joints[earlier], joints[later]) { pairs.push(Pair { earlier, later }) }
+    }
+  }
+
+  pairs
+}
+
+// Names both joints, and says how much their mortises share.
+pub fn explain(earlier: Joint, later: Joint, units: Units) -> Mistake {
+  how = if earlier.mortise.overlaps(later.mortise) {
+    amounts = Axis.all.map(axis => {
+      shared = earlier.mortise.span(axis).shared_with(later.mortise.span(axis))
+      "{units.write(shared)} {axis.title}"
+    })
+
+    "overlap by {amounts.join(", ")}"
+  } else {
+    "meet with no wood between them"
+  }
+
+  Mistake {
+    line: later.line,
+    message: "joints {earlier.name} (line {earlier.line}) and {later.name} collide inside "
+      + "{later.mortised.title()}: their mortises {how}",
+  }
+}
