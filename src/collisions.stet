@@ -1,8 +1,8 @@
-// Finds mortises that run into each other.
+// Finds mortises that run into each other, or into the root of a tenon.
 import ./joints { Joint }
 import ./lengths { Units }
 import ./mistakes { Mistake }
-import ./space { Axis, Point, is_in }
+import ./space { Axis, Point, Span, is_in }
 
 // Two joints' positions in a list.
 pub data Pair { earlier: Int, later: Int }
@@ -60,4 +60,24 @@ pub fn explain(earlier: Joint, later: Joint, units: Units) -> Mistake {
     message: "joints {earlier.name} (line {earlier.line}) and {later.name} collide inside "
       + "{later.mortised.title()}: their mortises {how}",
   }
+}
+
+// Reports each mortise that opens at a shoulder, and takes away wood that a tenon there stands on.
+pub fn undercuts(joints: [Joint]) -> List<Mistake> {
+  var mistakes = List<Mistake>()
+  for standing in joints {
+    // This is the first tick of wood behind the shoulder.
+    root = standing.tenoned.body.place(standing.tenon, standing.end, Span { low: 0, high: 1 })
+    for cutting in joints {
+      // Timbers don't overlap, so such a mortise can only be in the tenon's own timber.
+      if not cutting.mortise.overlaps(root) { continue }
+      mistakes.push(Mistake {
+        line: cutting.line,
+        message: "the mortise of joint {cutting.name} would cut under the tenon of joint "
+          + "{standing.name} (line {standing.line}) on {standing.tenoned.title()}",
+      })
+    }
+  }
+
+  mistakes
 }

@@ -48,10 +48,11 @@ pub fn assemble(description: Description) -> Frame {
   }
 
   reject_if_any(mistakes)
-  reject_if_any(
-    collisions.find(fitted)
-      .map(pair => collisions.explain(fitted[pair.earlier], fitted[pair.later], units))
-  )
+  collided = collisions.find(fitted).map(pair => {
+    collisions.explain(fitted[pair.earlier], fitted[pair.later], units)
+  })
+
+  reject_if_any(collided + collisions.undercuts(fitted))
   Frame { units, timbers, joints: fitted }
 }
 

@@ -98,3 +98,16 @@ test "mortises collide inside a beam too" {
       + "their mortises overlap by 100 east-west, 40 north-south, 20 vertically",
   ]
 }
+
+test "a mortise may not cut under a tenon on the same timber" {
+  // The post's shoulder is level with the top of JE's mortise, and clear of JN's.
+  plated = corner.replace("200 200 3000 end", "200 200 2200 end") + "\n" + """
+    beam T at -900 0 2200 size 2000 200 200 end west faces top south
+    joint JT tenon P into T length 100 from south 40 to 80 from west 0 to 101
+    """
+
+  expect mistakes_in(plated)
+    == ["5: the mortise of joint JE would cut under the tenon of joint JT (line 8) on post P"]
+  expect mistakes_in(plated.replace("0 to 101", "0 to 100")) == []
+  expect mistakes_in(plated.replace("top 0 to", "top 1 to")) == []
+}

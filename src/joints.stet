@@ -69,6 +69,12 @@ pub fn fit(request: Request, tenoned: Timber, mortised: Timber, units: Units) ->
   tenon = tenoned.body.place(section, end, Span { low: -request.tenon_length, high: 0 })
   mortise = tenoned.body.place(section, end, Span { low: -request.mortise_depth, high: 0 })
   if not mortised.body.holds(mortise) { fail overhang(request, mortised, mortise, end, units) }
+  if Axis.all.all(
+    axis => axis == mortised.axis() or mortise.span(axis) == mortised.body.span(axis)
+  ) {
+    fail request.mistake("the mortise would cut right across {mortised.title()}")
+  }
+
   Joint { name: request.name, line: request.line, tenoned, mortised, end, tenon, mortise }
 }
 

@@ -63,3 +63,10 @@ test "the mortise must be cut in its own timber" {
   expect refusal_after("0 2000", "900 2000")
     == "joint J: the mortise would reach 780 past the north of post P"
 }
+
+test "a mortise may not saw its timber off" {
+  expect refusal_after("0 0 0 size 200 200 3000", "95 40 0 size 105 40 3000")
+    == "joint J: the mortise would cut right across post P"
+  expect refusal_after("0 0 0 size 200 200 3000", "95 40 0 size 105 41 3000") == "it fits"
+  expect refusal_after("0 0 0 size 200 200 3000", "94 40 0 size 106 40 3000") == "it fits"
+}
