@@ -34,6 +34,10 @@ pub fn Span.holds(self, other: Span) -> Bool { @low <= other.low and other.high 
 // apart.
 pub fn Span.shared_with(self, other: Span) -> Int { min(@high, other.high) - max(@low, other.low) }
 
+fn Span.grown_to_hold(self, other: Span) -> Span {
+  Span { low: min(@low, other.low), high: max(@high, other.high) }
+}
+
 pub data Block { east: Span, north: Span, up: Span }
 
 pub fn Block.span(self, axis: Axis) -> Span {
@@ -46,6 +50,14 @@ pub fn Block.span(self, axis: Axis) -> Span {
 
 pub fn Block.holds(self, other: Block) -> Bool {
   @east.holds(other.east) and @north.holds(other.north) and @up.holds(other.up)
+}
+
+pub fn Block.grown_to_hold(self, other: Block) -> Block {
+  Block {
+    east: @east.grown_to_hold(other.east),
+    north: @north.grown_to_hold(other.north),
+    up: @up.grown_to_hold(other.up),
+  }
 }
 
 // Returns true if the blocks share some volume, and don't just touch.

@@ -1,0 +1,126 @@
+// Restates a frame's joints in each timber's own measurements.
+import ./frames { Frame }
+import ./joints { Joint }
+import ./space { Block, Point, Side, Span, depth_below, is_in, opposite }
+import ./timbers { Marks, Timber }
+
+// Where a tenon or a mortise is, as distances from a timber's marked end and reference faces.
+pub data Position { from_end: Span, from_a: Span, from_b: Span }
+
+// One half of a joint. `side` is the end that a tenon is on, or the face that a mortise opens in.
+pub data Cut { joint: Text, mate: Text, side: Side, position: Position }
+
+// `stock` is the timber before its joints are cut, so it includes the length of its tenons.
+pub data Sheet { timber: Timber, stock: Block, tenons: List<Cut>, mortises: List<Cut> }
+
+// A carpenter who measures from the marks on this stock finds that the point is part of the cut.
+pub spec fn lays_out(stock: Block, marks: Marks, position: Position, point: Point) -> Bool {
+  position.from_end.low <= depth_below(stock, marks.end, point) <= position.from_end.high
+    and position.from_a.low <= depth_below(stock, marks.face_a, point) <= position.from_a.high
+    and position.from_b.low <= depth_below(stock, marks.face_b, point) <= position.from_b.high
+}
+
+// The position lays out exactly this part of the building.
+pub spec fn locates(stock: Block, marks: Marks, position: Position, part: Block) -> Bool {
+  every point: Point {
+    lays_out(stock, marks, position, point) == is_in(point, part)
+  }
+}
+
+pub spec fn shows_tenon(stock: Block, cut: Cut, joint: Joint) -> Bool {
+  cut.joint == joint.name
+    and cut.mate == joint.mortised.name
+    and cut.side == joint.end
+    and locates(stock, joint.tenoned.marks, cut.position, joint.tenon)
+}
+
+pub spec fn shows_mortise(stock: Block, cut: Cut, joint: Joint) -> Bool {
+  cut.joint == joint.name
+    and cut.mate == joint.tenoned.name
+    and cut.side.axis == joint.end.axis
+    and cut.side != joint.end
+    and locates(stock, joint.mortised.marks, cut.position, joint.mortise)
+}
+
+// The sheet has a cut for each of its timber's tenons and mortises, and no others.
+pub spec fn is_complete(sheet: Sheet, joints: [Joint]) -> Bool {
+  tenoned = joints.filter(joint => joint.tenoned == sheet.timber)
+  mortised = joints.filter(joint => joint.mortised == sheet.timber)
+  sheet.tenons.size == tenoned.size
+    and sheet.mortises.size == mortised.size
+    and (every index, cut in sheet.tenons { shows_tenon(sheet.stock, cut, tenoned[index]) })
+    and (every index, cut in sheet.mortises { shows_mortise(sheet.stock, cut, mortised[index]) })
+}
+
+pub fn for_frame(frame: Frame) -> List<Sheet> {
+  claim result.size == frame.timbers.size
+  claim every index, sheet in result {
+    sheet.timber == frame.timbers[index] and is_complete(sheet, frame.joints)
+  }
+
+  frame.timbers.map(timber => for_timber(timber, frame.joints))
+}
+
+fn for_timber(timber: Timber, joints: [Joint]) -> Sheet {
+  claim result.timber == timber and is_complete(result, joints)
+
+  // The stock is big enough for everything that's cut from it.
+  claim result.stock.holds(timber.body)
+  claim every joint in joints {
+    if joint.tenoned == timber { result.stock.holds(joint.tenon) }
+  }
+
+  tenoned = joints.filter(joint => joint.tenoned == timber)
+  mortised = joints.filter(joint => joint.mortised == timber)
+  stock = stock_for(timber, tenoned)
+  Sheet {
+    timber,
+    stock,
+    tenons: tenoned.map(joint => tenon_cut(stock, joint)),
+    mortises: mortised.map(joint => mortise_cut(stock, joint)),
+  }
+}
+
+fn stock_for(timber: Timber, tenoned: [Joint]) -> Block {
+  claim result.holds(timber.body) and every joint in tenoned { result.holds(joint.tenon) }
+
+  var stock = timber.body
+  for joint in tenoned { stock = stock.grown_to_hold(joint.tenon) }
+  stock
+}
+
+fn tenon_cut(stock: Block, joint: Joint) -> Cut {
+  claim shows_tenon(stock, result, joint)
+
+  position = position_of(joint.tenon, stock, joint.tenoned.marks)
+  Cut { joint: joint.name, mate: joint.mortised.name, side: joint.end, position }
+}
+
+fn mortise_cut(stock: Block, joint: Joint) -> Cut {
+  claim shows_mortise(stock, result, joint)
+
+  position = position_of(joint.mortise, stock, joint.mortised.marks)
+  Cut { joint: joint.name, mate: joint.tenoned.name, side: opposite(joint.end), position }
+}
+
+fn position_of(part: Block, stock: Block, marks: Marks) -> Position {
+  claim locates(stock, marks, result, part)
+
+  Position {
+    from_end: stock.measure(part, marks.end),
+    from_a: stock.measure(part, marks.face_a),
+    from_b: stock.measure(part, marks.face_b),
+  }
+}
+
+// Whatever one sheet leaves standing as a tenon, the other chops out as a mortise. Nothing is
+// assumed about either timber's marks.
+pub proof fn halves_line_up(joint: Joint, first: Sheet, tenon: Cut, second: Sheet, mortise: Cut) {
+  require shows_tenon(first.stock, tenon, joint), shows_mortise(second.stock, mortise, joint)
+
+  claim every point: Point {
+    if lays_out(first.stock, joint.tenoned.marks, tenon.position, point) {
+      lays_out(second.stock, joint.mortised.marks, mortise.position, point)
+    }
+  }
+}
