@@ -1,0 +1,125 @@
+// Lays out cutting sheets as text.
+import unicode
+import ./lengths { Units }
+import ./sheets { Cut, Sheet }
+import ./space { Side, Span, opposite }
+import ./timbers { Marks }
+
+const rule_width = 72
+
+pub fn write_sheets(sheets: [Sheet], units: Units) -> Text {
+  var pages = List<Text>()
+  for index, sheet in sheets {
+    title = "{sheet.timber.title()} (sheet {index + 1} of {sheets.size}, in {units.title})"
+    rule = "=".repeat(rule_width)
+    pages.push("{rule}\n{title}\n{rule}\n{write_stock(sheet, units)}\n{write_cuts(sheet, units)}")
+  }
+
+  pages.join("\n")
+}
+
+fn write_stock(sheet: Sheet, units: Units) -> Text {
+  Marks { end, face_a, face_b } = sheet.timber.marks
+  overall = units.write(sheet.stock.span(end.axis).size())
+  body = units.write(sheet.timber.body.span(end.axis).size())
+  without_tenons = if sheet.tenons.is_empty() { "" } else { ", {body} without tenons" }
+
+  // A face's width is measured from the other face.
+  width_a = units.write(sheet.stock.span(face_b.axis).size())
+  width_b = units.write(sheet.stock.span(face_a.axis).size())
+  hand = sheet.timber.marks.hand_of_face_b().name
+  """
+    Length      {overall} overall{without_tenons}
+    Marked end  {end.name}
+    Face A      {face_a.name}, {width_a} wide
+    Face B      {face_b.name}, {width_b} wide
+    Look along it from the marked end with face A up: face B is on the {hand}.
+
+    """
+}
+
+// Lists the cuts in the order that a tape reaches them.
+fn write_cuts(sheet: Sheet, units: Units) -> Text {
+  tenons = sheet.tenons.map(cut => (cut.position.from_end.low, write_tenon(sheet, cut, units)))
+  mortises =
+    sheet.mortises.map(cut => (cut.position.from_end.low, write_mortise(sheet, cut, units)))
+  cuts = (tenons + mortises).sorted_by(((start, _)) => start)
+  if cuts.is_empty() { "No joints.\n" } else { cuts.map(((_, text)) => text).join("\n") }
+}
+
+fn write_tenon(sheet: Sheet, cut: Cut, units: Units) -> Text {
+  marks = sheet.timber.marks
+  along = cut.position.from_end
+  shoulder = units.write(if cut.side == marks.end { along.high } else { along.low })
+  "{cut.joint}: tenon on {side_name(marks, cut.side)}, into {cut.mate}\n"
+    + write_position(cut, ["long, shoulder at {shoulder}", "across", "across"], units)
+}
+
+fn write_mortise(sheet: Sheet, cut: Cut, units: Units) -> Text {
+  marks = sheet.timber.marks
+  size_words: List<Text> = if cut.side.axis == marks.face_a.axis {
+    ["long", "deep", "wide"]
+  } else {
+    ["long", "wide", "deep"]
+  }
+
+  var text = "{cut.joint}: mortise in {side_name(marks, cut.side)}, for the tenon of {cut.mate}\n"
+  text += write_position(cut, size_words, units)
+  for side in sides_reached(sheet, cut) {
+    if side == cut.side { continue }
+    how = if side == opposite(cut.side) { "goes through to" } else { "is open at" }
+    text += "  It {how} {side_name(marks, side)}.\n"
+  }
+
+  text
+}
+
+// Returns the sides of the timber's body that a mortise breaks out of.
+fn sides_reached(sheet: Sheet, cut: Cut) -> List<Side> {
+  var sides = List<Side>()
+  marks = sheet.timber.marks
+  for (side, span) in [
+    (marks.end, cut.position.from_end),
+    (marks.face_a, cut.position.from_a),
+    (marks.face_b, cut.position.from_b),
+  ] {
+    body = sheet.stock.measure(sheet.timber.body, side)
+    if span.low == body.low { sides.push(side) }
+    if span.high == body.high { sides.push(opposite(side)) }
+  }
+
+  sides
+}
+
+// `size_words` has what to call the cut's size in each row.
+fn write_position(cut: Cut, size_words: [Text], units: Units) -> Text {
+  rows = [
+    row("marked end", cut.position.from_end, size_words[0], units),
+    row("face A", cut.position.from_a, size_words[1], units),
+    row("face B", cut.position.from_b, size_words[2], units),
+  ]
+
+  unicode.format_table(rows, [:left, :right, :left, :right, :right, :left])
+}
+
+fn row(reference: Str, span: Span, size_word: Str, units: Units) -> List<Text> {
+  [
+    "  from {reference}",
+    units.write(span.low),
+    "to",
+    units.write(span.high),
+    "  {units.write(span.size())}",
+    size_word,
+  ]
+}
+
+// Names a side as the carpenter sees it, on the sawhorses and not in the building.
+fn side_name(marks: Marks, side: Side) -> Str {
+  if side.axis == marks.end.axis {
+    if side == marks.end { "the marked end" } else { "the far end" }
+  } else if side.axis == marks.face_a.axis {
+    if side == marks.face_a { "face A" } else { "the face opposite A" }
+  } else {
+    if side == marks.face_b { "face B" } else { "the face opposite B" }
+  }
+}
