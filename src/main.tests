@@ -59,3 +59,43 @@ test "sheets that can't be written aren't reported as a success" with scenarios 
     expect process.wait_for_exit(1m) == 3
   })
 }
+
+table Damage | word: Str {
+  missing    | ""
+  zero       | "0"
+  tiny       | "0.000125"
+  largest    | "1000000000"
+  smallest   | "-1000000000"
+  too_large  | "9223372036854775807"
+  end        | "top"
+  face       | "east"
+  timber     | "left"
+  line_break | "\n"
+  comment    | "#"
+}
+
+// Whatever a description says, it gives sheets or mistakes on its own lines, and doesn't panic.
+fn check_outcome(input: [u8]) {
+  lines = input.split('\n').map(line => copy line)
+  _ = convert(lines) catch rejected {
+    expect not rejected.mistakes.is_empty()
+    expect rejected.mistakes.all(mistake => 1 <= mistake.line <= lines.size)
+    return
+  }
+}
+
+test "any one word can be wrong" {
+  set_time_limit(120s)
+  words = bent.replace("\n", " \n ").split(' ').filter(word => not word.is_empty())
+  for index in 0..words.size {
+    for damage in Damage.all {
+      check_outcome((words[..index] + [damage.word] + words[index + 1..]).join(" "))
+    }
+  }
+}
+
+test "any bytes can be wrong" (changes: List<(u16, u8)>) {
+  var input = copy bent.bytes
+  for (position, byte) in changes { input[Int(position) % input.size] = byte }
+  check_outcome(input)
+}

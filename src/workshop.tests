@@ -1,0 +1,258 @@
+// Tests the printed sheets against a plain model, which uses none of the program's geometry.
+//
+// The model makes up a frame as sets of points: a hub, with an arm against each of its four faces.
+// It describes that to the program. Then it follows the sheets as a carpenter would, turns each
+// timber into place, and expects to have cut just those points.
+import arrays
+import ./description
+import ./frames
+import ./layout
+import ./mistakes { Rejected }
+import ./samples { lines_of }
+import ./sheets
+
+// A side's axis is half its index, and the odd ones are on the high side.
+const side_names: List<Text> = ["west", "east", "south", "north", "bottom", "top"]
+
+type Triple = [Int; 3]
+data Solid { low: Triple, high: Triple }
+
+type AxisIndex = Int where 0 <= it <= 2
+type FaceIndex = Int where 0 <= it <= 3
+type Marking = Int where 0 <= it <= 15  // There are two ends, and eight ordered pairs of faces.
+type Offset = Int where 0 <= it <= 5
+type Extra = Int where 0 <= it <= 2
+type Reach = Int where 1 <= it <= 7
+
+data Tenon {
+  arm: FaceIndex,
+  offsets: [Offset; 3],
+  extras: [Extra; 3],  // These make it wider, or its mortise deeper.
+  length: Reach,
+  described_from: Marking,
+}
+
+data Plan {
+  hub_axis: AxisIndex,
+  hub_marking: Marking,
+  arm_markings: [Marking; 4],
+  tenons: List<Tenon>,
+}
+
+const hub = Solid { low: [-4, 20, 100], high: [5, 30, 111] }
+
+fn Solid.points(self) -> Set<Triple> {
+  var points = Set<Triple>()
+  for x in @low[0]..=@high[0] {
+    for y in @low[1]..=@high[1] {
+      for z in @low[2]..=@high[2] { points.add([x, y, z]) }
+    }
+  }
+
+  points
+}
+
+// Returns the marked end and the two reference faces.
+fn marks_for(axis: Int, marking: Marking) -> Triple {
+  across = [(axis + 1) % 3, (axis + 2) % 3]
+  first = marking / 8
+  [
+    axis * 2 + marking % 2,
+    across[first] * 2 + marking / 2 % 2,
+    across[1 - first] * 2 + marking / 4 % 2,
+  ]
+}
+
+// Returns the side of the hub that an arm is against.
+fn Plan.side_of(self, arm: Int) -> Int { (@hub_axis * 2 + 2 + arm) % 6 }
+
+// Returns the solid with its extent on the side's axis replaced. Distances go in from the hub's
+// side.
+fn against_hub(take solid: Solid, side: Int, near: Int, far: Int) -> Solid {
+  axis = side / 2
+  solid.low[axis] = if side % 2 == 0 { hub.low[axis] + near } else { hub.high[axis] - far }
+  solid.high[axis] = solid.low[axis] + far - near
+  solid
+}
+
+// An arm is a little slimmer than the hub, and has its tenons' length added if it's stock.
+fn Plan.arm(self, arm: Int, tenon_length: Int = 0) -> Solid {
+  against_hub(Solid { low: [-3, 21, 101], high: hub.high }, @side_of(arm), -40, tenon_length)
+}
+
+fn Plan.pocket(self, tenon: Tenon, depth: Int) -> Solid {
+  var solid = hub
+  for axis in 0..3 {
+    solid.low[axis] += 1 + tenon.offsets[axis]
+    solid.high[axis] = solid.low[axis] + 1 + tenon.extras[axis]
+  }
+
+  against_hub(solid, @side_of(tenon.arm), 0, depth)
+}
+
+fn Plan.depth(self, tenon: Tenon) -> Int { tenon.length + tenon.extras[@side_of(tenon.arm) / 2] }
+
+fn Plan.mortise(self, tenon: Tenon) -> Solid { @pocket(tenon, @depth(tenon)) }
+
+fn describe_timber(name: Str, body: Solid, axis: Int, marking: Marking) -> Text {
+  marks = marks_for(axis, marking).map(side => side_names[side])
+  corner = body.low.map(low => "{low}").join(" ")
+  size = [0, 1, 2].map(each => "{body.high[each] - body.low[each]}").join(" ")
+  kind = if axis == 2 { "post" } else { "beam" }
+  "{kind} {name} at {corner} size {size} end {marks[0]} faces {marks[1]} {marks[2]}\n"
+}
+
+fn describe_extent(body: Solid, part: Solid, side: Int) -> Text {
+  axis = side / 2
+  near = if side % 2 == 0 {
+    part.low[axis] - body.low[axis]
+  } else {
+    body.high[axis] - part.high[axis]
+  }
+
+  "from {side_names[side]} {near} to {near + part.high[axis] - part.low[axis]}"
+}
+
+// The first joint is on line 7.
+fn Plan.describe(self) -> Text {
+  var text = "units mm\n" + describe_timber("hub", hub, @hub_axis, @hub_marking)
+  for arm, marking in @arm_markings {
+    text += describe_timber("arm{arm}", @arm(arm), @side_of(arm) / 2, marking)
+  }
+
+  for index, tenon in @tenons {
+    faces = marks_for(@side_of(tenon.arm) / 2, tenon.described_from)[1..]
+    extents = faces.map(face => describe_extent(@arm(tenon.arm), @mortise(tenon), face)).join(" ")
+    text += "joint J{index} tenon arm{tenon.arm} into hub length {tenon.length} {extents} depth {@depth(tenon)}\n"
+  }
+
+  text
+}
+
+// Returns the words that follow `label` on its line.
+fn words_after(text: Str, label: Str) -> List<Text> {
+  rest = text.cut_text(label).1 else panic("the sheet has no `{label}`")
+  rest.cut('\n').0.words().map(word => "{word.trim_chars(ascii_set(",."))}")
+}
+
+fn number(word: Str) -> Int { word.to_int() else panic("`{word}` isn't a number") }
+
+fn side_after(sheet: Str, label: Str) -> Int {
+  side_names.find(words_after(sheet, label)[0]) else panic("that's no side")
+}
+
+fn inward(side: Int) -> Triple {
+  var direction: Triple = [0, 0, 0]
+  direction[side / 2] = if side % 2 == 0 { 1 } else { -1 }
+  direction
+}
+
+// Follows one sheet, and returns where a joint's cut is once the stock is in its place. Face B is
+// found only by the hand that the sheet says it's on.
+fn follow(sheet: Str, stock: Solid, joint: Str) -> Solid {
+  end = side_after(sheet, "Marked end")
+  face_a = side_after(sheet, "Face A")
+  ahead = inward(end)
+  down = inward(face_a)
+  right = arrays.map([0, 1, 2], axis => {
+    down[(axis + 1) % 3] * ahead[(axis + 2) % 3] - down[(axis + 2) % 3] * ahead[(axis + 1) % 3]
+  })
+
+  left_face =
+    [0, 1, 2, 3, 4, 5].find_where(side => inward(side) == right) else panic("no such face")
+  face_b = if words_after(sheet, "face B is on the") == ["left"] {
+    left_face
+  } else {
+    left_face ^ 1
+  }
+
+  expect side_after(sheet, "Face B") == face_b
+
+  sizes = [
+    words_after(sheet, "Length")[0],
+    words_after(sheet, "Face B")[1],
+    words_after(sheet, "Face A")[1],
+  ]
+  entry = sheet.cut_text("\n{joint}: ").1 else panic("the sheet has no `{joint}`")
+  var cut = stock
+  for index, (side, label) in [
+    (end, "from marked end"),
+    (face_a, "from face A"),
+    (face_b, "from face B"),
+  ] {
+    axis = side / 2
+    row = words_after(entry, label)
+    (near, far) = (number(row[0]), number(row[2]))
+    expect number(sizes[index]) == stock.high[axis] - stock.low[axis]
+    expect number(row[3]) == far - near
+    cut.low[axis] = if side % 2 == 0 { stock.low[axis] + near } else { stock.high[axis] - far }
+    cut.high[axis] = cut.low[axis] + far - near
+  }
+
+  cut
+}
+
+fn Plan.collisions(self) -> List<Text> {
+  mortises = @tenons.map(tenon => @mortise(tenon).points())
+  var found = List<Text>()
+  for later, points in mortises {
+    for earlier in 0..later {
+      if points.has_any(mortises[earlier]) {
+        found.push("{later + 7}: joints J{earlier} (line {earlier + 7}) and J{later}")
+      }
+    }
+  }
+
+  found
+}
+
+fn check_plan(plan: Plan) {
+  frame = frames.assemble(description.parse(lines_of(plan.describe()))) catch Rejected(e) {
+    named = e.mistakes.map(mistake => "{mistake.line}: {mistake.message.cut_text(" collide").0}")
+    expect named == plan.collisions()
+    return
+  }
+
+  expect plan.collisions() == []
+  text = layout.write_sheets(sheets.for_frame(frame), frame.units)
+  pages = text.split_text("(sheet ").list()[1..]
+  expect pages.size == 5
+  expect text.count(": tenon on") == plan.tenons.size
+    and text.count(": mortise in") == plan.tenons.size
+  for index, tenon in plan.tenons {
+    longest = plan.tenons.filter(each => each.arm == tenon.arm).map(each => each.length).max()
+      else panic("it has this tenon")
+    expect follow(pages[0], hub, "J{index}") == plan.mortise(tenon)
+    expect follow(pages[1 + tenon.arm], plan.arm(tenon.arm, longest), "J{index}")
+      == plan.pocket(tenon, tenon.length)
+  }
+}
+
+test "a joint lines up for every way to turn and mark its two timbers" {
+  set_time_limit(120s)
+  for hub_axis in 0..3 {
+    for arm in 0..4 {
+      for hub_marking in 0..16 {
+        for arm_marking in 0..16 {
+          described_from = (hub_marking + arm_marking) % 16
+          tenon = Tenon { arm, offsets: [1, 0, 2], extras: [1, 2, 0], length: 3, described_from }
+          check_plan(Plan {
+            hub_axis,
+            hub_marking,
+            arm_markings: [arm_marking; 4],
+            tenons: [tenon],
+          })
+        }
+      }
+    }
+  }
+}
+
+test "a few joints either line up, or are named in their collisions" (
+  plan: Plan,
+  tenons: [Tenon; 3],
+) {
+  check_plan(Plan { ..plan, tenons: copy tenons[..] })
+}
+
+test "so do any number of them" (plan: Plan) { check_plan(plan) }
