@@ -16,6 +16,7 @@ pub table Units | word: Str | title: Str {
 
 pub table BadLength | message: Str {
   malformed         | "isn't a number"
+  improper          | "isn't a fraction below 1: write one and a half as 1-1/2"
   too_fine          | "is too fine: use up to 3 decimal places, or fractions down to 1/64"
   too_large         | "is too large: the limit is 1,000,000,000"
   not_metric        | "is in feet or inches, but the units are mm"
@@ -70,7 +71,7 @@ fn read_fraction(word: Str) -> Int {
   (above, some(below)) = word.cut('/') else fail BadLength.malformed
   numerator = read_digits(above)
   denominator = read_digits(below)
-  if numerator >= denominator { fail BadLength.malformed }
+  if numerator >= denominator { fail BadLength.improper }
   exact_ticks(numerator, denominator)
 }
 

@@ -17,9 +17,13 @@ test "feet and inches" {
 }
 
 test "what isn't a number is refused" {
-  word = each("", "-", "--1", "+1", "1.", ".5", "1.2.3", "1,5", "1e3", "1-2", "1/0", "11/2", "4mm")
+  word = each("", "-", "--1", "+1", "1.", ".5", "1.2.3", "1,5", "1e3", "1-2", "4mm")
   expect read(word, each(Units.all)) fails :malformed
   expect read(each(`'`, `"`, `8'-`, `8'"`, `1.5'`, `8'6'`, `6""`), :inches) fails :malformed
+}
+
+test "a fraction is less than 1" {
+  expect read(each("1/0", "11/2", "1-2/2"), each(Units.all)) fails :improper
 }
 
 test "a length that would have to be rounded is refused" {
