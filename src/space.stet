@@ -49,6 +49,12 @@ pub fn Block.span(self, axis: Axis) -> Span {
 }
 
 pub fn Block.holds(self, other: Block) -> Bool {
+  claim if result {
+    every point: Point {
+      if is_in(point, other) { is_in(point, self) }
+    }
+  }
+
   @east.holds(other.east) and @north.holds(other.north) and @up.holds(other.up)
 }
 
