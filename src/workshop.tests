@@ -3,7 +3,6 @@
 // The model makes up a frame as sets of points: a hub, with an arm against each of its four faces.
 // It describes that to the program. Then it follows the sheets as a carpenter would, turns each
 // timber into place, and expects to have cut just those points.
-import arrays
 import ./description
 import ./frames
 import ./layout
@@ -154,12 +153,12 @@ fn follow(sheet: Str, stock: Solid, joint: Str) -> Solid {
   face_a = side_after(sheet, "Face A")
   ahead = inward(end)
   down = inward(face_a)
-  right = arrays.map([0, 1, 2], axis => {
+  right = [0, 1, 2].map(axis => {
     down[(axis + 1) % 3] * ahead[(axis + 2) % 3] - down[(axis + 2) % 3] * ahead[(axis + 1) % 3]
   })
 
   left_face =
-    [0, 1, 2, 3, 4, 5].find_where(side => inward(side) == right) else panic("no such face")
+    [0, 1, 2, 3, 4, 5].find_where(side => inward(side)[..] == right[..]) else panic("no such face")
   face_b = if words_after(sheet, "face B is on the") == ["left"] {
     left_face
   } else {
