@@ -33,10 +33,20 @@ pub fn find(joints: [Joint]) -> List<Pair> {
   }
 
   var pairs = List<Pair>()
-  for later in 0..joints.size {
-    for earlier in 0..later {
-      if collide(joints[earlier], joints[later]) { pairs.push(Pair { earlier, later }) }
-    }
+  for later in 0..joints.size { pairs.append(find_before(joints, later)) }
+
+  pairs
+}
+
+fn find_before(joints: [Joint], later: Int) -> List<Pair> {
+  require 0 <= later < joints.size
+  claim every earlier in 0..later {
+    if run_together(joints[earlier], joints[later]) { result.has(Pair { earlier, later }) }
+  }
+
+  var pairs = List<Pair>()
+  for earlier in 0..later {
+    if collide(joints[earlier], joints[later]) { pairs.push(Pair { earlier, later }) }
   }
 
   pairs
