@@ -20,3 +20,18 @@
 4. A mistake in my file is reported with its line, and then I get no sheets at all.
 5. No measurement is ever rounded.
 6. A sheet can't be followed correctly and give me the mirror image of the timber.
+
+## Other rules that a user would notice
+- Names are case-sensitive. No two timbers may share one, and nor may two joints, but a joint may
+  have a timber's name.
+- Mistakes are found in four rounds: each line by itself, repeated names, how timbers and joints
+  fit, and collisions. Only the first round that finds any is reported, in the order of the lines.
+- A collision is reported on the later joint's line, once for each pair. A timber that overlaps
+  several earlier ones is reported with the first of them.
+- Mortises that touch only along an edge or at a corner collide too.
+- A length is accepted if it's a whole number of 8000ths of a unit, and refused if it isn't.
+- A fraction must be less than 1, since `11/2` is most likely a slip for `1-1/2`.
+- Sheets give inches without feet, as fractions down to 1/64 where that's exact, or else as decimals.
+- Sheets come in the order of the file, and cuts in order from the marked end. A timber with no
+  joints gets a sheet, but a file with no timbers is a mistake.
+- The file is UTF-8 outside its comments, and lines end with LF or CR LF.
