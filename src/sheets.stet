@@ -1,7 +1,7 @@
 // Restates a frame's joints in each timber's own measurements.
 import ./frames { Frame }
 import ./joints { Joint }
-import ./space { Block, Point, Side, Span, depth_below, is_in, opposite }
+import ./space { Block, Point, Side, Span, depth_below, is_in, level, opposite }
 import ./timbers { Marks, Timber }
 
 // Where a tenon or a mortise is, as distances from a timber's marked end and reference faces.
@@ -52,23 +52,37 @@ pub spec fn is_complete(sheet: Sheet, joints: [Joint]) -> Bool {
     and (every index, cut in sheet.mortises { shows_mortise(sheet.stock, cut, mortised[index]) })
 }
 
+// The stock is the real timber. It's big enough for everything that's cut from it, its faces are
+// the timber's own, and each end is at the tip of the longest tenon there, if there is one.
+pub spec fn is_stock_of(stock: Block, timber: Timber, joints: [Joint]) -> Bool {
+  stock.holds(timber.body)
+    and (every joint in joints {
+      if joint.tenoned == timber { stock.holds(joint.tenon) }
+    })
+    and every side: Side {
+      level(stock, side) == level(timber.body, side)
+        or side.axis == timber.marks.end.axis and any joint in joints {
+          joint.tenoned == timber
+            and joint.end == side
+            and level(stock, side) == level(joint.tenon, side)
+        }
+    }
+}
+
 pub fn for_frame(frame: Frame) -> List<Sheet> {
   claim result.size == frame.timbers.size
   claim every index, sheet in result {
     sheet.timber == frame.timbers[index] and is_complete(sheet, frame.joints)
   }
 
+  claim every sheet in result { is_stock_of(sheet.stock, sheet.timber, frame.joints) }
+
   frame.timbers.map(timber => for_timber(timber, frame.joints))
 }
 
 fn for_timber(timber: Timber, joints: [Joint]) -> Sheet {
   claim result.timber == timber and is_complete(result, joints)
-
-  // The stock is big enough for everything that's cut from it.
-  claim result.stock.holds(timber.body)
-  claim every joint in joints {
-    if joint.tenoned == timber { result.stock.holds(joint.tenon) }
-  }
+  claim is_stock_of(result.stock, timber, joints)
 
   tenoned = joints.filter(joint => joint.tenoned == timber)
   mortised = joints.filter(joint => joint.mortised == timber)
@@ -82,10 +96,16 @@ fn for_timber(timber: Timber, joints: [Joint]) -> Sheet {
 }
 
 fn stock_for(timber: Timber, tenoned: [Joint]) -> Block {
-  claim result.holds(timber.body) and every joint in tenoned { result.holds(joint.tenon) }
+  proved require every joint in tenoned { joint.tenoned == timber }
+  claim is_stock_of(result, timber, tenoned)
 
   var stock = timber.body
-  for joint in tenoned { stock = stock.grown_to_hold(joint.tenon) }
+  for done, joint in tenoned {
+    invariant is_stock_of(stock, timber, tenoned[..done])
+
+    stock = stock.grown_to_hold(joint.tenon)
+  }
+
   stock
 }
 

@@ -37,3 +37,21 @@ test "other marks give other measurements for the same joint" {
   expect in_units(sheets[0].mortises[0].position) == [(820, 970), (0, 105), (100, 140)]
   expect in_units(sheets[1].tenons[0].position) == [(3000, 3100), (70, 110), (30, 180)]
 }
+
+test "the stock has its timber's faces, and ends at the longest tenon on each end" {
+  text = """
+    units mm
+    post W at 0 0 0 size 200 200 3000 end bottom faces south west
+    post E at 1200 0 0 size 200 200 3000 end bottom faces south west
+    beam B at 200 10 2000 size 1000 150 200 end {each("west", "east")} faces top south
+    joint W1 tenon B into W length 90 from south 10 to 40 from top 0 to 200 depth 150
+    joint W2 tenon B into W length 60 from south 70 to 100 from top 0 to 200
+    joint E1 tenon B into E length 30 from south 10 to 40 from top 0 to 200
+    joint E2 tenon B into E length 70 from south 70 to 100 from top 0 to 200
+    """
+
+  sheets = for_frame(frames.assemble(description.parse(lines_of(text))))
+  east = Span { low: 110 * ticks_per_unit, high: 1270 * ticks_per_unit }
+  expect sheets[2].stock == Block { ..sheets[2].timber.body, east }
+  expect sheets[..2].all(sheet => sheet.stock == sheet.timber.body)
+}

@@ -146,6 +146,18 @@ pub spec fn is_in(point: Point, block: Block) -> Bool {
     and block.up.low <= point.up <= block.up.high
 }
 
+// Where one side of a block is, along that side's axis.
+pub spec fn level(block: Block, side: Side) -> Int {
+  match side {
+    :west => block.east.low
+    :east => block.east.high
+    :south => block.north.low
+    :north => block.north.high
+    :bottom => block.up.low
+    :top => block.up.high
+  }
+}
+
 // What a rule reads when it's held from one side of a block in to a point.
 pub spec fn depth_below(block: Block, side: Side, point: Point) -> Int {
   match side {
