@@ -24,11 +24,21 @@ pub table opposite(side: Side) -> Side {
   :top    => :bottom
 }
 
+claim every side: Side { opposite(side).axis == side.axis and opposite(side) != side }
+
 pub data Span { low: Int, high: Int } where low < high
 
-pub fn Span.size(self) -> Int { @high - @low }
+pub fn Span.size(self) -> Int {
+  claim @low + result == @high
 
-pub fn Span.holds(self, other: Span) -> Bool { @low <= other.low and other.high <= @high }
+  @high - @low
+}
+
+pub fn Span.holds(self, other: Span) -> Bool {
+  claim result == (@low <= other.low <= @high and @low <= other.high <= @high)
+
+  @low <= other.low and other.high <= @high
+}
 
 // Returns the length that two spans share. It's 0 if they just touch, and negative if they're
 // apart.
@@ -41,6 +51,12 @@ fn Span.grown_to_hold(self, other: Span) -> Span {
 pub data Block { east: Span, north: Span, up: Span }
 
 pub fn Block.span(self, axis: Axis) -> Span {
+  claim every side: Side {
+    if side.axis == axis {
+      level(self, side) == if side.is_high { result.high } else { result.low }
+    }
+  }
+
   match axis {
     :east => @east
     :north => @north
@@ -49,12 +65,12 @@ pub fn Block.span(self, axis: Axis) -> Span {
 }
 
 pub fn Block.holds(self, other: Block) -> Bool {
-  claim if result {
-    every point: Point {
-      if is_in(point, other) { is_in(point, self) }
-    }
+  claim result == every point: Point {
+    if is_in(point, other) { is_in(point, self) }
   }
 
+  // If any point is outside, so is one of these.
+  prove is_in(corner_toward(other, :bottom), other) and is_in(corner_toward(other, :top), other)
   @east.holds(other.east) and @north.holds(other.north) and @up.holds(other.up)
 }
 
@@ -68,9 +84,16 @@ pub fn Block.grown_to_hold(self, other: Block) -> Block {
 
 // Returns true if the blocks share some volume, and don't just touch.
 pub fn Block.overlaps(self, other: Block) -> Bool {
-  @east.shared_with(other.east) > 0
+  claim result == share_volume(self, other)
+
+  overlaps = @east.shared_with(other.east) > 0
     and @north.shared_with(other.north) > 0
     and @up.shared_with(other.up) > 0
+
+  // If they share any cube, they share this one.
+  spec corner = shared_corner(self, other)
+  prove overlaps == (has_cube(self, corner) and has_cube(other, corner))
+  overlaps
 }
 
 // Returns true if the blocks overlap or touch, even if that's only at a corner.
@@ -78,12 +101,7 @@ pub fn Block.touches(self, other: Block) -> Bool {
   claim result == any point: Point { is_in(point, self) and is_in(point, other) }
 
   // If they share any point, they share this one.
-  spec corner = Point {
-    east: max(@east.low, other.east.low),
-    north: max(@north.low, other.north.low),
-    up: max(@up.low, other.up.low),
-  }
-
+  spec corner = shared_corner(self, other)
   touches = @east.shared_with(other.east) >= 0
     and @north.shared_with(other.north) >= 0
     and @up.shared_with(other.up) >= 0
@@ -94,6 +112,8 @@ pub fn Block.touches(self, other: Block) -> Bool {
 // Returns true if `other` begins just where this block's side is, and goes on outward. It may be
 // off to one side.
 pub fn Block.meets(self, other: Block, side: Side) -> Bool {
+  claim result == (level(self, side) == level(other, opposite(side)))
+
   if side.is_high {
     other.span(side.axis).low == @span(side.axis).high
   } else {
@@ -146,6 +166,17 @@ pub spec fn is_in(point: Point, block: Block) -> Bool {
     and block.up.low <= point.up <= block.up.high
 }
 
+// The block has the cube that reaches one tick east, north and up from this corner.
+pub spec fn has_cube(block: Block, corner: Point) -> Bool {
+  block.east.low <= corner.east < block.east.high
+    and block.north.low <= corner.north < block.north.high
+    and block.up.low <= corner.up < block.up.high
+}
+
+pub spec fn share_volume(first: Block, second: Block) -> Bool {
+  any corner: Point { has_cube(first, corner) and has_cube(second, corner) }
+}
+
 // Where one side of a block is, along that side's axis.
 pub spec fn level(block: Block, side: Side) -> Int {
   match side {
@@ -175,5 +206,13 @@ spec fn corner_toward(block: Block, side: Side) -> Point {
     Point { east: block.east.low, north: block.north.low, up: block.up.low }
   } else {
     Point { east: block.east.high, north: block.north.high, up: block.up.high }
+  }
+}
+
+spec fn shared_corner(first: Block, second: Block) -> Point {
+  Point {
+    east: max(first.east.low, second.east.low),
+    north: max(first.north.low, second.north.low),
+    up: max(first.up.low, second.up.low),
   }
 }
