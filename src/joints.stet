@@ -1,7 +1,7 @@
 // Works out where a joint's tenon and mortise are in the building, and checks that they can be cut.
 import ./lengths { Units }
 import ./mistakes { Mistake }
-import ./space { Axis, Block, Side, Span, opposite }
+import ./space { Axis, Block, Side, Span, lies_at, opposite }
 import ./timbers { Timber, are_square }
 
 // Where a tenon begins and ends, measured in from one face of its timber.
@@ -45,16 +45,29 @@ pub type Joint {
   // The tenon goes all the way in, and the mortise is all in wood.
   claim @mortise.holds(@tenon) and @mortised.body.holds(@mortise)
 
+  // The mortise leaves some wood beside it or behind it, so its timber stays in one piece.
+  claim any axis: Axis {
+    axis != @mortised.marks.end.axis and @mortise.span(axis) != @mortised.body.span(axis)
+  }
+
 // The joint is the one that was asked for.
 pub spec fn follows(joint: Joint, request: Request) -> Bool {
   joint.name == request.name
     and joint.line == request.line
     and joint.tenoned.name == request.tenoned
     and joint.mortised.name == request.mortised
-    and joint.tenoned.body.measure(joint.tenon, request.first.face) == request.first.distances
-    and joint.tenoned.body.measure(joint.tenon, request.second.face) == request.second.distances
-    and joint.tenon.span(joint.end.axis).size() == request.tenon_length
-    and joint.mortise.span(joint.end.axis).size() == request.mortise_depth
+    and request.first.face.axis != request.second.face.axis
+    and has_extent(joint, request.first)
+    and has_extent(joint, request.second)
+    and lies_at(joint.tenoned.body, joint.tenon, joint.end, -request.tenon_length, 0)
+    and lies_at(joint.tenoned.body, joint.mortise, joint.end, -request.mortise_depth, 0)
+}
+
+spec fn has_extent(joint: Joint, extent: Extent) -> Bool {
+  extent.face.axis != joint.end.axis
+    and lies_at(
+      joint.tenoned.body, joint.tenon, extent.face, extent.distances.low, extent.distances.high,
+    )
 }
 
 // Fails with a Mistake if the joint can't be made. `units` are only for its message.
@@ -63,6 +76,15 @@ pub fn fit(request: Request, tenoned: Timber, mortised: Timber, units: Units) ->
   claim if succeeds {
     follows(result, request) and result.tenoned == tenoned and result.mortised == mortised
   }
+
+  // A request is refused only if no Joint follows it, and it never leaves a choice between two.
+  claim every joint: Joint {
+    if follows(joint, request) and joint.tenoned == tenoned and joint.mortised == mortised {
+      succeeds and result == joint
+    }
+  }
+
+  claim if fails Mistake(mistake) { mistake.line == request.line }
 
   end = meeting_end(request, tenoned, mortised, units)
   section = cross_section(request, tenoned, units)

@@ -124,8 +124,7 @@ pub fn Block.meets(self, other: Block, side: Side) -> Bool {
 // Returns how far in from one of this block's sides `part` begins and ends. A distance is negative
 // if it's outside that side.
 pub fn Block.measure(self, part: Block, from: Side) -> Span {
-  claim result.low == depth_below(self, from, corner_toward(part, from))
-  claim result.high == depth_below(self, from, corner_toward(part, opposite(from)))
+  claim lies_at(self, part, from, result.low, result.high)
 
   whole = @span(from.axis)
   span = part.span(from.axis)
@@ -139,7 +138,7 @@ pub fn Block.measure(self, part: Block, from: Side) -> Span {
 // Returns `part`, moved and resized along one axis to lie at `distances` in from one of this
 // block's sides.
 pub fn Block.place(self, part: Block, from: Side, distances: Span) -> Block {
-  claim @measure(result, from) == distances
+  claim lies_at(self, result, from, distances.low, distances.high)
   claim every axis: Axis { axis == from.axis or result.span(axis) == part.span(axis) }
 
   whole = @span(from.axis)
@@ -199,6 +198,12 @@ pub spec fn depth_below(block: Block, side: Side, point: Point) -> Int {
     :bottom => point.up - block.up.low
     :top => block.up.high - point.up
   }
+}
+
+// `part` begins and ends at these distances in from one side of the block.
+pub spec fn lies_at(block: Block, part: Block, from: Side, near: Int, far: Int) -> Bool {
+  depth_below(block, from, corner_toward(part, from)) == near
+    and depth_below(block, from, corner_toward(part, opposite(from))) == far
 }
 
 spec fn corner_toward(block: Block, side: Side) -> Point {
