@@ -2,7 +2,8 @@
 import ./joints { Joint }
 import ./lengths { Units }
 import ./mistakes { Mistake }
-import ./space { Axis, Point, Span, is_in }
+import ./space { Axis, Block, Point, Span, has_cube, is_in, level, share_volume, shared_corner }
+import ./timbers { Timber }
 
 // Two joints' positions in a list.
 pub data Pair { earlier: Int, later: Int }
@@ -72,22 +73,75 @@ pub fn explain(earlier: Joint, later: Joint, units: Units) -> Mistake {
   }
 }
 
-// Reports each mortise that opens at a shoulder, and takes away wood that a tenon there stands on.
-pub fn undercuts(joints: [Joint]) -> List<Mistake> {
-  var mistakes = List<Mistake>()
-  for standing in joints {
-    // This is the first tick of wood behind the shoulder.
-    root = standing.tenoned.body.place(standing.tenon, standing.end, Span { low: 0, high: 1 })
-    for cutting in joints {
-      // Timbers don't overlap, so such a mortise can only be in the tenon's own timber.
-      if not cutting.mortise.overlaps(root) { continue }
-      mistakes.push(Mistake {
-        line: cutting.line,
-        message: "the mortise of joint {cutting.name} would cut under the tenon of joint "
-          + "{standing.name} (line {standing.line}) on {standing.tenoned.title()}",
-      })
+// One joint's mortise opens at a shoulder, and takes away wood that the other's tenon stands on.
+pub spec fn cuts_under(cutting: Joint, standing: Joint) -> Bool {
+  cutting.mortised == standing.tenoned
+    and level(cutting.mortise, standing.end) == level(standing.tenoned.body, standing.end)
+    and every axis: Axis {
+      axis == standing.end.axis
+        or cutting.mortise.span(axis).low < standing.tenon.span(axis).high
+          and standing.tenon.span(axis).low < cutting.mortise.span(axis).high
     }
+}
+
+pub spec fn are_same_or_apart(first: Timber, second: Timber) -> Bool {
+  first == second or not share_volume(first.body, second.body)
+}
+
+// Reports each mortise that cuts under a tenon.
+pub fn undercuts(joints: [Joint]) -> List<Mistake> {
+  proved require every standing in joints {
+    every cutting in joints { are_same_or_apart(cutting.mortised, standing.tenoned) }
+  }
+
+  claim result.is_empty() == every standing in joints {
+    every cutting in joints { not cuts_under(cutting, standing) }
+  }
+
+  var mistakes = List<Mistake>()
+  for standing in joints { mistakes.append(undercuts_of(standing, joints)) }
+
+  mistakes
+}
+
+fn undercuts_of(standing: Joint, joints: [Joint]) -> List<Mistake> {
+  proved require every cutting in joints { are_same_or_apart(cutting.mortised, standing.tenoned) }
+  claim result.is_empty() == every cutting in joints { not cuts_under(cutting, standing) }
+
+  var mistakes = List<Mistake>()
+  root = root_of(standing)
+  for cutting in joints {
+    if not cutting.mortise.overlaps(root) { continue }
+    mistakes.push(Mistake {
+      line: cutting.line,
+      message: "the mortise of joint {cutting.name} would cut under the tenon of joint "
+        + "{standing.name} (line {standing.line}) on {standing.tenoned.title()}",
+    })
   }
 
   mistakes
+}
+
+// Returns the first tick of wood behind a tenon's shoulder.
+fn root_of(standing: Joint) -> Block {
+  // Timbers don't overlap, so a mortise that reaches it can only be in the tenon's own timber.
+  claim every cutting: Joint {
+    if are_same_or_apart(cutting.mortised, standing.tenoned) {
+      share_volume(cutting.mortise, result) == cuts_under(cutting, standing)
+    }
+  }
+
+  root = standing.tenoned.body.place(standing.tenon, standing.end, Span { low: 0, high: 1 })
+  prove every corner: Point {
+    if has_cube(root, corner) { has_cube(standing.tenoned.body, corner) }
+  }
+
+  prove every cutting: Joint {
+    if cuts_under(cutting, standing) {
+      has_cube(root, shared_corner(cutting.mortise, root))
+        and has_cube(cutting.mortise, shared_corner(cutting.mortise, root))
+    }
+  }
+
+  root
 }

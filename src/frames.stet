@@ -4,6 +4,7 @@ import ./description { Description }
 import ./joints { Joint, Request }
 import ./lengths { Units }
 import ./mistakes { Mistake, reject_if_any }
+import ./space { share_volume }
 import ./timbers { Timber }
 
 // A frame that has passed every check.
@@ -20,6 +21,27 @@ pub type Frame {
       not collisions.run_together(@joints[earlier], @joints[later])
     }
   }
+
+  claim are_distinct(@timbers.map(timber => timber.name))
+  claim are_distinct(@joints.map(joint => joint.name))
+  claim are_apart(@timbers)
+
+  // Every tenon stands on solid wood.
+  claim every standing in @joints {
+    every cutting in @joints { not collisions.cuts_under(cutting, standing) }
+  }
+
+spec fn are_distinct(names: [Text]) -> Bool {
+  every later in 0..names.size {
+    every earlier in 0..later { names[earlier] != names[later] }
+  }
+}
+
+spec fn are_apart(timbers: [Timber]) -> Bool {
+  every later in 0..timbers.size {
+    every earlier in 0..later { not share_volume(timbers[earlier].body, timbers[later].body) }
+  }
+}
 
 // Fails with Rejected. Each round of checks has to pass before the next begins, so that one slip
 // isn't reported again as everything that follows from it.
@@ -39,8 +61,10 @@ pub fn assemble(description: Description) -> Frame {
 
   var mistakes = overlapping_timbers(timbers), fitted = List<Joint>()
   for done, request in requests {
+    invariant every joint in fitted { timbers.has(joint.tenoned) and timbers.has(joint.mortised) }
     invariant if mistakes.is_empty() {
-      fitted.size == done
+      are_apart(timbers)
+        and fitted.size == done
         and every index, joint in fitted { joints.follows(joint, requests[index]) }
     }
 
@@ -48,6 +72,7 @@ pub fn assemble(description: Description) -> Frame {
   }
 
   reject_if_any(mistakes)
+  proof joined_timbers_are_apart(timbers, fitted)
   collided = collisions.find(fitted).map(pair => {
     collisions.explain(fitted[pair.earlier], fitted[pair.later], units)
   })
@@ -58,14 +83,25 @@ pub fn assemble(description: Description) -> Frame {
 
 // `named` has each name with its line.
 fn repeated_names(noun: Str, named: [(Text, Int)]) -> List<Mistake> {
+  claim result.is_empty() == are_distinct(named.map(((name, _)) => name))
+
   var first_lines = Map<Text, Int>(), mistakes = List<Mistake>()
-  for (name, line) in named {
-    first_line = first_lines.get_or_insert(name, line)
-    if first_line != line {
+  for done, (name, line) in named {
+    invariant every seen: Text {
+      first_lines.has(seen) == any at in 0..done { named[at].0 == seen }
+    }
+
+    invariant mistakes.is_empty() == every later in 0..done {
+      every earlier in 0..later { named[earlier].0 != named[later].0 }
+    }
+
+    if first_lines.get(name) is some(first_line) {
       mistakes.push(Mistake {
         line,
         message: "there's already a {noun} named {name}, on line {first_line}",
       })
+    } else {
+      first_lines[name] = line
     }
   }
 
@@ -74,8 +110,12 @@ fn repeated_names(noun: Str, named: [(Text, Int)]) -> List<Mistake> {
 
 // Reports each timber that runs into an earlier one.
 fn overlapping_timbers(timbers: [Timber]) -> List<Mistake> {
+  claim result.is_empty() == are_apart(timbers)
+
   var mistakes = List<Mistake>()
   for index, timber in timbers {
+    invariant mistakes.is_empty() == are_apart(timbers[..index])
+
     other =
       timbers[..index].first_where(earlier => earlier.body.overlaps(timber.body)) else continue
     mistakes.push(Mistake {
@@ -105,4 +145,14 @@ fn fit_joint(request: Request, timbers: [Timber], units: Units) -> Joint {
 fn find_timber(request: Request, name: Str, timbers: [Timber]) -> Timber {
   timbers.first_where(timber => timber.name == name)
     else fail request.mistake("there's no timber named {name}")
+}
+
+proof fn joined_timbers_are_apart(timbers: [Timber], fitted: [Joint]) {
+  require are_apart(timbers)
+  require every joint in fitted { timbers.has(joint.tenoned) and timbers.has(joint.mortised) }
+  claim every standing in fitted {
+    every cutting in fitted {
+      collisions.are_same_or_apart(cutting.mortised, standing.tenoned)
+    }
+  }
 }

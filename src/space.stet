@@ -214,7 +214,8 @@ spec fn corner_toward(block: Block, side: Side) -> Point {
   }
 }
 
-spec fn shared_corner(first: Block, second: Block) -> Point {
+// If two blocks share any point, this is the one that's farthest west, south and down.
+pub spec fn shared_corner(first: Block, second: Block) -> Point {
   Point {
     east: max(first.east.low, second.east.low),
     north: max(first.north.low, second.north.low),
