@@ -6,12 +6,34 @@ import ./space { Axis, Block, Point, Span, has_cube, is_in, level, share_volume,
 import ./timbers { Timber }
 
 // Two joints' positions in a list.
-pub data Pair { earlier: Int, later: Int }
+data Pair { earlier: Int, later: Int }
 
 // Some point is in both mortises of one timber, so there's no wood between them there.
 pub spec fn run_together(first: Joint, second: Joint) -> Bool {
   first.mortised.name == second.mortised.name
     and any point: Point { is_in(point, first.mortise) and is_in(point, second.mortise) }
+}
+
+// No mortise runs into another, or cuts under a tenon.
+pub spec fn are_clear(joints: [Joint]) -> Bool {
+  (every later in 0..joints.size {
+    every earlier in 0..later { not run_together(joints[earlier], joints[later]) }
+  })
+    and every standing in joints {
+      every cutting in joints { not cuts_under(cutting, standing) }
+    }
+}
+
+// Reports each pair of mortises that collide, and each mortise that cuts under a tenon.
+pub fn clashes(joints: [Joint], units: Units) -> List<Mistake> {
+  proved require every standing in joints {
+    every cutting in joints { are_same_or_apart(cutting.mortised, standing.tenoned) }
+  }
+
+  claim result.is_empty() == are_clear(joints)
+
+  collided = find(joints).map(pair => explain(joints[pair.earlier], joints[pair.later], units))
+  collided + undercuts(joints)
 }
 
 fn collide(first: Joint, second: Joint) -> Bool {
@@ -20,7 +42,7 @@ fn collide(first: Joint, second: Joint) -> Bool {
   first.mortise.touches(second.mortise) and first.mortised.name == second.mortised.name
 }
 
-pub fn find(joints: [Joint]) -> List<Pair> {
+fn find(joints: [Joint]) -> List<Pair> {
   // No collision is missed, and none is made up.
   claim every later in 0..joints.size {
     every earlier in 0..later {
@@ -54,7 +76,7 @@ fn find_before(joints: [Joint], later: Int) -> List<Pair> {
 }
 
 // Names both joints, and says how much their mortises share.
-pub fn explain(earlier: Joint, later: Joint, units: Units) -> Mistake {
+fn explain(earlier: Joint, later: Joint, units: Units) -> Mistake {
   how = if earlier.mortise.overlaps(later.mortise) {
     amounts = Axis.all.map(axis => {
       shared = earlier.mortise.span(axis).shared_with(later.mortise.span(axis))
@@ -89,7 +111,7 @@ pub spec fn are_same_or_apart(first: Timber, second: Timber) -> Bool {
 }
 
 // Reports each mortise that cuts under a tenon.
-pub fn undercuts(joints: [Joint]) -> List<Mistake> {
+fn undercuts(joints: [Joint]) -> List<Mistake> {
   proved require every standing in joints {
     every cutting in joints { are_same_or_apart(cutting.mortised, standing.tenoned) }
   }

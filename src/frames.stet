@@ -43,14 +43,35 @@ spec fn are_apart(timbers: [Timber]) -> Bool {
   }
 }
 
+// These are the joints that were described, between timbers that have their own names and places.
+// All that can still be wrong is that their cuts clash.
+pub spec fn fits_together(description: Description, fitted: [Joint]) -> Bool {
+  are_distinct(description.timbers.map(timber => timber.name))
+    and are_distinct(description.joints.map(request => request.name))
+    and are_apart(description.timbers)
+    and fitted.size == description.joints.size
+    and every index, joint in fitted {
+      is_made_for(joint, description.joints[index], description.timbers)
+    }
+}
+
+spec fn is_made_for(joint: Joint, request: Request, timbers: [Timber]) -> Bool {
+  joints.follows(joint, request) and timbers.has(joint.tenoned) and timbers.has(joint.mortised)
+}
+
 // Fails with Rejected. Each round of checks has to pass before the next begins, so that one slip
 // isn't reported again as everything that follows from it.
 pub fn assemble(description: Description) -> Frame {
   // The frame has all that was described, and nothing else.
   claim if succeeds {
-    result.timbers == description.timbers
-      and result.joints.size == description.joints.size
-      and every index, joint in result.joints { joints.follows(joint, description.joints[index]) }
+    result.units == description.units
+      and result.timbers == description.timbers
+      and fits_together(description, result.joints)
+  }
+
+  // Every sound frame is accepted.
+  claim every fitted: List<Joint> {
+    if fits_together(description, fitted) and collisions.are_clear(fitted) { succeeds }
   }
 
   Description { units, timbers, joints: requests } = description
@@ -59,26 +80,39 @@ pub fn assemble(description: Description) -> Frame {
       + repeated_names("joint", requests.map(request => (request.name, request.line)))
   )
 
+  fitted = fit_joints(description)
+  proof joined_timbers_are_apart(timbers, fitted)
+  reject_if_any(collisions.clashes(fitted, units))
+  Frame { units, timbers, joints: fitted }
+}
+
+// Fails with Rejected if timbers overlap, or a joint can't be made.
+fn fit_joints(description: Description) -> List<Joint> {
+  proved require are_distinct(description.timbers.map(timber => timber.name))
+  proved require are_distinct(description.joints.map(request => request.name))
+  claim if succeeds { fits_together(description, result) }
+  claim every wanted: List<Joint> {
+    if fits_together(description, wanted) { succeeds and result == wanted }
+  }
+
+  Description { units, timbers, joints: requests } = description
   var mistakes = overlapping_timbers(timbers), fitted = List<Joint>()
   for done, request in requests {
-    invariant every joint in fitted { timbers.has(joint.tenoned) and timbers.has(joint.mortised) }
     invariant if mistakes.is_empty() {
       are_apart(timbers)
         and fitted.size == done
-        and every index, joint in fitted { joints.follows(joint, requests[index]) }
+        and every index, joint in fitted { is_made_for(joint, requests[index], timbers) }
+    }
+
+    invariant every wanted: List<Joint> {
+      if fits_together(description, wanted) { mistakes.is_empty() and fitted == wanted[..done] }
     }
 
     fitted.push(fit_joint(request, timbers, units)) catch mistake { mistakes.push(mistake) }
   }
 
   reject_if_any(mistakes)
-  proof joined_timbers_are_apart(timbers, fitted)
-  collided = collisions.find(fitted).map(pair => {
-    collisions.explain(fitted[pair.earlier], fitted[pair.later], units)
-  })
-
-  reject_if_any(collided + collisions.undercuts(fitted))
-  Frame { units, timbers, joints: fitted }
+  fitted
 }
 
 // `named` has each name with its line.
@@ -129,8 +163,10 @@ fn overlapping_timbers(timbers: [Timber]) -> List<Mistake> {
 }
 
 fn fit_joint(request: Request, timbers: [Timber], units: Units) -> Joint {
-  claim if succeeds {
-    joints.follows(result, request) and timbers.has(result.tenoned) and timbers.has(result.mortised)
+  proved require are_distinct(timbers.map(timber => timber.name))
+  claim if succeeds { is_made_for(result, request, timbers) }
+  claim every joint: Joint {
+    if is_made_for(joint, request, timbers) { succeeds and result == joint }
   }
 
   if request.tenoned == request.mortised {
@@ -143,6 +179,12 @@ fn fit_joint(request: Request, timbers: [Timber], units: Units) -> Joint {
 }
 
 fn find_timber(request: Request, name: Str, timbers: [Timber]) -> Timber {
+  proved require are_distinct(timbers.map(timber => timber.name))
+  claim if succeeds { timbers.has(result) and result.name == name }
+  claim every timber in timbers {
+    if timber.name == name { succeeds and result == timber }
+  }
+
   timbers.first_where(timber => timber.name == name)
     else fail request.mistake("there's no timber named {name}")
 }
