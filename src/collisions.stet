@@ -24,6 +24,46 @@ pub spec fn are_clear(joints: [Joint]) -> Bool {
     }
 }
 
+// The mistake names both joints of a collision.
+spec fn tells_of_collision(mistake: Mistake, earlier: Joint, later: Joint) -> Bool {
+  mistake.line == later.line
+    and mistake.message.starts_with(
+      "joints {earlier.name} (line {earlier.line}) and {later.name} collide inside "
+    )
+}
+
+spec fn tells_of_undercut(mistake: Mistake, cutting: Joint, standing: Joint) -> Bool {
+  mistake.line == cutting.line
+    and mistake.message.starts_with(
+      "the mortise of joint {cutting.name} would cut under the tenon of joint {standing.name} "
+    )
+}
+
+pub spec fn names_every_collision(mistakes: [Mistake], joints: [Joint]) -> Bool {
+  every later in 0..joints.size {
+    every earlier in 0..later {
+      if run_together(joints[earlier], joints[later]) {
+        any mistake in mistakes { tells_of_collision(mistake, joints[earlier], joints[later]) }
+      }
+    }
+  }
+}
+
+// The mistake is about two joints that really do clash in the way that it says.
+pub spec fn is_true_of(mistake: Mistake, joints: [Joint]) -> Bool {
+  (any later in 0..joints.size {
+    any earlier in 0..later {
+      run_together(joints[earlier], joints[later])
+        and tells_of_collision(mistake, joints[earlier], joints[later])
+    }
+  })
+    or any standing in joints {
+      any cutting in joints {
+        cuts_under(cutting, standing) and tells_of_undercut(mistake, cutting, standing)
+      }
+    }
+}
+
 // Reports each pair of mortises that collide, and each mortise that cuts under a tenon.
 pub fn clashes(joints: [Joint], units: Units) -> List<Mistake> {
   proved require every standing in joints {
@@ -31,6 +71,8 @@ pub fn clashes(joints: [Joint], units: Units) -> List<Mistake> {
   }
 
   claim result.is_empty() == are_clear(joints)
+  claim names_every_collision(result, joints)
+  claim every mistake in result { is_true_of(mistake, joints) }
 
   collided = find(joints).map(pair => explain(joints[pair.earlier], joints[pair.later], units))
   collided + undercuts(joints)
@@ -77,6 +119,8 @@ fn find_before(joints: [Joint], later: Int) -> List<Pair> {
 
 // Names both joints, and says how much their mortises share.
 fn explain(earlier: Joint, later: Joint, units: Units) -> Mistake {
+  claim tells_of_collision(result, earlier, later)
+
   how = if earlier.mortise.overlaps(later.mortise) {
     amounts = Axis.all.map(axis => {
       shared = earlier.mortise.span(axis).shared_with(later.mortise.span(axis))
@@ -120,6 +164,14 @@ fn undercuts(joints: [Joint]) -> List<Mistake> {
     every cutting in joints { not cuts_under(cutting, standing) }
   }
 
+  claim every mistake in result {
+    any standing in joints {
+      any cutting in joints {
+        cuts_under(cutting, standing) and tells_of_undercut(mistake, cutting, standing)
+      }
+    }
+  }
+
   var mistakes = List<Mistake>()
   for standing in joints { mistakes.append(undercuts_of(standing, joints)) }
 
@@ -129,6 +181,11 @@ fn undercuts(joints: [Joint]) -> List<Mistake> {
 fn undercuts_of(standing: Joint, joints: [Joint]) -> List<Mistake> {
   proved require every cutting in joints { are_same_or_apart(cutting.mortised, standing.tenoned) }
   claim result.is_empty() == every cutting in joints { not cuts_under(cutting, standing) }
+  claim every mistake in result {
+    any cutting in joints {
+      cuts_under(cutting, standing) and tells_of_undercut(mistake, cutting, standing)
+    }
+  }
 
   var mistakes = List<Mistake>()
   root = root_of(standing)

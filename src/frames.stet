@@ -3,7 +3,7 @@ import ./collisions
 import ./description { Description }
 import ./joints { Joint, Request }
 import ./lengths { Units }
-import ./mistakes { Mistake, reject_if_any }
+import ./mistakes { Mistake, Rejected, reject_if_any }
 import ./space { share_volume }
 import ./timbers { Timber }
 
@@ -72,6 +72,15 @@ pub fn assemble(description: Description) -> Frame {
   // Every sound frame is accepted.
   claim every fitted: List<Joint> {
     if fits_together(description, fitted) and collisions.are_clear(fitted) { succeeds }
+  }
+
+  // Once the joints fit, every collision is named, and nothing is reported that isn't so.
+  claim every fitted: List<Joint> {
+    if fits_together(description, fitted) and not collisions.are_clear(fitted) {
+      fails Rejected(rejected)
+        and collisions.names_every_collision(rejected.mistakes, fitted)
+        and every mistake in rejected.mistakes { collisions.is_true_of(mistake, fitted) }
+    }
   }
 
   Description { units, timbers, joints: requests } = description
