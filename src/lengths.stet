@@ -22,6 +22,37 @@ pub table BadLength | message: Str {
   not_metric        | "is in feet or inches, but the units are mm"
 }
 
+// The text is exactly this many ticks, as a person reads 40, 12.5, 3/4 or 1-1/2.
+pub spec fn spells(text: [u8], ticks: Int) -> Bool {
+  if text.cut('.') is (whole, some(places)) {
+    is_numeral(whole) and spells_places(places, ticks - value_of(whole) * ticks_per_unit)
+  } else if text.cut('-') is (whole, some(fraction)) {
+    is_numeral(whole) and spells_fraction(fraction, ticks - value_of(whole) * ticks_per_unit)
+  } else if text.has('/') {
+    spells_fraction(text, ticks)
+  } else {
+    is_numeral(text) and ticks == value_of(text) * ticks_per_unit
+  }
+}
+
+spec fn spells_places(places: [u8], ticks: Int) -> Bool {
+  is_numeral(places) and ticks * 10.power(places.size) == value_of(places) * ticks_per_unit
+}
+
+spec fn spells_fraction(text: [u8], ticks: Int) -> Bool {
+  text.cut('/') is (above, some(below))
+    and is_numeral(above)
+    and is_numeral(below)
+    and value_of(above) < value_of(below)
+    and ticks * value_of(below) == value_of(above) * ticks_per_unit
+}
+
+spec fn is_numeral(text: [u8]) -> Bool {
+  text.size > 0 and every byte in text { '0' <= byte <= '9' }
+}
+
+spec fn value_of(numeral: [u8]) -> Int { value_of_digits(numeral, 10) }
+
 // Reads 40, -12.5, 3/4 or 1-1/2. In inches it also reads 6", 8' and 8'6-1/2".
 pub fn read(word: Str, units: Units) -> Length {
   unsigned = word.trim_prefix("-")
@@ -97,18 +128,56 @@ fn is_digits(text: Str) -> Bool {
 // Writes a distance exactly. Inches are written as a tape shows them, where that's exact.
 pub fn Units.write(self, ticks: Int) -> Text {
   require ticks >= 0
+  claim spells(result, ticks)
 
   whole = ticks / ticks_per_unit
   rest = ticks % ticks_per_unit
-  if rest == 0 { return "{whole}" }
+  if rest == 0 { return write_digits(whole) }
 
   common = rest.gcd(ticks_per_unit)
   denominator = ticks_per_unit / common
   if self is :inches and 64 % denominator == 0 {
-    fraction = "{rest / common}/{denominator}"
-    return if whole == 0 { fraction } else { "{whole}-{fraction}" }
+    fraction = write_fraction(rest, common)
+    if whole == 0 { return fraction }
+    proof cut_join(write_digits(whole), '-', fraction)
+    return "{write_digits(whole)}-{fraction}"
   }
 
-  millionths = rest * 1_000_000 / ticks_per_unit
-  "{whole}.{millionths.zero_pad(6)}".without_trailing_zeros()
+  proof cut_join(write_digits(whole), '.', write_decimal_places(rest))
+  "{write_digits(whole)}.{write_decimal_places(rest)}"
+}
+
+fn write_fraction(ticks: Int, common: Int) -> Text {
+  require 0 < ticks < ticks_per_unit, common > 0, ticks % common == 0, ticks_per_unit % common == 0
+  claim spells_fraction(result, ticks) and not result.has('.') and not result.has('-')
+
+  above = write_digits(ticks / common)
+  below = write_digits(ticks_per_unit / common)
+  proof cut_join(above, '/', below)
+  "{above}/{below}"
+}
+
+// This is long division. It ends within six places, since a tick is 0.000125.
+fn write_decimal_places(ticks: Int) -> Text {
+  require 0 < ticks < ticks_per_unit
+  claim spells_places(result, ticks)
+
+  var places = "", rest = ticks
+  while rest != 0 {
+    invariant 0 <= rest < ticks_per_unit and (rest == ticks or places.size > 0)
+    invariant every byte in places { '0' <= byte <= '9' }
+    invariant ticks * 10.power(places.size) == value_of(places) * ticks_per_unit + rest
+
+    places.push('0' + u8(rest * 10 / ticks_per_unit))
+    rest = rest * 10 % ticks_per_unit
+  }
+
+  places
+}
+
+fn write_digits(number: Int) -> Text {
+  require number >= 0
+  claim is_numeral(result) and value_of(result) == number
+
+  "{number}"
 }
