@@ -22,6 +22,32 @@ pub table BadLength | message: Str {
   not_metric        | "is in feet or inches, but the units are mm"
 }
 
+// The word is exactly this length, with any sign, feet and inch mark that it has.
+pub spec fn means(word: [u8], units: Units, ticks: Int) -> Bool {
+  unsigned = word.strip_prefix("-") else word
+  distance = if word.starts_with("-") { -ticks } else { ticks }
+  if units is :inches {
+    spells_feet_and_inches(unsigned, distance)
+  } else {
+    spells(unsigned, distance)
+  }
+}
+
+spec fn spells_feet_and_inches(text: [u8], ticks: Int) -> Bool {
+  (feet, some(inches)) = text.cut('\'') else return spells_inches(text, ticks)
+  beyond_feet = ticks - value_of(feet) * 12 * ticks_per_unit
+  is_numeral(feet)
+    and if inches.is_empty() {
+      beyond_feet == 0
+    } else {
+      spells_inches(inches.strip_prefix("-") else inches, beyond_feet)
+    }
+}
+
+spec fn spells_inches(text: [u8], ticks: Int) -> Bool {
+  spells(text.strip_suffix("\"") else text, ticks)
+}
+
 // The text is exactly this many ticks, as a person reads 40, 12.5, 3/4 or 1-1/2.
 pub spec fn spells(text: [u8], ticks: Int) -> Bool {
   if text.cut('.') is (whole, some(places)) {
@@ -55,6 +81,8 @@ spec fn value_of(numeral: [u8]) -> Int { value_of_digits(numeral, 10) }
 
 // Reads 40, -12.5, 3/4 or 1-1/2. In inches it also reads 6", 8' and 8'6-1/2".
 pub fn read(word: Str, units: Units) -> Length {
+  claim if succeeds { means(word, units, result) }
+
   unsigned = word.trim_prefix("-")
   ticks = match units {
     :inches => read_feet_and_inches(unsigned)
@@ -66,6 +94,8 @@ pub fn read(word: Str, units: Units) -> Length {
 }
 
 fn read_feet_and_inches(word: Str) -> Int {
+  claim if succeeds { spells_feet_and_inches(word, result) }
+
   (feet, some(inches)) = word.cut('\'') else return read_number(word.trim_suffix("\""))
   ticks = read_digits(feet) * 12 * ticks_per_unit
   if inches.is_empty() { return ticks }
@@ -75,6 +105,8 @@ fn read_feet_and_inches(word: Str) -> Int {
 }
 
 fn read_number(word: Str) -> Int {
+  claim if succeeds { spells(word, result) }
+
   if word.cut('.') is (whole, some(places)) {
     return read_digits(whole) * ticks_per_unit + read_decimal_places(places)
   }
@@ -87,6 +119,8 @@ fn read_number(word: Str) -> Int {
 }
 
 fn read_decimal_places(places: Str) -> Int {
+  claim if succeeds { spells_places(places, result) }
+
   if not is_digits(places) { fail BadLength.malformed }
 
   // A tick is 0.000125, so no length needs more than six places.
@@ -94,11 +128,37 @@ fn read_decimal_places(places: Str) -> Int {
     fail BadLength.too_fine
   }
 
-  exact_ticks(read_digits(places.first_bytes(6).pad_end(6, '0')), 1_000_000)
+  millionths = places.first_bytes(6).pad_end(6, '0')
+  ticks = exact_ticks(read_digits(millionths), 1_000_000)
+  prove places.char_count() == places.size
+  prove millionths.size == 6 and 10.power(6) == 1_000_000
+  prove spells_places(millionths, ticks)
+  proof if places.size <= 6 {
+    zeros_change_nothing(places, millionths, ticks)
+  } else {
+    prove millionths == places.bytes[..6]
+    zeros_change_nothing(millionths, places, ticks)
+  }
+
+  ticks
+}
+
+// Decimal places mean the same with zeros after them.
+proof fn zeros_change_nothing(places: [u8], padded: [u8], ticks: Int) {
+  require is_numeral(places), places.is_prefix_of(padded)
+  require every at in places.size..padded.size { padded[at] == '0' }
+  decreases padded.size
+  claim spells_places(padded, ticks) == spells_places(places, ticks)
+
+  if padded.size > places.size {
+    zeros_change_nothing(places, padded[..padded.size - 1], ticks)
+  }
 }
 
 // The fraction has to be less than 1, since 11/2 is most likely a slip for 1-1/2.
 fn read_fraction(word: Str) -> Int {
+  claim if succeeds { spells_fraction(word, result) }
+
   (above, some(below)) = word.cut('/') else fail BadLength.malformed
   numerator = read_digits(above)
   denominator = read_digits(below)
@@ -115,6 +175,8 @@ fn exact_ticks(numerator: Int, denominator: Int) -> Int {
 }
 
 fn read_digits(digits: Str) -> Int {
+  claim if succeeds { is_numeral(digits) and result == value_of(digits) }
+
   if not is_digits(digits) { fail BadLength.malformed }
   number = digits.to_int() else fail BadLength.too_large
   if number > max_units { fail BadLength.too_large }
