@@ -5,8 +5,21 @@ import ./space { Side }
 
 pub type Words { pub readonly line: Int, rest: Deque<Text> }
 
+// The words that haven't been read yet.
+pub spec fn Words.unread(self) -> [[u8]] { @rest.items().map(word => word.bytes) }
+
+pub spec fn words_of(line: [u8]) -> [[u8]] { line.cut('#').0.word_list() }
+
+// `count` words were read, and nothing else changed.
+pub spec fn Words.has_advanced(self, from: Words, count: Int) -> Bool {
+  @line == from.line and 0 <= count <= from.unread().size and @unread() == from.unread()[count..]
+}
+
 // Splits a line into words, and leaves out its comment.
 pub fn Words.new(line: Int, bytes: [u8]) -> Words {
+  claim if succeeds { result.line == line and result.unread() == words_of(bytes) }
+  claim if fails Mistake(mistake) { mistake.line == line }
+
   var words = Words { line, rest: Deque() }
 
   // An editor may show a lone CR as a line break, so a comment could hide the joint after one.
@@ -16,6 +29,8 @@ pub fn Words.new(line: Int, bytes: [u8]) -> Words {
 
   text = bytes.cut('#').0.utf8() else fail words.mistake("the line isn't UTF-8 text")
   for word in text.words() {
+    invariant words.line == line and words.unread() + _rest.remaining() == words_of(bytes)
+
     if word.chars.any(char => char.is_unsafe_to_print()) {
       fail words.mistake("the line has a control character in it")
     }
@@ -38,12 +53,21 @@ pub fn Words.expected(self, wanted: Str) -> Mistake {
 
 // Skips the next word if it's this one.
 pub fn Words.accept(edit self, keyword: Str) -> Bool {
+  claim result == ((old self).unread().size > 0 and (old self).unread()[0] == keyword)
+  claim @has_advanced(old self, if result { 1 } else { 0 })
+
   is_next = @rest.first() is some(word) and word == keyword
   if is_next { _ = @rest.pop_front() }
   is_next
 }
 
 pub fn Words.keyword(edit self, keyword: Str) {
+  claim if succeeds {
+    @has_advanced(old self, 1) and (old self).unread()[0] == keyword
+  }
+
+  claim if fails Mistake(mistake) { mistake.line == old @line }
+
   if not @accept(keyword) { fail @expected("`{keyword}`") }
 }
 
@@ -52,9 +76,23 @@ pub fn Words.finish(self) {
 }
 
 // Returns the next word, whatever it is.
-pub fn Words.word(edit self, wanted: Str) -> Text { @rest.pop_front() else fail @expected(wanted) }
+pub fn Words.word(edit self, wanted: Str) -> Text {
+  claim if succeeds {
+    @has_advanced(old self, 1) and (old self).unread()[0] == result
+  }
+
+  claim if fails Mistake(mistake) { mistake.line == old @line }
+
+  @rest.pop_front() else fail @expected(wanted)
+}
 
 pub fn Words.units(edit self) -> Units {
+  claim if succeeds {
+    @has_advanced(old self, 1) and (old self).unread()[0] == result.word
+  }
+
+  claim if fails Mistake(mistake) { mistake.line == old @line }
+
   for units in Units.all {
     if @accept(units.word) { return units }
   }
@@ -63,6 +101,12 @@ pub fn Words.units(edit self) -> Units {
 }
 
 pub fn Words.side(edit self) -> Side {
+  claim if succeeds {
+    @has_advanced(old self, 1) and (old self).unread()[0] == result.name
+  }
+
+  claim if fails Mistake(mistake) { mistake.line == old @line }
+
   for side in Side.all {
     if @accept(side.name) { return side }
   }
@@ -71,12 +115,23 @@ pub fn Words.side(edit self) -> Side {
 }
 
 pub fn Words.length(edit self, wanted: Str, units: Units) -> Length {
+  claim if succeeds {
+    @has_advanced(old self, 1) and lengths.means((old self).unread()[0], units, result)
+  }
+
+  claim if fails Mistake(mistake) { mistake.line == old @line }
+
   word = @word(wanted)
   lengths.read(word, units) catch e { fail @mistake("expected {wanted}, but `{word}` {e.message}") }
 }
 
 pub fn Words.positive_length(edit self, wanted: Str, units: Units) -> Length {
   claim if succeeds { result > 0 }
+  claim if succeeds {
+    @has_advanced(old self, 1) and lengths.means((old self).unread()[0], units, result)
+  }
+
+  claim if fails Mistake(mistake) { mistake.line == old @line }
 
   length = @length(wanted, units)
   if length <= 0 { fail @mistake("{wanted} must be more than 0") }
