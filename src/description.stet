@@ -1,4 +1,5 @@
 // Parses the description language, which README.md documents. This checks each line by itself.
+import ./grammar
 import ./joints { Extent, Request }
 import ./lengths { Units }
 import ./mistakes { Mistake, reject_if_any }
@@ -60,6 +61,15 @@ fn Parser.read_statement(edit self, take words: Words) {
 
 // NAME at EAST NORTH UP size EAST NORTH UP end SIDE faces SIDE SIDE
 fn read_timber(edit words: Words, kind: Kind, units: Units) -> Timber {
+  claim if succeeds {
+    words.has_advanced(old words, 14)
+      and grammar.gives_timber((old words).unread()[..14], units, result)
+      and result.line == words.line
+      and result.kind() == kind
+  }
+
+  claim if fails Mistake(mistake) { mistake.line == old words.line }
+
   name = words.word("the {kind.name}'s name")
   body = read_body(edit words, units)
   timber = Timber { name, line: words.line, body, marks: read_marks(edit words) }
@@ -74,6 +84,13 @@ fn read_timber(edit words: Words, kind: Kind, units: Units) -> Timber {
 }
 
 fn read_body(edit words: Words, units: Units) -> Block {
+  claim if succeeds {
+    words.has_advanced(old words, 8)
+      and grammar.gives_body((old words).unread()[..8], units, result)
+  }
+
+  claim if fails Mistake(mistake) { mistake.line == old words.line }
+
   words.keyword("at")
   west = words.length("the distance east", units)
   south = words.length("the distance north", units)
@@ -90,6 +107,12 @@ fn read_body(edit words: Words, units: Units) -> Block {
 }
 
 fn read_marks(edit words: Words) -> Marks {
+  claim if succeeds {
+    words.has_advanced(old words, 5) and grammar.gives_marks((old words).unread()[..5], result)
+  }
+
+  claim if fails Mistake(mistake) { mistake.line == old words.line }
+
   words.keyword("end")
   end = words.side()
   words.keyword("faces")
@@ -112,6 +135,13 @@ fn read_marks(edit words: Words) -> Marks {
 
 // NAME tenon TIMBER into TIMBER length LENGTH EXTENT EXTENT [depth LENGTH]
 fn read_joint(edit words: Words, units: Units) -> Request {
+  claim words.line == old words.line
+  claim if succeeds and words.is_finished() {
+    grammar.gives_joint((old words).unread(), units, result) and result.line == words.line
+  }
+
+  claim if fails Mistake(mistake) { mistake.line == old words.line }
+
   name = words.word("the joint's name")
   words.keyword("tenon")
   tenoned = words.word("the name of the timber with the tenon")
@@ -136,6 +166,13 @@ fn read_joint(edit words: Words, units: Units) -> Request {
 
 // from SIDE LENGTH to LENGTH
 fn read_extent(edit words: Words, units: Units) -> Extent {
+  claim if succeeds {
+    words.has_advanced(old words, 5)
+      and grammar.gives_extent((old words).unread()[..5], units, result)
+  }
+
+  claim if fails Mistake(mistake) { mistake.line == old words.line }
+
   words.keyword("from")
   face = words.side()
   low = words.length("the distance to the tenon's near side", units)

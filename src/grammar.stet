@@ -1,0 +1,79 @@
+// What each statement of a description means, word by word, as README.md gives it. This is only for
+// claims. The parser in description.stet is proved against it, and shares no code with it.
+import ./joints { Extent, Request }
+import ./lengths { Units, means }
+import ./space { Block, Span }
+import ./timbers { Marks, Timber }
+
+pub spec fn states_units(words: [[u8]], units: Units) -> Bool {
+  words.size == 2 and words[0] == "units" and words[1] == units.word
+}
+
+pub spec fn states_timber(words: [[u8]], units: Units, timber: Timber) -> Bool {
+  words.size == 15
+    and words[0] == (if timber.marks.end is :top | :bottom { "post" } else { "beam" })
+    and gives_timber(words[1..], units, timber)
+}
+
+pub spec fn states_joint(words: [[u8]], units: Units, request: Request) -> Bool {
+  words.size > 0 and words[0] == "joint" and gives_joint(words[1..], units, request)
+}
+
+// NAME at EAST NORTH UP size EAST NORTH UP end SIDE faces SIDE SIDE
+pub spec fn gives_timber(words: [[u8]], units: Units, timber: Timber) -> Bool {
+  words.size == 14
+    and words[0] == timber.name
+    and gives_body(words[1..9], units, timber.body)
+    and gives_marks(words[9..], timber.marks)
+}
+
+pub spec fn gives_body(words: [[u8]], units: Units, body: Block) -> Bool {
+  words.size == 8
+    and words[0] == "at"
+    and words[4] == "size"
+    and gives_span(words[1], words[5], units, body.east)
+    and gives_span(words[2], words[6], units, body.north)
+    and gives_span(words[3], words[7], units, body.up)
+}
+
+spec fn gives_span(start: [u8], size: [u8], units: Units, span: Span) -> Bool {
+  means(start, units, span.low) and means(size, units, span.high - span.low)
+}
+
+pub spec fn gives_marks(words: [[u8]], marks: Marks) -> Bool {
+  words.size == 5
+    and words[0] == "end"
+    and words[1] == marks.end.name
+    and words[2] == "faces"
+    and words[3] == marks.face_a.name
+    and words[4] == marks.face_b.name
+}
+
+// NAME tenon TIMBER into TIMBER length LENGTH EXTENT EXTENT [depth LENGTH]
+pub spec fn gives_joint(words: [[u8]], units: Units, request: Request) -> Bool {
+  words.size >= 17
+    and words[0] == request.name
+    and words[1] == "tenon"
+    and words[2] == request.tenoned
+    and words[3] == "into"
+    and words[4] == request.mortised
+    and words[5] == "length"
+    and means(words[6], units, request.tenon_length)
+    and gives_extent(words[7..12], units, request.first)
+    and gives_extent(words[12..17], units, request.second)
+    and if words.size == 17 {
+      request.mortise_depth == request.tenon_length
+    } else {
+      words.size == 19 and words[17] == "depth" and means(words[18], units, request.mortise_depth)
+    }
+}
+
+// from SIDE NEAR to FAR
+pub spec fn gives_extent(words: [[u8]], units: Units, extent: Extent) -> Bool {
+  words.size == 5
+    and words[0] == "from"
+    and words[1] == extent.face.name
+    and means(words[2], units, extent.distances.low)
+    and words[3] == "to"
+    and means(words[4], units, extent.distances.high)
+}
