@@ -2,10 +2,10 @@
 import ./grammar
 import ./joints { Extent, Request }
 import ./lengths { Units }
-import ./mistakes { Mistake, reject_if_any }
+import ./mistakes { Mistake, Rejected, reject_if_any }
 import ./space { Block, Span }
 import ./timbers { Kind, Marks, Timber, are_square }
-import ./words { Words }
+import ./words { Words, words_of }
 
 pub data Description { units: Units, timbers: List<Timber>, joints: List<Request> }
 
@@ -18,8 +18,27 @@ type Parser {
 
 // Fails with Rejected, which has the first mistake of every line that has one.
 pub fn parse(lines: [List<u8>]) -> Description {
+  // Nothing in the file is skipped or misread, and nothing is made up.
+  claim if succeeds {
+    grammar.describe(lines, result.units, result.timbers, result.joints)
+  }
+
+  // Every line that makes no sense is reported by its number.
+  claim if fails Rejected(rejected) {
+    not rejected.mistakes.is_empty() and every index, line in lines {
+      grammar.is_statement(words_of(line))
+        or any mistake in rejected.mistakes { mistake.line == index + 1 }
+    }
+  }
+
   var parser = Parser {}, mistakes = List<Mistake>()
   for index, line in lines {
+    invariant if mistakes.is_empty() { parser.has_read(lines[..index]) }
+    invariant every at in 0..index {
+      grammar.is_statement(words_of(lines[at]))
+        or any mistake in mistakes { mistake.line == at + 1 }
+    }
+
     parser.read_statement(Words(index + 1, line)) catch mistake { mistakes.push(mistake) }
   }
 
@@ -32,7 +51,44 @@ pub fn parse(lines: [List<u8>]) -> Description {
   Description { units, timbers: take parser.timbers, joints: take parser.joints }
 }
 
+spec fn Parser.has_read(self, lines: [List<u8>]) -> Bool {
+  if @units is some(units) {
+    @has_begun and grammar.describe(lines, units, @timbers, @joints)
+  } else {
+    self == Parser {} and every line in lines { words_of(line).is_empty() }
+  }
+}
+
+// The parser is as it was `before`, with what one more line states.
+spec fn Parser.has_added(self, before: Parser, words: [[u8]], line: Int) -> Bool {
+  if words.is_empty() { return self == before }
+  if not before.has_begun {
+    return @units is some(units)
+      and grammar.states_units(words, units)
+      and self == Parser { ..before, units, has_begun: true }
+  }
+
+  units = before.units else :inches
+  if words[0] == "joint" {
+    request = @joints.last() else return false
+    request.line == line
+      and grammar.states_joint(words, units, request)
+      and @joints == before.joints + [request]
+      and self == Parser { ..before, joints: @joints }
+  } else {
+    timber = @timbers.last() else return false
+    timber.line == line
+      and grammar.states_timber(words, units, timber)
+      and @timbers == before.timbers + [timber]
+      and self == Parser { ..before, timbers: @timbers }
+  }
+}
+
 fn Parser.read_statement(edit self, take words: Words) {
+  claim if succeeds { @has_added(old self, (old words).unread(), old words.line) }
+  claim if succeeds { grammar.is_statement((old words).unread()) }
+  claim if fails Mistake(mistake) { mistake.line == old words.line }
+
   if words.is_finished() { return }
   if not replace(edit @has_begun, true) {
     if not words.accept("units") { fail words.expected("`units mm` or `units in` first") }

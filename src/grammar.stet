@@ -4,6 +4,40 @@ import ./joints { Extent, Request }
 import ./lengths { Units, means }
 import ./space { Block, Span }
 import ./timbers { Marks, Timber }
+import ./words { words_of }
+
+// The timbers and joints are just those that the lines state, in the units that they give.
+pub spec fn describe(
+  lines: [List<u8>],
+  units: Units,
+  timbers: [Timber],
+  joints: [Request],
+) -> Bool {
+  (any line in lines { states_units(words_of(line), units) })
+    and (every timber in timbers {
+      1 <= timber.line <= lines.size
+        and states_timber(words_of(lines[timber.line - 1]), units, timber)
+    })
+    and (every request in joints {
+      1 <= request.line <= lines.size
+        and states_joint(words_of(lines[request.line - 1]), units, request)
+    })
+    and every index, line in lines {
+      words_of(line).is_empty()
+        or states_units(words_of(line), units)
+        or (any timber in timbers { timber.line == index + 1 })
+        or any request in joints { request.line == index + 1 }
+    }
+}
+
+// The words are a blank line, or a statement that makes sense by itself.
+pub spec fn is_statement(words: [[u8]]) -> Bool {
+  words.is_empty() or any units: Units {
+    states_units(words, units)
+      or (any timber: Timber { states_timber(words, units, timber) })
+      or any request: Request { states_joint(words, units, request) }
+  }
+}
 
 pub spec fn states_units(words: [[u8]], units: Units) -> Bool {
   words.size == 2 and words[0] == "units" and words[1] == units.word
