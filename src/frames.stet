@@ -59,6 +59,31 @@ spec fn is_made_for(joint: Joint, request: Request, timbers: [Timber]) -> Bool {
   joints.follows(joint, request) and timbers.has(joint.tenoned) and timbers.has(joint.mortised)
 }
 
+// The line repeats a name, or has a timber that overlaps an earlier one, or a joint that can't be
+// made.
+pub spec fn is_at_fault(line: Int, description: Description) -> Bool {
+  Description { timbers, joints: requests, .. } = description
+  repeats_name(line, timbers.map(timber => (timber.name, timber.line)))
+    or repeats_name(line, requests.map(request => (request.name, request.line)))
+    or overlaps_earlier(line, timbers)
+    or any request in requests {
+      request.line == line and every joint: Joint { not is_made_for(joint, request, timbers) }
+    }
+}
+
+spec fn repeats_name(line: Int, named: [(Text, Int)]) -> Bool {
+  any later in 0..named.size {
+    named[later].1 == line and any earlier in 0..later { named[earlier].0 == named[later].0 }
+  }
+}
+
+spec fn overlaps_earlier(line: Int, timbers: [Timber]) -> Bool {
+  any later in 0..timbers.size {
+    timbers[later].line == line
+      and any earlier in 0..later { share_volume(timbers[earlier].body, timbers[later].body) }
+  }
+}
+
 // Fails with Rejected. Each round of checks has to pass before the next begins, so that one slip
 // isn't reported again as everything that follows from it.
 pub fn assemble(description: Description) -> Frame {
@@ -83,6 +108,13 @@ pub fn assemble(description: Description) -> Frame {
     }
   }
 
+  // A rejection gives a reason. If the joints don't fit, it blames only lines that are at fault.
+  claim if fails Rejected(rejected) {
+    not rejected.mistakes.is_empty()
+      and ((every mistake in rejected.mistakes { is_at_fault(mistake.line, description) })
+        or any fitted: List<Joint> { fits_together(description, fitted) })
+  }
+
   Description { units, timbers, joints: requests } = description
   reject_if_any(
     repeated_names("timber", timbers.map(timber => (timber.name, timber.line)))
@@ -104,6 +136,11 @@ fn fit_joints(description: Description) -> List<Joint> {
     if fits_together(description, wanted) { succeeds and result == wanted }
   }
 
+  claim if fails Rejected(rejected) {
+    not rejected.mistakes.is_empty()
+      and every mistake in rejected.mistakes { is_at_fault(mistake.line, description) }
+  }
+
   Description { units, timbers, joints: requests } = description
   var mistakes = overlapping_timbers(timbers), fitted = List<Joint>()
   for done, request in requests {
@@ -117,6 +154,8 @@ fn fit_joints(description: Description) -> List<Joint> {
       if fits_together(description, wanted) { mistakes.is_empty() and fitted == wanted[..done] }
     }
 
+    invariant every mistake in mistakes { is_at_fault(mistake.line, description) }
+
     fitted.push(fit_joint(request, timbers, units)) catch mistake { mistakes.push(mistake) }
   }
 
@@ -127,6 +166,7 @@ fn fit_joints(description: Description) -> List<Joint> {
 // `named` has each name with its line.
 fn repeated_names(noun: Str, named: [(Text, Int)]) -> List<Mistake> {
   claim result.is_empty() == are_distinct(named.map(((name, _)) => name))
+  claim every mistake in result { repeats_name(mistake.line, named) }
 
   var first_lines = Map<Text, Int>(), mistakes = List<Mistake>()
   for done, (name, line) in named {
@@ -154,6 +194,7 @@ fn repeated_names(noun: Str, named: [(Text, Int)]) -> List<Mistake> {
 // Reports each timber that runs into an earlier one.
 fn overlapping_timbers(timbers: [Timber]) -> List<Mistake> {
   claim result.is_empty() == are_apart(timbers)
+  claim every mistake in result { overlaps_earlier(mistake.line, timbers) }
 
   var mistakes = List<Mistake>()
   for index, timber in timbers {
@@ -177,6 +218,8 @@ fn fit_joint(request: Request, timbers: [Timber], units: Units) -> Joint {
   claim every joint: Joint {
     if is_made_for(joint, request, timbers) { succeeds and result == joint }
   }
+
+  claim if fails Mistake(mistake) { mistake.line == request.line }
 
   if request.tenoned == request.mortised {
     fail request.mistake("a timber can't be joined to itself")
