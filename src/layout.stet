@@ -1,24 +1,37 @@
 // Lays out cutting sheets as text.
+part printing
+
 import unicode
-import ./lengths { Units }
-import ./sheets { Cut, Sheet }
-import ./space { Side, Span, opposite }
+import ./lengths { Units, spells }
+import ./sheets { Cut, Position, Sheet }
+import ./space { Block, Side, Span, level, opposite }
 import ./timbers { Marks }
 
-const rule_width = 72
+const rule: Text = "=".repeat(72)
 
 pub fn write_sheets(sheets: [Sheet], units: Units) -> Text {
+  claim is_printout_of(result, sheets, units)
+
   var pages = List<Text>()
   for index, sheet in sheets {
-    title = "{sheet.timber.title()} (sheet {index + 1} of {sheets.size}, in {units.title})"
-    rule = "=".repeat(rule_width)
-    pages.push("{rule}\n{title}\n{rule}\n{write_stock(sheet, units)}\n{write_cuts(sheet, units)}")
+    invariant are_pages_of(pages, sheets, index, units)
+
+    pages.push(write_sheet(sheet, index + 1, sheets.size, units))
   }
 
   pages.join("\n")
 }
 
+fn write_sheet(sheet: Sheet, number: Int, count: Int, units: Units) -> Text {
+  claim is_page_of(result, sheet, number, count, units)
+
+  title = "{sheet.timber.title()} (sheet {number} of {count}, in {units.title})"
+  "{rule}\n{title}\n{rule}\n{write_stock(sheet, units)}\n{write_cuts(sheet, units)}"
+}
+
 fn write_stock(sheet: Sheet, units: Units) -> Text {
+  claim has_stock(result, sheet)
+
   Marks { end, face_a, face_b } = sheet.timber.marks
   overall = units.write(sheet.stock.span(end.axis).size())
   body = units.write(sheet.timber.body.span(end.axis).size())
@@ -40,6 +53,8 @@ fn write_stock(sheet: Sheet, units: Units) -> Text {
 
 // Lists the cuts in the order that a tape reaches them.
 fn write_cuts(sheet: Sheet, units: Units) -> Text {
+  claim has_cuts(result, sheet)
+
   tenons = sheet.tenons.map(cut => (cut.position.from_end.low, write_tenon(sheet, cut, units)))
   mortises =
     sheet.mortises.map(cut => (cut.position.from_end.low, write_mortise(sheet, cut, units)))
@@ -48,6 +63,8 @@ fn write_cuts(sheet: Sheet, units: Units) -> Text {
 }
 
 fn write_tenon(sheet: Sheet, cut: Cut, units: Units) -> Text {
+  claim has_tenon(result, sheet.timber.marks, cut)
+
   marks = sheet.timber.marks
   along = cut.position.from_end
   shoulder = units.write(if cut.side == marks.end { along.high } else { along.low })
@@ -56,6 +73,8 @@ fn write_tenon(sheet: Sheet, cut: Cut, units: Units) -> Text {
 }
 
 fn write_mortise(sheet: Sheet, cut: Cut, units: Units) -> Text {
+  claim has_mortise(result, sheet.timber.marks, cut)
+
   marks = sheet.timber.marks
   size_words: List<Text> = if cut.side.axis == marks.face_a.axis {
     ["long", "deep", "wide"]
@@ -93,12 +112,16 @@ fn sides_reached(sheet: Sheet, cut: Cut) -> List<Side> {
 
 // `size_words` has what to call the cut's size in each row.
 fn write_position(cut: Cut, size_words: [Text], units: Units) -> Text {
-  rows = [
+  claim is_table_of(result, cut.position)
+
+  line_up([
     row("marked end", cut.position.from_end, size_words[0], units),
     row("face A", cut.position.from_a, size_words[1], units),
     row("face B", cut.position.from_b, size_words[2], units),
-  ]
+  ])
+}
 
+fn line_up(rows: [List<Text>]) -> Text {
   unicode.format_table(rows, [:left, :right, :left, :right, :right, :left])
 }
 
@@ -115,6 +138,13 @@ fn row(reference: Str, span: Span, size_word: Str, units: Units) -> List<Text> {
 
 // Names a side as the carpenter sees it, on the sawhorses and not in the building.
 fn side_name(marks: Marks, side: Side) -> Str {
+  claim (result == "the marked end") == (side == marks.end)
+  claim (result == "the far end") == (side == opposite(marks.end))
+  claim (result == "face A") == (side == marks.face_a)
+  claim (result == "the face opposite A") == (side == opposite(marks.face_a))
+  claim (result == "face B") == (side == marks.face_b)
+  claim (result == "the face opposite B") == (side == opposite(marks.face_b))
+
   if side.axis == marks.end.axis {
     if side == marks.end { "the marked end" } else { "the far end" }
   } else if side.axis == marks.face_a.axis {

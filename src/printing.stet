@@ -1,0 +1,108 @@
+// What a printed sheet has to say. This is only for claims.
+part of layout
+
+// The text is one page for each sheet, in order, and nothing else.
+pub spec fn is_printout_of(text: [u8], sheets: [Sheet], units: Units) -> Bool {
+  any pages: List<Text> {
+    are_pages_of(pages, sheets, sheets.size, units) and text == pages.join("\n")
+  }
+}
+
+// These are the pages of the first `count` sheets.
+spec fn are_pages_of(pages: [Text], sheets: [Sheet], count: Int, units: Units) -> Bool {
+  pages.size == count and count <= sheets.size and every index, page in pages {
+    is_page_of(page, sheets[index], index + 1, sheets.size, units)
+  }
+}
+
+spec fn is_page_of(page: [u8], sheet: Sheet, number: Int, count: Int, units: Units) -> Bool {
+  title =
+    "{sheet.timber.kind().name} {sheet.timber.name} (sheet {number} of {count}, in {units.title})"
+  any stock: Text {
+    any cuts: Text {
+      has_stock(stock, sheet)
+        and has_cuts(cuts, sheet)
+        and page == "{rule}\n{title}\n{rule}\n{stock}\n{cuts}"
+    }
+  }
+}
+
+spec fn has_stock(text: [u8], sheet: Sheet) -> Bool {
+  Marks { end, face_a, face_b } = sheet.timber.marks
+  has_length(text, "Length      ", thickness(sheet.stock, end), " overall")
+    and text.contains("Marked end  {end.name}\n")
+    and has_length(text, "Face A      {face_a.name}, ", thickness(sheet.stock, face_b), " wide\n")
+    and has_length(text, "Face B      {face_b.name}, ", thickness(sheet.stock, face_a), " wide\n")
+    and text.contains("face B is on the {sheet.timber.marks.hand_of_face_b().name}.\n")
+}
+
+spec fn has_length(text: [u8], before: [u8], ticks: Int, after: [u8]) -> Bool {
+  any length: Text {
+    spells(length, ticks) and text.contains(before + length.bytes + after)
+  }
+}
+
+// How far it is from one side of a block to the opposite one.
+spec fn thickness(block: Block, side: Side) -> Int {
+  (level(block, side) - level(block, opposite(side))).abs()
+}
+
+// There's one entry for each tenon and mortise, and no more.
+spec fn has_cuts(text: [u8], sheet: Sheet) -> Bool {
+  count = sheet.tenons.size + sheet.mortises.size
+  if count == 0 { return text == "No joints.\n" }
+  any entries: List<Text> {
+    entries.size == count
+      and text == entries.join("\n")
+      and (every cut in sheet.tenons {
+        any entry in entries { has_tenon(entry, sheet.timber.marks, cut) }
+      })
+      and every cut in sheet.mortises {
+        any entry in entries { has_mortise(entry, sheet.timber.marks, cut) }
+      }
+  }
+}
+
+spec fn has_tenon(text: [u8], marks: Marks, cut: Cut) -> Bool {
+  has_entry(
+    text,
+    "{cut.joint}: tenon on {side_name(marks, cut.side)}, into {cut.mate}\n",
+    cut.position,
+  )
+}
+
+spec fn has_mortise(text: [u8], marks: Marks, cut: Cut) -> Bool {
+  has_entry(
+    text,
+    "{cut.joint}: mortise in {side_name(marks, cut.side)}, for the tenon of {cut.mate}\n",
+    cut.position,
+  )
+}
+
+spec fn has_entry(text: [u8], heading: [u8], position: Position) -> Bool {
+  any table: Text {
+    is_table_of(table, position) and text.starts_with(heading + table.bytes)
+  }
+}
+
+// The proof stops at `line_up`, since the library that it calls has no claims.
+spec fn is_table_of(table: [u8], position: Position) -> Bool {
+  any rows: List<List<Text>> {
+    rows.size == 3
+      and is_row_of(rows[0], "  from marked end", position.from_end)
+      and is_row_of(rows[1], "  from face A", position.from_a)
+      and is_row_of(rows[2], "  from face B", position.from_b)
+      and line_up(rows) returns _
+      and line_up(rows) == table
+  }
+}
+
+spec fn is_row_of(cells: [Text], label: [u8], span: Span) -> Bool {
+  cells.size == 6
+    and cells[0] == label
+    and spells(cells[1], span.low)
+    and cells[2] == "to"
+    and spells(cells[3], span.high)
+    and cells[4].starts_with("  ")
+    and spells(cells[4].bytes[2..], span.high - span.low)
+}
