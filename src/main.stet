@@ -4,11 +4,14 @@
 import cli
 import io
 import printf
-import ./description
+import ./collisions
+import ./description { Description }
 import ./frames
+import ./grammar
+import ./joints { Joint }
 import ./layout
 import ./mistakes { Rejected }
-import ./sheets
+import ./sheets { Sheet }
 
 // Prints a cutting sheet for each timber in a frame.
 //
@@ -32,23 +35,66 @@ fn read_lines(file: cli.FileOrDash) -> List<List<u8>> {
   lines
 }
 
+// The lines describe a sound frame, and the text is that frame's sheets.
+spec fn is_schedule_for(text: [u8], lines: [List<u8>]) -> Bool {
+  any parsed: Description {
+    grammar.describe(lines, parsed.units, parsed.timbers, parsed.joints)
+      and any fitted: List<Joint> {
+        frames.fits_together(parsed, fitted)
+          and collisions.are_clear(fitted)
+          and any drawn: List<Sheet> {
+            sheets.are_sheets_for(drawn, parsed.timbers, fitted)
+              and layout.is_printout_of(text, drawn, parsed.units)
+          }
+      }
+  }
+}
+
 fn convert(lines: [List<u8>]) -> Text {
-  claim if succeeds { frames.assemble returned _ }
+  claim if succeeds { is_schedule_for(result, lines) }
+
+  // It's refused only for the mistakes that were found in it.
+  claim if description.parse(lines) fails Rejected(found) {
+    fails Rejected(rejected) and rejected == found
+  }
+
+  claim if description.parse(lines) returns parsed {
+    if frames.assemble(parsed) fails Rejected(found) {
+      fails Rejected(rejected) and rejected == found
+    } else {
+      succeeds
+    }
+  }
 
   frame = frames.assemble(description.parse(lines))
   layout.write_sheets(sheets.for_frame(frame), frame.units)
 }
 
 fn report_rejection(file: cli.FileOrDash, rejected: Rejected) {
+  claim every mistake in rejected.mistakes {
+    any io.print_error(text) returned _ { text.ends_with(":{mistake.line}: {mistake.message}") }
+  }
+
+  claim io.print_error.calls.size == rejected.mistakes.size
+
   name = if file.path() is none { "<stdin>" } else { printf.replace_control_chars(file.text()) }
   for mistake in rejected.mistakes { io.print_error("{name}:{mistake.line}: {mistake.message}") }
 }
 
 fn run(file: cli.FileOrDash) -> u8 {
   // The sheets are written in one piece, and only once the whole frame has passed.
-  claim before io.write_stdout(_) { convert returned _ }
+  claim before io.write_stdout(text) {
+    any read_lines(from) returned lines { from == file and is_schedule_for(text, lines) }
+  }
+
   claim io.write_stdout.calls.size <= 1
   claim never uses Stdout except [io.write_stdout]
+
+  // Neither the sheets nor a rejection is kept back, and the exit code says which it was.
+  claim after convert(_) returned text { io.write_stdout(text) called }
+  claim after convert(_) failed Rejected(rejected) { report_rejection(file, rejected) called }
+  claim (result == 0) == (io.write_stdout returned _)
+  claim (result == 1) == (convert failed _)
 
   lines = read_lines(file) catch e { return io.report(2, "joinery: {e}") }
   text = convert(lines) catch rejected {

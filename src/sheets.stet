@@ -69,13 +69,17 @@ pub spec fn is_stock_of(stock: Block, timber: Timber, joints: [Joint]) -> Bool {
     }
 }
 
-pub fn for_frame(frame: Frame) -> List<Sheet> {
-  claim result.size == frame.timbers.size
-  claim every index, sheet in result {
-    sheet.timber == frame.timbers[index] and is_complete(sheet, frame.joints)
+// There's one complete sheet for each timber, in order.
+pub spec fn are_sheets_for(sheets: [Sheet], timbers: [Timber], joints: [Joint]) -> Bool {
+  sheets.size == timbers.size and every index, sheet in sheets {
+    sheet.timber == timbers[index]
+      and is_complete(sheet, joints)
+      and is_stock_of(sheet.stock, sheet.timber, joints)
   }
+}
 
-  claim every sheet in result { is_stock_of(sheet.stock, sheet.timber, frame.joints) }
+pub fn for_frame(frame: Frame) -> List<Sheet> {
+  claim are_sheets_for(result, frame.timbers, frame.joints)
 
   frame.timbers.map(timber => for_timber(timber, frame.joints))
 }
