@@ -1,4 +1,6 @@
 // Restates a frame's joints in each timber's own measurements.
+part lining_up
+
 import ./frames { Frame }
 import ./joints { Joint }
 import ./space { Block, Point, Side, Span, depth_below, is_in, level, opposite }
@@ -134,17 +136,5 @@ fn position_of(part: Block, stock: Block, marks: Marks) -> Position {
     from_end: stock.measure(part, marks.end),
     from_a: stock.measure(part, marks.face_a),
     from_b: stock.measure(part, marks.face_b),
-  }
-}
-
-// Whatever one sheet leaves standing as a tenon, the other chops out as a mortise. Nothing is
-// assumed about either timber's marks.
-pub proof fn halves_line_up(joint: Joint, first: Sheet, tenon: Cut, second: Sheet, mortise: Cut) {
-  require shows_tenon(first.stock, tenon, joint), shows_mortise(second.stock, mortise, joint)
-
-  claim every point: Point {
-    if lays_out(first.stock, joint.tenoned.marks, tenon.position, point) {
-      lays_out(second.stock, joint.mortised.marks, mortise.position, point)
-    }
   }
 }
