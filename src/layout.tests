@@ -77,3 +77,15 @@ test "cuts are listed in order from the marked end" {
 test "a timber with no joints still has a sheet" {
   expect sheets_of(corner.lines()[..2].join("\n")).ends_with("left.\n\nNo joints.\n")
 }
+
+test "a mortise is open at a shoulder, though the stock goes on to a tenon's tip" {
+  text = sheets_of(
+    corner.replace("top 1", "top 0") + "\n" + """
+      beam T at -20 0 9' size 40 7 8 end west faces top south
+      joint K tenon P into T length 3 from south 4 to 6 from west 0 to 8
+      """
+  )
+
+  expect text.contains("Length      111 overall, 108 without tenons\n")
+  expect text.contains("deep\n  It is open at the far end.\n\nK: tenon on the far end, into T\n")
+}

@@ -191,6 +191,66 @@ fn follow(sheet: Str, stock: Solid, joint: Str) -> Solid {
   cut
 }
 
+fn Solid.level(self, side: Int) -> Int {
+  if side % 2 == 0 { @low[side / 2] } else { @high[side / 2] }
+}
+
+// Returns what the sheet should call a side of its timber.
+fn name_on(sheet: Str, side: Int) -> Str {
+  for (label, near, far) in [
+    ("Marked end", "the marked end", "the far end"),
+    ("Face A", "face A", "the face opposite A"),
+    ("Face B", "face B", "the face opposite B"),
+  ] {
+    if side == side_after(sheet, label) { return near }
+    if side == side_after(sheet, label) ^ 1 { return far }
+  }
+
+  panic("the marks leave out a side")
+}
+
+fn entry_lines(sheet: Str, joint: Str) -> List<Text> {
+  entry = sheet.cut_text("\n{joint}: ").1 else panic("the sheet has no `{joint}`")
+  entry.cut_text("\n\n").0.lines().map(line => "{line}")
+}
+
+// Checks the words around a mortise's numbers. It's chopped from the hub's side `mouth`.
+fn check_mortise_words(sheet: Str, joint: Str, mate: Str, mortise: Solid, mouth: Int) {
+  lines = entry_lines(sheet, joint)
+  expect lines[0] == "mortise in {name_on(sheet, mouth)}, for the tenon of {mate}"
+  expect lines[1].ends_with(" long")
+  for (row, label) in [(2, "Face A"), (3, "Face B")] {
+    expect lines[row].ends_with(
+      if side_after(sheet, label) / 2 == mouth / 2 { " deep" } else { " wide" }
+    )
+  }
+
+  var remarks = List<Text>()
+  for side in 0..6 {
+    if side == mouth or mortise.level(side) != hub.level(side) { continue }
+    how = if side == mouth ^ 1 { "goes through to" } else { "is open at" }
+    remarks.push("  It {how} {name_on(sheet, side)}.")
+  }
+
+  expect lines[4..].sorted() == remarks.sorted()
+}
+
+// Checks the words around a tenon's numbers. It's on the side `end` of the arm's body.
+fn check_tenon_words(sheet: Str, joint: Str, body: Solid, stock: Solid, end: Int) {
+  lines = entry_lines(sheet, joint)
+  marked = side_after(sheet, "Marked end")
+  expect lines.size == 4 and lines[0] == "tenon on {name_on(sheet, end)}, into hub"
+  expect lines[1].ends_with(" long, shoulder at {(body.level(end) - stock.level(marked)).abs()}")
+  expect sheet.contains(" overall, {body.high[end / 2] - body.low[end / 2]} without tenons\n")
+}
+
+fn is_in_tape_order(sheet: Str) -> Bool {
+  sheet.split_text("from marked end")
+    .list()[1..]
+    .map(rest => number(rest.words().list()[0]))
+    .is_sorted()
+}
+
 fn Plan.collisions(self) -> List<Text> {
   mortises = @tenons.map(tenon => @mortise(tenon).points())
   var found = List<Text>()
@@ -215,7 +275,7 @@ fn check_plan(plan: Plan) {
   expect plan.collisions() == []
   text = layout.write_sheets(sheets.for_frame(frame), frame.units)
   pages = text.split_text("(sheet ").list()[1..]
-  expect pages.size == 5
+  expect pages.size == 5 and pages.all(page => is_in_tape_order(page))
   expect text.count(": tenon on") == plan.tenons.size
     and text.count(": mortise in") == plan.tenons.size
   for index, tenon in plan.tenons {
@@ -224,6 +284,16 @@ fn check_plan(plan: Plan) {
     expect follow(pages[0], hub, "J{index}") == plan.mortise(tenon)
     expect follow(pages[1 + tenon.arm], plan.arm(tenon.arm, longest), "J{index}")
       == plan.pocket(tenon, tenon.length)
+
+    mouth = plan.side_of(tenon.arm)
+    check_mortise_words(pages[0], "J{index}", "arm{tenon.arm}", plan.mortise(tenon), mouth)
+    check_tenon_words(
+      pages[1 + tenon.arm],
+      "J{index}",
+      plan.arm(tenon.arm),
+      plan.arm(tenon.arm, longest),
+      mouth ^ 1,
+    )
   }
 }
 
@@ -242,6 +312,18 @@ test "a joint lines up for every way to turn and mark its two timbers" {
             tenons: [tenon],
           })
         }
+      }
+    }
+  }
+}
+
+// The hub is narrowest from west to east, so that's where these mortises break out of it.
+test "a mortise that breaks out says where, however its timber is turned and marked" {
+  for hub_axis in 0..3 {
+    for arm in 0..4 {
+      for hub_marking in 0..16 {
+        tenon = Tenon { arm, offsets: [5, 0, 2], extras: [2, 2, 0], length: 7, described_from: 0 }
+        check_plan(Plan { hub_axis, hub_marking, arm_markings: [0; 4], tenons: [tenon] })
       }
     }
   }
