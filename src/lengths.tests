@@ -55,3 +55,39 @@ test "every part of a unit reads back as it was written" {
 test "any length reads back as it was written" (length: Length, units: Units) {
   expect read(units.write(length.abs()), units) == length.abs()
 }
+
+// The claims say that a length which is accepted is right. These say which ones are accepted.
+test "a fraction is accepted just when it's a whole number of ticks" {
+  for below in 1..=200 {
+    for above in 0..below {
+      if above * 8000 % below == 0 {
+        expect read("{above}/{below}", :millimeters) == above * 8000 / below
+        expect read("-2'3-{above}/{below}\"", :inches) == -27 * 8000 - above * 8000 / below
+      } else {
+        expect read("{above}/{below}", :millimeters) fails :too_fine
+        expect read("-2'3-{above}/{below}\"", :inches) fails :too_fine
+      }
+    }
+  }
+}
+
+test "so is a decimal" {
+  for millionths in 0..1_000_000 by 25 {
+    word = "7.{millionths.zero_pad(6)}"
+    if millionths % 125 == 0 {
+      expect read(word, :millimeters) == 7 * 8000 + millionths / 125
+    } else {
+      expect read(word, :millimeters) fails :too_fine
+    }
+  }
+}
+
+test "64ths of an inch are written in lowest terms, and all else as the shortest decimal" {
+  for ticks in 1..8000 {
+    decimal = "5.{(ticks * 125).zero_pad(6)}".without_trailing_zeros()
+    expect Units.millimeters.write(5 * 8000 + ticks) == decimal
+    below = [2, 4, 8, 16, 32, 64].first_where(parts => ticks * parts % 8000 == 0)
+    expect Units.inches.write(5 * 8000 + ticks)
+      == if below is some(parts) { "5-{ticks * parts / 8000}/{parts}" } else { decimal }
+  }
+}
