@@ -39,7 +39,12 @@ pub fn parse(lines: [List<u8>]) -> Description {
         or any mistake in mistakes { mistake.line == at + 1 }
     }
 
-    parser.read_statement(Words(index + 1, line)) catch mistake { mistakes.push(mistake) }
+    parser.read_statement(Words(index + 1, line)) catch mistake {
+      mistakes.push(mistake)
+
+      // A statement that can't be read may have been the units, so the next needn't give them.
+      if not line.cut('#').0.trim().is_empty() { parser.has_begun = true }
+    }
   }
 
   if mistakes.is_empty() and parser.timbers.is_empty() {

@@ -77,6 +77,12 @@ test "what isn't plain text is refused" {
   expect mistakes_of(() => { _ = parse([[0xff]]) }) == ["1: the line isn't UTF-8 text"]
 }
 
+test "a first line that can't be read doesn't put the blame on the next one" {
+  expect mistakes_in("units mm\u{1b}\n{post}") == ["1: the line has a control character in it"]
+  expect mistakes_in(" # A\rshed\nunits mm\n{post}")
+    == ["1: lines must end with LF or CR LF, and not CR alone"]
+}
+
 test "a joint is read" {
   request = Request {
     name: "J",
