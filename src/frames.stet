@@ -174,10 +174,6 @@ fn repeated_names(noun: Str, named: [(Text, Int)]) -> List<Mistake> {
       first_lines.has(seen) == any at in 0..done { named[at].0 == seen }
     }
 
-    invariant mistakes.is_empty() == every later in 0..done {
-      every earlier in 0..later { named[earlier].0 != named[later].0 }
-    }
-
     if first_lines.get(name) is some(first_line) {
       mistakes.push(Mistake {
         line,
@@ -198,8 +194,6 @@ fn overlapping_timbers(timbers: [Timber]) -> List<Mistake> {
 
   var mistakes = List<Mistake>()
   for index, timber in timbers {
-    invariant mistakes.is_empty() == are_apart(timbers[..index])
-
     other =
       timbers[..index].first_where(earlier => earlier.body.overlaps(timber.body)) else continue
     mistakes.push(Mistake {

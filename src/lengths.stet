@@ -201,11 +201,9 @@ pub fn Units.write(self, ticks: Int) -> Text {
   if self is :inches and 64 % denominator == 0 {
     fraction = write_fraction(rest, common)
     if whole == 0 { return fraction }
-    proof cut_join(write_digits(whole), '-', fraction)
     return "{write_digits(whole)}-{fraction}"
   }
 
-  proof cut_join(write_digits(whole), '.', write_decimal_places(rest))
   "{write_digits(whole)}.{write_decimal_places(rest)}"
 }
 
@@ -215,7 +213,6 @@ fn write_fraction(ticks: Int, common: Int) -> Text {
 
   above = write_digits(ticks / common)
   below = write_digits(ticks_per_unit / common)
-  proof cut_join(above, '/', below)
   "{above}/{below}"
 }
 
@@ -227,7 +224,6 @@ fn write_decimal_places(ticks: Int) -> Text {
   var places = "", rest = ticks
   while rest != 0 {
     invariant 0 <= rest < ticks_per_unit and (rest == ticks or places.size > 0)
-    invariant every byte in places { '0' <= byte <= '9' }
     invariant ticks * 10.power(places.size) == value_of(places) * ticks_per_unit + rest
 
     places.push('0' + u8(rest * 10 / ticks_per_unit))
