@@ -91,6 +91,8 @@ fn run(file: cli.FileOrDash) -> u8 {
   claim never uses Stdout except [io.write_stdout]
 
   // Neither the sheets nor a rejection is kept back, and the exit code says which it was.
+  claim read_lines(file) called
+  claim after read_lines(_) returned lines { convert(lines) called }
   claim after convert(_) returned text { io.write_stdout(text) called }
   claim after convert(_) failed Rejected(rejected) { report_rejection(file, rejected) called }
   claim (result == 0) == (io.write_stdout returned _)
