@@ -14,18 +14,21 @@
 1. If I cut both halves of a joint as their sheets say, they line up, however either timber is
    turned and whichever end and faces I marked.
 2. Every timber has a sheet, and every joint is on two of them: once as a tenon, and once as a
-   mortise. A timber is long enough for everything on its sheet.
+   mortise. A sheet's stock has my timber's cross-section, and is just long enough for its tenons.
 3. I never get sheets for a frame in which two mortises run into each other, and I'm told both
    joints' names. Mortises with wood between them aren't called a collision.
 4. A mistake in my file is reported with its line, and then I get no sheets at all.
 5. No measurement is ever rounded.
 6. A sheet can't be followed correctly and give me the mirror image of the timber.
+7. A frame with nothing wrong in it gets its sheets.
 
 ## Other rules that a user would notice
 - Names are case-sensitive. No two timbers may share one, and nor may two joints, but a joint may
   have a timber's name.
 - Mistakes are found in four rounds: each line by itself, repeated names, how timbers and joints
   fit, and collisions. Only the first round that finds any is reported, in the order of the lines.
+- A first statement that's wrong or can't be read is taken to be the units line, so the next one
+  isn't blamed for the missing units.
 - A collision is reported on the later joint's line, once for each pair. A timber that overlaps
   several earlier ones is reported with the first of them.
 - Mortises that touch only along an edge or at a corner collide too.

@@ -83,26 +83,56 @@ from its tip (the longest one's, if there are several).
 
 ## What's proved, and what's tested
 
-Proved, for every frame that's accepted:
-- Each tenon is the size and in the place that its parsed line asks for. Its mortise has the same
-  cross-section, is at least as deep, and lies within its timber.
-- Each timber has a sheet, with all of its tenons and mortises and no others. Its stock is big
-  enough for its tenons.
-- The measurements worked out for a joint's two halves line up: every point of the tenon, measured
-  on its timber, is in the mortise as measured on the other, however they're turned and marked.
-- No two mortises in a timber overlap or touch. The search finds every pair that does, and no other.
-- The hand that's worked out for face B is the true one.
-- Sheets are written at most once, and only after the whole frame has been accepted.
+`stet prove --list-claims` lists the claims. `is_schedule_for`, in src/main.stet, ties them together
+from the lines of the file to the text that's printed.
+
+Proved, when sheets are printed:
+- **The file is read as it's written.** Every line is blank, a comment, the units, or one of the
+  frame's timbers or joints, with the names, sides and lengths that its words give. Nothing is
+  added.
+- **Nothing is rounded.** A length that's accepted is read exactly, in any notation, and one that's
+  written is spelled exactly.
+- **Each joint is the one that was asked for.** Its mortise has its tenon's cross-section, is at
+  least as deep, lies within its timber and doesn't cut right across it.
+- **The frame is sound.** No two timbers or two joints share a name, no timbers overlap, no two
+  mortises in a timber overlap or touch, and no mortise cuts under a tenon.
+- **Each timber has one sheet,** with all of its tenons and mortises and no others. Its stock has
+  the timber's own faces, and ends at the tip of the longest tenon on each end, or else where the
+  timber does.
+- **A joint's halves line up.** Every point of a tenon, measured on its sheet's stock, is in the
+  mortise of the same name as measured on the other's, however the timbers are turned and marked.
+- **The text is those sheets,** one page each. A page has its stock's length, widths and marks, the
+  true hand of face B, and one entry for each cut. An entry names its joint, its side and its mate,
+  and its table is made from the cut's three pairs of distances.
+- They're written once, in one piece, and the exit code is 0 just when that succeeded.
+
+Proved, about rejections:
+- Every line that isn't a statement, in either mm or inches, is reported by its number.
+- Once the lines have been parsed, **every sound frame is accepted.**
+- If names are repeated, timbers overlap or a joint can't be made, at least one line is blamed, and
+  only lines that have such a fault.
+- Otherwise **every pair of mortises that collide is reported, with both joints' names,** and no
+  collision or undercut is reported that isn't there. So a collision is named only after the file's
+  other mistakes are mended.
+- Every mistake is printed with its line, the exit code is 1, and there are no sheets.
 
 Only tested:
-- Reading the description, reading and writing lengths exactly, and the wording and line numbers of
-  mistakes, including the names in a collision's message.
-- That sound frames are accepted, and that the stock is no longer than it needs to be.
-- Refusing repeated names, overlapping timbers, and mortises that cut across a timber or under a
-  tenon.
-- Turning the measurements into text. A separate model follows the printed sheets as a carpenter
-  would, for all 3,072 ways to turn and mark two joined timbers, and for random crowded joints.
+- That a well-written line or length is accepted. The proofs would let the parser refuse too much.
+- That a line is reported if it has a stray character, uses feet in a file of mm, or gives the units
+  out of turn.
+- Reading the command line, opening the file and splitting it into lines.
+- Lining up an entry's table in columns, which a library does.
+- The rest of a sheet: the length without tenons, a tenon's shoulder, the words "long", "wide" and
+  "deep", where a mortise breaks out, the order of the sheets and the cuts, and when inches are
+  written as fractions.
+- That every undercut, repeated name, overlap and impossible joint is listed when there are several,
+  and the wording and amounts in messages.
 
-Overflow and indexes are checked at run time. The program doesn't judge a frame's strength, or
-whether there's an order in which it can be raised. The time that it takes grows with the square of
-the frame's size, and is about a second for 10,000 timbers and 10,000 joints.
+A separate model follows the printed sheets as a carpenter would, and checks their numbers and
+words, for all 3,072 ways to turn and mark two joined timbers, and for random crowded joints.
+
+Overflow and indexes are checked at run time, and the proofs are about runs that don't stop at such
+a check. Tests on damaged files and the largest lengths find none that does. The program doesn't
+judge a frame's strength, or whether there's an order in which it can be raised. The time that it
+takes grows with the square of the frame's size, and is a second or two for 10,000 timbers and
+10,000 joints.
