@@ -70,3 +70,19 @@ test "a mortise may not saw its timber off" {
   expect refusal_after("0 0 0 size 200 200 3000", "95 40 0 size 105 41 3000") == "it fits"
   expect refusal_after("0 0 0 size 200 200 3000", "94 40 0 size 106 40 3000") == "it fits"
 }
+
+// The mortise is 95 to 200 east, 40 to 80 north, and 2030 to 2180 up.
+test "a mortise may not split its timber from end to end" {
+  post = "0 0 0 size 200 200 3000"
+  expect refusal_after(post, "95 0 2030 size 105 200 150")
+    == "joint J: the mortise would split post P in two from end to end"
+
+  // Wood behind it, below it or above it holds the two sides together.
+  expect refusal_after(post, "94 0 2030 size 106 200 150") == "it fits"
+  expect refusal_after(post, "95 0 2029 size 105 200 151") == "it fits"
+  expect refusal_after(post, "95 0 2030 size 105 200 151") == "it fits"
+
+  // With wood on just one side of it, there's still one piece.
+  expect refusal_after(post, "95 40 2030 size 105 160 150") == "it fits"
+  expect refusal_after(post, "95 0 2030 size 105 80 150") == "it fits"
+}
