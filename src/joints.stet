@@ -1,7 +1,9 @@
 // Works out where a joint's tenon and mortise are in the building, and checks that they can be cut.
+part one_piece
+
 import ./lengths { Units }
 import ./mistakes { Mistake }
-import ./space { Axis, Block, Side, Span, lies_at, opposite }
+import ./space { Axis, Block, Point, Side, Span, has_cube, lies_at, opposite }
 import ./timbers { Timber, are_square }
 
 // Where a tenon begins and ends, measured in from one face of its timber.
@@ -45,7 +47,7 @@ pub type Joint {
   // The tenon goes all the way in, and the mortise is all in wood.
   claim @mortise.holds(@tenon) and @mortised.body.holds(@mortise)
 
-  // The mortise leaves some wood beside it or behind it, so its timber stays in one piece.
+  // The mortise leaves some wood beside it or behind it, so its timber keeps its length.
   claim any axis: Axis {
     axis != @mortised.marks.end.axis and @mortise.span(axis) != @mortised.body.span(axis)
   }
