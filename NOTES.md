@@ -21,6 +21,7 @@
 5. No measurement is ever rounded.
 6. A sheet can't be followed correctly and give me the mirror image of the timber.
 7. A frame with nothing wrong in it gets its sheets.
+8. A timber that's cut as its sheet says is still one piece.
 
 ## Other rules that a user would notice
 - Names are case-sensitive. No two timbers may share one, and nor may two joints, but a joint may

@@ -56,7 +56,8 @@ Changing `end` to the other end, or changing `faces`, changes the timber's sheet
 
 You describe only the tenon, and the mortise is worked out from it. For twin tenons, write two
 joints. A mortise may go right through its timber, or be open at an end or a side. It may not reach
-beyond the timber, cut right across it, cut under one of its tenons, or touch another mortise.
+beyond the timber, cut right across it, split it in two from end to end, cut under one of its
+tenons, or touch another mortise.
 
 ## Reading a sheet
 
@@ -93,7 +94,8 @@ Proved, when sheets are printed:
 - **Nothing is rounded.** A length that's accepted is read exactly, in any notation, and one that's
   written is spelled exactly.
 - **Each joint is the one that was asked for.** Its mortise has its tenon's cross-section, is at
-  least as deep, lies within its timber and doesn't cut right across it.
+  least as deep, lies within its timber and doesn't cut right across it. With that mortise chopped
+  out, the timber is still one piece.
 - **The frame is sound.** No two timbers or two joints share a name, no timbers overlap, no two
   mortises in a timber overlap or touch, and no mortise cuts under a tenon.
 - **Each timber has one sheet,** with all of its tenons and mortises and no others. Its stock has

@@ -52,6 +52,9 @@ pub type Joint {
     axis != @mortised.marks.end.axis and @mortise.span(axis) != @mortised.body.span(axis)
   }
 
+  // Wood on both sides of the mortise is held together, behind it or at one of its ends.
+  claim not @mortised.body.is_split_by(@mortise)
+
 // The joint is the one that was asked for.
 pub spec fn follows(joint: Joint, request: Request) -> Bool {
   joint.name == request.name
@@ -97,6 +100,10 @@ pub fn fit(request: Request, tenoned: Timber, mortised: Timber, units: Units) ->
     axis => axis == mortised.axis() or mortise.span(axis) == mortised.body.span(axis)
   ) {
     fail request.mistake("the mortise would cut right across {mortised.title()}")
+  }
+
+  if mortised.body.is_split_by(mortise) {
+    fail request.mistake("the mortise would split {mortised.title()} in two from end to end")
   }
 
   Joint { name: request.name, line: request.line, tenoned, mortised, end, tenon, mortise }

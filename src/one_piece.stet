@@ -24,6 +24,17 @@ pub proof fn timber_stays_in_one_piece(joint: Joint) {
   prove is_joined_to_all(body, joint.mortise, home)
 }
 
+// A mortise is refused as a split only if it is one.
+pub proof fn split_leaves_two_pieces(body: Block, mortise: Block) {
+  require body.is_split_by(mortise)
+  claim not is_one_piece(body, mortise)
+
+  // These corners are on either side of it.
+  first = Point { east: body.east.low, north: body.north.low, up: body.up.low }
+  last = Point { east: body.east.high - 1, north: body.north.high - 1, up: body.up.high - 1 }
+  prove is_wood(body, mortise, first) and is_wood(body, mortise, last)
+}
+
 // Some cube of wood is left, and all the rest is joined to it.
 spec fn is_one_piece(body: Block, mortise: Block) -> Bool {
   any home: Point { is_joined_to_all(body, mortise, home) }

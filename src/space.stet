@@ -44,6 +44,8 @@ pub fn Span.holds(self, other: Span) -> Bool {
 // apart.
 pub fn Span.shared_with(self, other: Span) -> Int { min(@high, other.high) - max(@low, other.low) }
 
+fn Span.has_room_around(self, other: Span) -> Bool { @low < other.low and other.high < @high }
+
 fn Span.grown_to_hold(self, other: Span) -> Span {
   Span { low: min(@low, other.low), high: max(@high, other.high) }
 }
@@ -107,6 +109,13 @@ pub fn Block.touches(self, other: Block) -> Bool {
     and @up.shared_with(other.up) >= 0
   prove touches == (is_in(corner, self) and is_in(corner, other))
   touches
+}
+
+// Returns true if `hole` takes a whole slice out of this block, and leaves some on both sides.
+pub fn Block.is_split_by(self, hole: Block) -> Bool {
+  @east.has_room_around(hole.east) and hole.north == @north and hole.up == @up
+    or @north.has_room_around(hole.north) and hole.east == @east and hole.up == @up
+    or @up.has_room_around(hole.up) and hole.east == @east and hole.north == @north
 }
 
 // Returns true if `other` begins just where this block's side is, and goes on outward. It may be
