@@ -77,6 +77,11 @@ test "what isn't plain text is refused" {
   expect mistakes_of(() => { _ = parse([[0xff]]) }) == ["1: the line isn't UTF-8 text"]
 }
 
+test "a joint after a line separator isn't lost in the comment before it" {
+  expect mistakes_in("units mm\n{post}\n# The tie\u{2028}{joint}")
+    == ["3: lines must end with LF or CR LF, and not a Unicode line separator"]
+}
+
 test "a first line that can't be read doesn't put the blame on the next one" {
   expect mistakes_in("units mm\u{1b}\n{post}") == ["1: the line has a control character in it"]
   expect mistakes_in(" # A\rshed\nunits mm\n{post}")
