@@ -1,3 +1,4 @@
+import extra/ucd/breaks
 import ./samples { lines_of, mistakes_of }
 
 const post = "post P at -100 0 0.5 size 200 150 3000 end bottom faces south west"
@@ -80,6 +81,36 @@ test "what isn't plain text is refused" {
 test "a joint after a line separator isn't lost in the comment before it" {
   expect mistakes_in("units mm\n{post}\n# The tie\u{2028}{joint}")
     == ["3: lines must end with LF or CR LF, and not a Unicode line separator"]
+}
+
+// Unicode's own tables say where a reader sees a new line begin.
+fn shows_as_line_break(char: Char) -> Bool {
+  breaks.line_segments("a{char}b").list().count(part => part.break_kind is :mandatory) > 1
+}
+
+test "a comment may have any character in it, except one that shows as a line break" {
+  set_time_limit(120s)
+  var misread = List<Text>()
+  for code in 0..=0x10ffff {
+    char = Char.of(u32(code)) else continue
+    if char == '\n' { continue }  // This one does end the comment.
+    mistakes = mistakes_in("units mm\n{post} # a{char}b")
+    is_right = if shows_as_line_break(char) {
+      mistakes.size == 1 and mistakes[0].starts_with("2: lines must end with LF or CR LF")
+    } else {
+      mistakes.is_empty()
+    }
+
+    if not is_right { misread.push(code.hex(4)) }
+  }
+
+  expect misread == []
+}
+
+// In Windows-1252, 0x85 is an ellipsis, though the character U+0085 is a line break.
+test "a comment needn't be UTF-8" {
+  byte = u8(each(0x80..=0xff))
+  expect parse([copy "units mm".bytes, concat([post, " # a", [byte], "b"])]).timbers.size == 1
 }
 
 test "a first line that can't be read doesn't put the blame on the next one" {
