@@ -38,4 +38,5 @@
 - Sheets give inches without feet, as fractions down to 1/64 where that's exact, or else as decimals.
 - Sheets come in the order of the file, and cuts in order from the marked end. A timber with no
   joints gets a sheet, but a file with no timbers is a mistake.
-- The file is UTF-8 outside its comments, and lines end with LF or CR LF.
+- The file is UTF-8 outside its comments, and lines end with LF or CR LF. A comment can't hold any
+  other kind of line break, such as U+2028, since it would hide what looks like the next line.

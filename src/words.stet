@@ -5,6 +5,15 @@ import ./space { Side }
 
 pub type Words { pub readonly line: Int, rest: Deque<Text> }
 
+// An editor may show any of these as the start of a new line.
+table StrayBreak      | mark: Str  | title: Str {
+  vertical_tab        | "\u{b}"    | "a vertical tab"
+  form_feed           | "\u{c}"    | "a form feed"
+  next_line           | "\u{85}"   | "a Unicode next-line character"
+  line_separator      | "\u{2028}" | "a Unicode line separator"
+  paragraph_separator | "\u{2029}" | "a Unicode paragraph separator"
+}
+
 // The words that haven't been read yet.
 pub spec fn Words.unread(self) -> [[u8]] { @rest.items().map(word => word.bytes) }
 
@@ -27,7 +36,14 @@ pub fn Words.new(line: Int, bytes: [u8]) -> Words {
     fail words.mistake("lines must end with LF or CR LF, and not CR alone")
   }
 
-  text = bytes.cut('#').0.utf8() else fail words.mistake("the line isn't UTF-8 text")
+  // So could these. Outside a comment they hide nothing, since every word there is read.
+  (statement, comment) = bytes.cut('#')
+  if comment is some(note)
+      and StrayBreak.all.first_where(each => note.contains(each.mark)) is some(stray) {
+    fail words.mistake("lines must end with LF or CR LF, and not {stray.title}")
+  }
+
+  text = statement.utf8() else fail words.mistake("the line isn't UTF-8 text")
   for word in text.words() {
     invariant words.line == line and words.unread() + _rest.remaining() == words_of(bytes)
 
