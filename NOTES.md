@@ -9,6 +9,20 @@
 - **Is the end that's measured from a tenon's tip or its shoulder?** Taken as the tip, since that's
   where a tape hooks on once the timber is cut to length.
 - **May a tenon stick out of the far side of its mate?** Taken as no. It may end flush.
+- **Should a collision be named while the file has other mistakes?** Taken as no, since a slip
+  elsewhere could be its cause. The frame is still rejected, and it's named once they're mended.
+- **May a timber be wider than it's long?** Taken as yes. So a sill that runs east but is given
+  `end south` gets a sheet that says 200 long and 4000 wide. Refusing that would catch the slip,
+  but would refuse short blocks too.
+- **May a mortise take off a whole face?** Taken as yes, if one piece is left, even when that's a
+  reference face. The sheet only says where the mortise is open.
+- **Is `8'13` a slip?** It's taken as 109 inches. Inches after feet could have to be below 12.
+- **Are names that only look alike the same?** Taken as no, so an invisible character or another
+  encoding of an accent gives two sheets with what looks like one name.
+- **Should a file have to say where it ends?** Taken as no, so one that's cut short gets sheets if
+  what's left makes sense, even if its last `200` has become `20`.
+- **Must there be an order in which the frame can be raised?** Taken as no. Four beams that are each
+  tenoned into the next get sheets, though no one of them can go in last.
 
 ## Rules that must always hold
 1. If I cut both halves of a joint as their sheets say, they line up, however either timber is

@@ -120,13 +120,13 @@ Proved, about rejections:
 
 Only tested:
 - That a well-written line or length is accepted. The proofs would let the parser refuse too much.
-- That a line is reported if it has a stray character, uses feet in a file of mm, or gives the units
-  out of turn.
+- That a line is reported if it has a stray character, hides a line break in its comment, uses feet
+  in a file of mm, or gives the units out of turn.
 - Reading the command line, opening the file and splitting it into lines.
 - Lining up an entry's table in columns, which a library does.
-- The rest of a sheet: the length without tenons, a tenon's shoulder, the words "long", "wide" and
-  "deep", where a mortise breaks out, the order of the sheets and the cuts, and when inches are
-  written as fractions.
+- The rest of a sheet: the name of its units, the length without tenons, a tenon's shoulder, the
+  words "long", "wide" and "deep", where a mortise breaks out, the order of the sheets and the cuts,
+  when inches are written as fractions, and that nothing else is on the page.
 - That every undercut, repeated name, overlap and impossible joint is listed when there are several,
   and the wording and amounts in messages.
 
@@ -134,7 +134,12 @@ A separate model follows the printed sheets as a carpenter would, and checks the
 words, for all 3,072 ways to turn and mark two joined timbers, and for random crowded joints.
 
 Overflow and indexes are checked at run time, and the proofs are about runs that don't stop at such
-a check. Tests on damaged files and the largest lengths find none that does. The program doesn't
-judge a frame's strength, or whether there's an order in which it can be raised. The time that it
-takes grows with the square of the frame's size, and is a second or two for 10,000 timbers and
-10,000 joints.
+a check. Tests on damaged files and the largest lengths find none that does.
+
+The proof that a timber stays in one piece takes one mortise at a time. Mortises that don't touch
+can't part it between them either, but that step isn't proved. The program doesn't judge a frame's
+strength, or whether there's an order in which it can be raised.
+
+The time that it takes grows with the square of the frame's size, and is a second or two for 10,000
+timbers and 10,000 joints. Each pair that collides gets a message, so 3,000 joints in the same spot
+give 4.5 million messages, and take 1.5 GB of memory.
