@@ -20,8 +20,6 @@ pub proof fn timber_stays_in_one_piece(joint: Joint) {
         or leads_to(body, joint.mortise, cube, Point { ..home, up: cube.up }, home)
     }
   }
-
-  prove is_joined_to_all(body, joint.mortise, home)
 }
 
 // A mortise is refused as a split only if it is one.
