@@ -1,4 +1,3 @@
-import extra/ucd/breaks
 import ./samples { lines_of, mistakes_of }
 
 const post = "post P at -100 0 0.5 size 200 150 3000 end bottom faces south west"
@@ -83,10 +82,8 @@ test "a joint after a line separator isn't lost in the comment before it" {
     == ["3: lines must end with LF or CR LF, and not a Unicode line separator"]
 }
 
-// Unicode's own tables say where a reader sees a new line begin.
-fn shows_as_line_break(char: Char) -> Bool {
-  breaks.line_segments("a{char}b").list().count(part => part.break_kind is :mandatory) > 1
-}
+// These are the mandatory breaks of Unicode's UAX 14: its classes BK, CR, LF and NL.
+fn shows_as_line_break(char: Char) -> Bool { Int(char) is 0x0a..=0x0d | 0x85 | 0x2028 | 0x2029 }
 
 test "a comment may have any character in it, except one that shows as a line break" {
   set_time_limit(120s)
