@@ -82,6 +82,15 @@ or you'll make the timber's mirror image. Each joint then has three pairs of dis
 the wood to chop out for a mortise, or to leave for a tenon. If the marked end has a tenon, measure
 from its tip (the longest one's, if there are several).
 
+## Limits
+
+- Names that only look alike are different. An invisible character, or another encoding of an
+  accent, can give two sheets with what looks like one name.
+- A file needn't say where it ends. One that's cut short gets sheets if what's left makes sense,
+  even if its last `200` has become `20`.
+- The order of raising isn't judged, and nor is a frame's strength. Four beams that are each tenoned
+  into the next get sheets, though no one of them can go in last.
+
 ## What's proved, and what's tested
 
 `stet prove --list-claims` lists the claims. `is_schedule_for`, in src/main.stet, ties them together
@@ -137,8 +146,7 @@ Overflow and indexes are checked at run time, and the proofs are about runs that
 a check. Tests on damaged files and the largest lengths find none that does.
 
 The proof that a timber stays in one piece takes one mortise at a time. Mortises that don't touch
-can't part it between them either, but that step isn't proved. The program doesn't judge a frame's
-strength, or whether there's an order in which it can be raised.
+can't part it between them either, but that step isn't proved.
 
 The time that it takes grows with the square of the frame's size, and is a second or two for 10,000
 timbers and 10,000 joints. Each pair that collides gets a message, so 3,000 joints in the same spot
