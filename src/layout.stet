@@ -4,7 +4,7 @@ part printing
 import unicode
 import ./lengths { Units, spells }
 import ./sheets { Cut, Position, Sheet }
-import ./space { Block, Side, Span, level, opposite }
+import ./space { Side, Span, opposite, thickness }
 import ./timbers { Marks }
 
 const rule: Text = "=".repeat(72)

@@ -42,11 +42,6 @@ spec fn has_length(text: [u8], before: [u8], ticks: Int, after: [u8]) -> Bool {
   }
 }
 
-// How far it is from one side of a block to the opposite one.
-spec fn thickness(block: Block, side: Side) -> Int {
-  (level(block, side) - level(block, opposite(side))).abs()
-}
-
 // There's one entry for each tenon and mortise, and no more.
 spec fn has_cuts(text: [u8], sheet: Sheet) -> Bool {
   count = sheet.tenons.size + sheet.mortises.size

@@ -3,7 +3,8 @@ part lining_up
 
 import ./frames { Frame }
 import ./joints { Joint }
-import ./space { Block, Point, Side, Span, depth_below, is_in, level, opposite }
+import ./space { Block, Point, Side, Span, depth_below, is_in, opposite }
+import ./stocks { is_stock_of, stock_for }
 import ./timbers { Marks, Timber }
 
 // Where a tenon or a mortise is, as distances from a timber's marked end and reference faces.
@@ -54,23 +55,6 @@ pub spec fn is_complete(sheet: Sheet, joints: [Joint]) -> Bool {
     and (every index, cut in sheet.mortises { shows_mortise(sheet.stock, cut, mortised[index]) })
 }
 
-// The stock is the real timber. It's big enough for everything that's cut from it, its faces are
-// the timber's own, and each end is at the tip of the longest tenon there, if there is one.
-pub spec fn is_stock_of(stock: Block, timber: Timber, joints: [Joint]) -> Bool {
-  stock.holds(timber.body)
-    and (every joint in joints {
-      if joint.tenoned == timber { stock.holds(joint.tenon) }
-    })
-    and every side: Side {
-      level(stock, side) == level(timber.body, side)
-        or side.axis == timber.marks.end.axis and any joint in joints {
-          joint.tenoned == timber
-            and joint.end == side
-            and level(stock, side) == level(joint.tenon, side)
-        }
-    }
-}
-
 // There's one complete sheet for each timber, in order.
 pub spec fn are_sheets_for(sheets: [Sheet], timbers: [Timber], joints: [Joint]) -> Bool {
   sheets.size == timbers.size and every index, sheet in sheets {
@@ -99,20 +83,6 @@ fn for_timber(timber: Timber, joints: [Joint]) -> Sheet {
     tenons: tenoned.map(joint => tenon_cut(stock, joint)),
     mortises: mortised.map(joint => mortise_cut(stock, joint)),
   }
-}
-
-fn stock_for(timber: Timber, tenoned: [Joint]) -> Block {
-  proved require every joint in tenoned { joint.tenoned == timber }
-  claim is_stock_of(result, timber, tenoned)
-
-  var stock = timber.body
-  for done, joint in tenoned {
-    invariant is_stock_of(stock, timber, tenoned[..done])
-
-    stock = stock.grown_to_hold(joint.tenon)
-  }
-
-  stock
 }
 
 fn tenon_cut(stock: Block, joint: Joint) -> Cut {

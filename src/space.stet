@@ -231,3 +231,8 @@ pub spec fn shared_corner(first: Block, second: Block) -> Point {
     up: max(first.up.low, second.up.low),
   }
 }
+
+// How far it is from one side of a block to the opposite one.
+pub spec fn thickness(block: Block, side: Side) -> Int {
+  (level(block, side) - level(block, opposite(side))).abs()
+}
