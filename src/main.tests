@@ -43,6 +43,20 @@ test "mistakes at the very end give no sheets" with scenarios {
   })
 }
 
+test "a sill with the wrong end gets no sheet" with scenarios {
+  input = """
+    units mm
+    beam sill at 0 0 0 size 4000 200 200 end south faces top west
+    post P at 1000 0 200 size 200 200 2400 end bottom faces south west
+    joint foot tenon P into sill length 75 from south 40 to 80 from west 0 to 200
+    """
+
+  stderr = "<stdin>:2: beam sill is 200 long but 4000 wide: check its end and size\n"
+  with_tool(() => {
+    expect run_command("-", input: input) == CommandResult { exit_code: 1, stderr }
+  })
+}
+
 test "a file that can't be read, and a wrong command line" with scenarios {
   with_tool(() => {
     expect run_command("x")
