@@ -4,7 +4,7 @@ part lining_up
 import ./frames { Frame }
 import ./joints { Joint }
 import ./space { Block, Point, Side, Span, depth_below, is_in, opposite }
-import ./stocks { is_stock_of, stock_for }
+import ./stocks { is_long_enough, is_stock_of, stock_for }
 import ./timbers { Marks, Timber }
 
 // Where a tenon or a mortise is, as distances from a timber's marked end and reference faces.
@@ -55,12 +55,13 @@ pub spec fn is_complete(sheet: Sheet, joints: [Joint]) -> Bool {
     and (every index, cut in sheet.mortises { shows_mortise(sheet.stock, cut, mortised[index]) })
 }
 
-// There's one complete sheet for each timber, in order.
+// There's one complete sheet for each timber, in order, and none is wider than it's long.
 pub spec fn are_sheets_for(sheets: [Sheet], timbers: [Timber], joints: [Joint]) -> Bool {
   sheets.size == timbers.size and every index, sheet in sheets {
     sheet.timber == timbers[index]
       and is_complete(sheet, joints)
       and is_stock_of(sheet.stock, sheet.timber, joints)
+      and is_long_enough(sheet.stock, sheet.timber.marks)
   }
 }
 

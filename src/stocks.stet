@@ -1,7 +1,7 @@
 // Works out a timber's stock, which is the piece of wood that it and its tenons are cut from.
 import ./joints { Joint }
-import ./space { Block, Side, level }
-import ./timbers { Timber }
+import ./space { Block, Side, level, thickness }
+import ./timbers { Marks, Timber }
 
 // The stock is the real timber. It's big enough for everything that's cut from it, its faces are
 // the timber's own, and each end is at the tip of the longest tenon there, if there is one.
@@ -18,6 +18,12 @@ pub spec fn is_stock_of(stock: Block, timber: Timber, joints: [Joint]) -> Bool {
             and level(stock, side) == level(joint.tenon, side)
         }
     }
+}
+
+// The stock's overall length is no less than the width of either reference face.
+pub spec fn is_long_enough(stock: Block, marks: Marks) -> Bool {
+  thickness(stock, marks.end) >= thickness(stock, marks.face_a)
+    and thickness(stock, marks.end) >= thickness(stock, marks.face_b)
 }
 
 pub fn stock_for(timber: Timber, tenoned: [Joint]) -> Block {

@@ -22,6 +22,8 @@ type Marking = Int where 0 <= it <= 15  // There are two ends, and eight ordered
 type Offset = Int where 0 <= it <= 5
 type Extra = Int where 0 <= it <= 2
 type Reach = Int where 1 <= it <= 7
+type Stretch = Int where 0 <= it <= 3
+type ArmLength = Int where 1 <= it <= 40
 
 data Tenon {
   arm: FaceIndex,
@@ -36,9 +38,25 @@ data Plan {
   hub_marking: Marking,
   arm_markings: [Marking; 4],
   tenons: List<Tenon>,
+  hub_stretch: Stretch = 3,
+  arm_lengths: [ArmLength; 4] = [40; 4],
 }
 
+// With the default lengths, every timber is longer than it's wide.
+fn Plan.with_long_timbers(self) -> Plan {
+  Plan { hub_axis, hub_marking, arm_markings, tenons, .. } = self
+  Plan { hub_axis, hub_marking, arm_markings, tenons }
+}
+
+// This is the part of the hub that has the mortises.
 const hub = Solid { low: [-4, 20, 100], high: [5, 30, 111] }
+
+// It's stretched at its low end, since it's the high one that mortises can break out of.
+fn Plan.whole_hub(self) -> Solid {
+  var solid = hub
+  solid.low[@hub_axis] -= @hub_stretch
+  solid
+}
 
 fn Solid.points(self) -> Set<Triple> {
   var points = Set<Triple>()
@@ -76,7 +94,12 @@ fn against_hub(take solid: Solid, side: Int, near: Int, far: Int) -> Solid {
 
 // An arm is a little slimmer than the hub, and has its tenons' length added if it's stock.
 fn Plan.arm(self, arm: Int, tenon_length: Int = 0) -> Solid {
-  against_hub(Solid { low: [-3, 21, 101], high: hub.high }, @side_of(arm), -40, tenon_length)
+  section = Solid { low: [-3, 21, 101], high: hub.high }
+  against_hub(section, @side_of(arm), -@arm_lengths[arm], tenon_length)
+}
+
+fn Plan.arm_stock(self, arm: Int) -> Solid {
+  @arm(arm, @tenons.filter(tenon => tenon.arm == arm).map(tenon => tenon.length).max() else 0)
 }
 
 fn Plan.pocket(self, tenon: Tenon, depth: Int) -> Solid {
@@ -93,12 +116,15 @@ fn Plan.depth(self, tenon: Tenon) -> Int { tenon.length + tenon.extras[@side_of(
 
 fn Plan.mortise(self, tenon: Tenon) -> Solid { @pocket(tenon, @depth(tenon)) }
 
+fn kind_along(axis: Int) -> Str {
+  if axis == 2 { "post" } else { "beam" }
+}
+
 fn describe_timber(name: Str, body: Solid, axis: Int, marking: Marking) -> Text {
   marks = marks_for(axis, marking).map(side => side_names[side])
   corner = body.low.map(low => "{low}").join(" ")
   size = [0, 1, 2].map(each => "{body.high[each] - body.low[each]}").join(" ")
-  kind = if axis == 2 { "post" } else { "beam" }
-  "{kind} {name} at {corner} size {size} end {marks[0]} faces {marks[1]} {marks[2]}\n"
+  "{kind_along(axis)} {name} at {corner} size {size} end {marks[0]} faces {marks[1]} {marks[2]}\n"
 }
 
 fn describe_extent(body: Solid, part: Solid, side: Int) -> Text {
@@ -114,7 +140,7 @@ fn describe_extent(body: Solid, part: Solid, side: Int) -> Text {
 
 // The first joint is on line 7.
 fn Plan.describe(self) -> Text {
-  var text = "units mm\n" + describe_timber("hub", hub, @hub_axis, @hub_marking)
+  var text = "units mm\n" + describe_timber("hub", @whole_hub(), @hub_axis, @hub_marking)
   for arm, marking in @arm_markings {
     text += describe_timber("arm{arm}", @arm(arm), @side_of(arm) / 2, marking)
   }
@@ -265,24 +291,44 @@ fn Plan.collisions(self) -> List<Text> {
   found
 }
 
+// The hub is on line 2, and the arms follow it.
+fn Plan.wide_timbers(self) -> List<Text> {
+  var timbers: List<(Text, Solid, Int)> = [("hub", @whole_hub(), @hub_axis)]
+  for arm in 0..4 {
+    timbers.push(("arm{arm}", @arm_stock(arm), @side_of(arm) / 2))
+  }
+
+  var found = List<Text>()
+  for index, (name, stock, axis) in timbers {
+    sizes = [0, 1, 2].map(each => stock.high[each] - stock.low[each])
+    width = max(sizes[(axis + 1) % 3], sizes[(axis + 2) % 3])
+    if sizes[axis] >= width { continue }
+    found.push(
+      "{index + 2}: {kind_along(axis)} {name} is {sizes[axis]} long but {width} wide: "
+        + "check its end and size"
+    )
+  }
+
+  found
+}
+
 fn check_plan(plan: Plan) {
+  mistakes = plan.wide_timbers() + plan.collisions()
   frame = frames.assemble(description.parse(lines_of(plan.describe()))) catch Rejected(e) {
     named = e.mistakes.map(mistake => "{mistake.line}: {mistake.message.cut_text(" collide").0}")
-    expect named == plan.collisions()
+    expect named == mistakes
     return
   }
 
-  expect plan.collisions() == []
+  expect mistakes == []
   text = layout.write_sheets(sheets.for_frame(frame), frame.units)
   pages = text.split_text("(sheet ").list()[1..]
   expect pages.size == 5 and pages.all(page => is_in_tape_order(page))
   expect text.count(": tenon on") == plan.tenons.size
     and text.count(": mortise in") == plan.tenons.size
   for index, tenon in plan.tenons {
-    longest = plan.tenons.filter(each => each.arm == tenon.arm).map(each => each.length).max()
-      else panic("it has this tenon")
-    expect follow(pages[0], hub, "J{index}") == plan.mortise(tenon)
-    expect follow(pages[1 + tenon.arm], plan.arm(tenon.arm, longest), "J{index}")
+    expect follow(pages[0], plan.whole_hub(), "J{index}") == plan.mortise(tenon)
+    expect follow(pages[1 + tenon.arm], plan.arm_stock(tenon.arm), "J{index}")
       == plan.pocket(tenon, tenon.length)
 
     mouth = plan.side_of(tenon.arm)
@@ -291,7 +337,7 @@ fn check_plan(plan: Plan) {
       pages[1 + tenon.arm],
       "J{index}",
       plan.arm(tenon.arm),
-      plan.arm(tenon.arm, longest),
+      plan.arm_stock(tenon.arm),
       mouth ^ 1,
     )
   }
@@ -333,7 +379,30 @@ test "a few joints either line up, or are named in their collisions" (
   plan: Plan,
   tenons: [Tenon; 3],
 ) {
+  check_plan(Plan { ..plan, tenons: copy tenons[..] }.with_long_timbers())
+}
+
+test "so do any number of them" (plan: Plan) { check_plan(plan.with_long_timbers()) }
+
+test "timbers of any length get sheets, or each that's too wide is named beside the collisions" (
+  plan: Plan,
+  tenons: [Tenon; 3],
+) {
   check_plan(Plan { ..plan, tenons: copy tenons[..] })
 }
 
-test "so do any number of them" (plan: Plan) { check_plan(plan) }
+// An arm's wider face is 9 or 10, and this one is from 8 to 11 long with its tenon.
+test "a timber is refused just when it's wider than it's long, however it's turned and marked" {
+  for hub_axis in 0..3 {
+    for arm in 0..4 {
+      tenon = Tenon { arm, offsets: [1, 0, 2], extras: [1, 2, 0], length: 3, described_from: 0 }
+      for marking in 0..16 {
+        for length in 5..=8 {
+          var plan = Plan { hub_axis, hub_marking: 0, arm_markings: [marking; 4], tenons: [tenon] }
+          plan.arm_lengths[arm] = length
+          check_plan(plan)
+        }
+      }
+    }
+  }
+}
