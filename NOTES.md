@@ -15,13 +15,17 @@ None.
 6. A sheet can't be followed correctly and give me the mirror image of the timber.
 7. A frame with nothing wrong in it gets its sheets.
 8. A timber that's cut as its sheet says is still one piece.
+9. I never get a sheet whose overall length is less than either of its widths.
 
 ## Other rules that a user would notice
 - Names are case-sensitive. No two timbers may share one, and nor may two joints, but a joint may
   have a timber's name.
 - Mistakes are found in four rounds: each line by itself, repeated names, how timbers and joints
-  fit, and collisions. Only the first round that finds any is reported, in the order of the lines.
-  So a collision is named only once the earlier rounds find nothing.
+  fit, and last collisions together with timbers that are wider than they're long. Only the first
+  round that finds any is reported, in the order of the lines. So a collision is named only once the
+  earlier rounds find nothing.
+- A timber that's wider than it's long is reported once, on its own line, and never keeps a
+  collision from being named.
 - A first statement that's wrong or can't be read is taken to be the units line, so the next one
   isn't blamed for the missing units.
 - A collision is reported on the later joint's line, once for each pair. A timber that overlaps

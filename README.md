@@ -43,6 +43,11 @@ They can have three decimal places or go down to 1/64, and can be up to 1,000,00
 
 Changing `end` to the other end, or changing `faces`, changes the timber's sheet and moves nothing.
 
+A timber's overall length, with its tenons, must be at least the width of its wider face. That
+catches a wrong `end`:
+
+    beam sill is 200 long but 4000 wide: check its end and size
+
 ### Joints
 
     joint NAME tenon TIMBER into TIMBER length LENGTH from SIDE NEAR to FAR from SIDE NEAR to FAR [depth DEPTH]
@@ -106,10 +111,11 @@ Proved, when sheets are printed:
   least as deep, lies within its timber and doesn't cut right across it. With that mortise chopped
   out, the timber is still one piece.
 - **The frame is sound.** No two timbers or two joints share a name, no timbers overlap, no two
-  mortises in a timber overlap or touch, and no mortise cuts under a tenon.
+  mortises in a timber overlap or touch, no mortise cuts under a tenon, and no timber is wider than
+  it's long with its tenons.
 - **Each timber has one sheet,** with all of its tenons and mortises and no others. Its stock has
   the timber's own faces, and ends at the tip of the longest tenon on each end, or else where the
-  timber does.
+  timber does. Its overall length is no less than either of its widths.
 - **A joint's halves line up.** Every point of a tenon, measured on its sheet's stock, is in the
   mortise of the same name as measured on the other's, however the timbers are turned and marked.
 - **The text is those sheets,** one page each. A page has its stock's length, widths and marks, the
@@ -122,9 +128,10 @@ Proved, about rejections:
 - Once the lines have been parsed, **every sound frame is accepted.**
 - If names are repeated, timbers overlap or a joint can't be made, at least one line is blamed, and
   only lines that have such a fault.
-- Otherwise **every pair of mortises that collide is reported, with both joints' names,** and no
-  collision or undercut is reported that isn't there. So a collision is named only after the file's
-  other mistakes are mended.
+- Otherwise **every pair of mortises that collide is reported, with both joints' names,** and so is
+  every timber that's wider than it's long, by its name and line. No collision, undercut or wide
+  timber is reported that isn't there. So these are named only after the file's other mistakes are
+  mended.
 - Every mistake is printed with its line, the exit code is 1, and there are no sheets.
 
 Only tested:
@@ -137,10 +144,11 @@ Only tested:
   words "long", "wide" and "deep", where a mortise breaks out, the order of the sheets and the cuts,
   when inches are written as fractions, and that nothing else is on the page.
 - That every undercut, repeated name, overlap and impossible joint is listed when there are several,
-  and the wording and amounts in messages.
+  that a wide timber is listed just once, and the wording and amounts in messages.
 
 A separate model follows the printed sheets as a carpenter would, and checks their numbers and
-words, for all 3,072 ways to turn and mark two joined timbers, and for random crowded joints.
+words, for all 3,072 ways to turn and mark two joined timbers, and for random crowded joints. It
+also works out which timbers of random lengths are too wide, and their messages.
 
 Overflow and indexes are checked at run time, and the proofs are about runs that don't stop at such
 a check. Tests on damaged files and the largest lengths find none that does.

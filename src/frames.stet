@@ -5,6 +5,7 @@ import ./joints { Joint, Request }
 import ./lengths { Units }
 import ./mistakes { Mistake, Rejected, reject_if_any }
 import ./space { share_volume }
+import ./stocks
 import ./timbers { Timber }
 
 // A frame that has passed every check.
@@ -25,6 +26,7 @@ pub type Frame {
   claim are_distinct(@timbers.map(timber => timber.name))
   claim are_distinct(@joints.map(joint => joint.name))
   claim are_apart(@timbers)
+  claim stocks.are_long_enough(@timbers, @joints)
 
   // Every tenon stands on solid wood.
   claim every standing in @joints {
@@ -44,7 +46,7 @@ spec fn are_apart(timbers: [Timber]) -> Bool {
 }
 
 // These are the joints that were described, between timbers that have their own names and places.
-// All that can still be wrong is that their cuts clash.
+// All that can still be wrong is that their cuts clash, or that a timber is wider than it's long.
 pub spec fn fits_together(description: Description, fitted: [Joint]) -> Bool {
   are_distinct(description.timbers.map(timber => timber.name))
     and are_distinct(description.joints.map(request => request.name))
@@ -52,6 +54,20 @@ pub spec fn fits_together(description: Description, fitted: [Joint]) -> Bool {
     and fitted.size == description.joints.size
     and every index, joint in fitted {
       is_made_for(joint, description.joints[index], description.timbers)
+    }
+}
+
+// No cuts clash, and no timber is wider than it's long.
+spec fn can_be_cut(timbers: [Timber], fitted: [Joint]) -> Bool {
+  collisions.are_clear(fitted) and stocks.are_long_enough(timbers, fitted)
+}
+
+// Every collision and every timber that's too wide is named, and nothing is reported that isn't so.
+spec fn tell_of_bad_cuts(mistakes: [Mistake], timbers: [Timber], fitted: [Joint]) -> Bool {
+  collisions.names_every_collision(mistakes, fitted)
+    and stocks.names_every_wide_timber(mistakes, timbers, fitted)
+    and every mistake in mistakes {
+      collisions.is_true_of(mistake, fitted) or stocks.is_true_of(mistake, timbers, fitted)
     }
 }
 
@@ -96,15 +112,13 @@ pub fn assemble(description: Description) -> Frame {
 
   // Every sound frame is accepted.
   claim every fitted: List<Joint> {
-    if fits_together(description, fitted) and collisions.are_clear(fitted) { succeeds }
+    if fits_together(description, fitted) and can_be_cut(description.timbers, fitted) { succeeds }
   }
 
-  // Once the joints fit, every collision is named, and nothing is reported that isn't so.
+  // Once the joints fit, a frame that can't be cut is rejected with the true reasons.
   claim every fitted: List<Joint> {
-    if fits_together(description, fitted) and not collisions.are_clear(fitted) {
-      fails Rejected(rejected)
-        and collisions.names_every_collision(rejected.mistakes, fitted)
-        and every mistake in rejected.mistakes { collisions.is_true_of(mistake, fitted) }
+    if fits_together(description, fitted) and not can_be_cut(description.timbers, fitted) {
+      fails Rejected(rejected) and tell_of_bad_cuts(rejected.mistakes, description.timbers, fitted)
     }
   }
 
@@ -122,8 +136,7 @@ pub fn assemble(description: Description) -> Frame {
   )
 
   fitted = fit_joints(description)
-  proof joined_timbers_are_apart(timbers, fitted)
-  reject_if_any(collisions.clashes(fitted, units))
+  check_cuts(timbers, fitted, units)
   Frame { units, timbers, joints: fitted }
 }
 
@@ -161,6 +174,22 @@ fn fit_joints(description: Description) -> List<Joint> {
 
   reject_if_any(mistakes)
   fitted
+}
+
+// Fails with Rejected if cuts clash, or a timber is wider than it's long.
+fn check_cuts(timbers: [Timber], fitted: [Joint], units: Units) {
+  proved require are_apart(timbers)
+  proved require every joint in fitted {
+    timbers.has(joint.tenoned) and timbers.has(joint.mortised)
+  }
+
+  claim succeeds == can_be_cut(timbers, fitted)
+  claim if fails Rejected(rejected) {
+    not rejected.mistakes.is_empty() and tell_of_bad_cuts(rejected.mistakes, timbers, fitted)
+  }
+
+  proof joined_timbers_are_apart(timbers, fitted)
+  reject_if_any(collisions.clashes(fitted, units) + stocks.wide_timbers(timbers, fitted, units))
 }
 
 // `named` has each name with its line.

@@ -111,3 +111,49 @@ test "a mortise may not cut under a tenon on the same timber" {
   expect mistakes_in(plated.replace("0 to 101", "0 to 100")) == []
   expect mistakes_in(plated.replace("top 0 to", "top 1 to")) == []
 }
+
+test "a timber may be as wide as it's long, but no wider on either face" {
+  cube = "units in\n" + each(
+    "post T at 0 0 0 size SIZE end top faces north east",
+    "post T at 0 0 0 size SIZE end bottom faces west south",
+  )
+
+  expect mistakes_in(cube.replace("SIZE", "7.5 7.5 7.5")) == []
+  expect mistakes_in(
+    cube.replace("SIZE", each("7-33/64 1 7.5", "1 7-33/64 7.5", "7.501 7-33/64 7.5"))
+  ) == ["2: post T is 7-1/2 long but 7-33/64 wide: check its end and size"]
+}
+
+test "only a timber's own longest tenon on an end adds to its length" {
+  twin = "joint JF tenon E into P length 60 from south 120 to 160 from top 0 to 200 depth 110"
+  frame = "{corner.replace("length 100 from west", "length 115 from west")}\n{twin}"
+  expect mistakes_in(frame.replace("size 3000", "size 100")) == []
+  expect mistakes_in(frame.replace("size 3000", "size 99"))
+    == ["3: beam E is 199 long but 200 wide: check its end and size"]
+}
+
+test "wide timbers and collisions are named together, in the order of their lines" {
+  frame = """
+    units in
+    post door at 20' 0 0 size 9' 8 8 end bottom faces south west
+    post P at 0 0 0 size 8 8 9' end bottom faces south west
+    beam B at 8 0 7' size 10' 6 8 end west faces top south
+    joint J tenon B into P length 4 from south 1 to 3 from top 0 to 8
+    joint K tenon B into P length 4 from south 2 to 4 from top 0 to 8
+    """
+
+  both: List<Text> = [
+    "2: post door is 8 long but 108 wide: check its end and size",
+    "6: joints J (line 5) and K collide inside post P: "
+      + "their mortises overlap by 4 east-west, 1 north-south, 8 vertically",
+  ]
+
+  expect mistakes_in(frame) == both
+  expect mistakes_in("{frame}\nbeam sill at 0 0 -8 size 12' 8 8 end south faces top west")
+    == both + ["7: beam sill is 8 long but 144 wide: check its end and size"]
+}
+
+test "a timber isn't called too wide while its tenon can't be made" {
+  expect mistakes_in(corner.replace("size 3000", "size 100").replace("E into P", "E into Q"))
+    == ["5: joint JE: there's no timber named Q"]
+}

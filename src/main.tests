@@ -57,6 +57,74 @@ test "a sill with the wrong end gets no sheet" with scenarios {
   })
 }
 
+test "a short block gets its sheet if its tenons make it as long as it's wide" with scenarios {
+  input = """
+    units mm
+    post P at 0 0 0 size 200 200 3000 end bottom faces south west
+    post Q at 300 0 0 size 200 200 3000 end bottom faces south east
+    beam block at 200 0 1000 size 100 150 250 end west faces top south
+    joint L tenon block into P length 75 from south 40 to 80 from top 0 to 250
+    joint R tenon block into Q length 75 from south 40 to 80 from top 0 to 250 depth 80
+    """
+
+  stdout = """
+    ========================================================================
+    post P (sheet 1 of 3, in millimeters)
+    ========================================================================
+    Length      3000 overall
+    Marked end  bottom
+    Face A      south, 200 wide
+    Face B      west, 200 wide
+    Look along it from the marked end with face A up: face B is on the left.
+
+    L: mortise in the face opposite B, for the tenon of block
+      from marked end  1000  to  1250    250  long
+      from face A        40  to    80     40  wide
+      from face B       125  to   200     75  deep
+
+    ========================================================================
+    post Q (sheet 2 of 3, in millimeters)
+    ========================================================================
+    Length      3000 overall
+    Marked end  bottom
+    Face A      south, 200 wide
+    Face B      east, 200 wide
+    Look along it from the marked end with face A up: face B is on the right.
+
+    R: mortise in the face opposite B, for the tenon of block
+      from marked end  1000  to  1250    250  long
+      from face A        40  to    80     40  wide
+      from face B       120  to   200     80  deep
+
+    ========================================================================
+    beam block (sheet 3 of 3, in millimeters)
+    ========================================================================
+    Length      250 overall, 100 without tenons
+    Marked end  west
+    Face A      top, 150 wide
+    Face B      south, 250 wide
+    Look along it from the marked end with face A up: face B is on the right.
+
+    L: tenon on the marked end, into P
+      from marked end   0  to   75     75  long, shoulder at 75
+      from face A       0  to  250    250  across
+      from face B      40  to   80     40  across
+
+    R: tenon on the far end, into Q
+      from marked end  175  to  250     75  long, shoulder at 175
+      from face A        0  to  250    250  across
+      from face B       40  to   80     40  across
+
+    """
+
+  stderr = "<stdin>:4: beam block is 249.999 long but 250 wide: check its end and size\n"
+  with_tool(() => {
+    expect run_command("-", input: input) == CommandResult { stdout }
+    expect run_command("-", input: input.replace("Q length 75", "Q length 74.999"))
+      == CommandResult { exit_code: 1, stderr }
+  })
+}
+
 test "a file that can't be read, and a wrong command line" with scenarios {
   with_tool(() => {
     expect run_command("x")
