@@ -50,6 +50,13 @@ test "a timber's words are checked" {
     == ["2: expected the end of the line, but found `top`"]
 }
 
+test "a slip in the inches after feet is a mistake on its line" {
+  expect mistakes_in("units in\npost P at 0 0 0 size 8 8 8'66 end bottom faces south west")
+    == ["2: expected the height, but `8'66` has 12 or more inches after its feet"]
+  expect mistakes_in("units in\npost P at -1'-12\" 0 0 size 8 8 9' end bottom faces south west")
+    == ["2: expected the distance east, but `-1'-12\"` has 12 or more inches after its feet"]
+}
+
 test "a timber's marks are checked" {
   expect mistakes_after(post, "west", "north")
     == ["2: reference faces must be adjacent, and south and north aren't"]
