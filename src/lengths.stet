@@ -33,10 +33,12 @@ pub spec fn means(word: [u8], units: Units, ticks: Int) -> Bool {
   }
 }
 
+// If feet are written, they're all the whole feet that the length has.
 spec fn spells_feet_and_inches(text: [u8], ticks: Int) -> Bool {
   (feet, some(inches)) = text.cut('\'') else return spells_inches(text, ticks)
   beyond_feet = ticks - value_of(feet) * 12 * ticks_per_unit
   is_numeral(feet)
+    and beyond_feet < 12 * ticks_per_unit
     and if inches.is_empty() {
       beyond_feet == 0
     } else {

@@ -82,6 +82,26 @@ test "so is a decimal" {
   }
 }
 
+test "inches after feet are accepted just when they're less than 12, however they're written" {
+  (sign, direction) = each(("", 1), ("-", -1))
+  (part, part_ticks) = each(("", 0), (".0", 0), (".999875", 7999), ("-63/64", 7875))
+  feet = each(0, 8)
+  hyphen = each("", "-")
+  mark = each("", "\"")
+  for inches in 0..=200 {
+    word = "{sign}{feet}'{hyphen}{inches}{part}{mark}"
+    ticks = inches * 8000 + part_ticks
+    if inches < 12 {
+      expect read(word, :inches) == direction * (feet * 96_000 + ticks)
+    } else {
+      expect read(word, :inches) fails _
+    }
+
+    expect read(word, :millimeters) fails :not_metric
+    expect read("{sign}{inches}{part}{mark}", :inches) == direction * ticks
+  }
+}
+
 test "64ths of an inch are written in lowest terms, and all else as the shortest decimal" {
   for ticks in 1..8000 {
     decimal = "5.{(ticks * 125).zero_pad(6)}".without_trailing_zeros()
