@@ -16,6 +16,7 @@ None.
 7. A frame with nothing wrong in it gets its sheets.
 8. A timber that's cut as its sheet says is still one piece.
 9. I never get a sheet whose overall length is less than either of its widths.
+10. I never get a sheet for a file with 12 or more inches after feet in a length.
 
 ## Other rules that a user would notice
 - Names are case-sensitive. No two timbers may share one, and nor may two joints, but a joint may
@@ -37,6 +38,7 @@ None.
 - A mortise may take off a whole face, even a reference face, if one piece is left.
 - A length is accepted if it's a whole number of 8000ths of a unit, and refused if it isn't.
 - A fraction must be less than 1, since `11/2` is most likely a slip for `1-1/2`.
+- Inches after feet are compared with 12 only once they can be read, so `8'12-1/3` is "too fine".
 - Sheets give inches without feet, as fractions down to 1/64 where that's exact, or else as decimals.
 - Sheets come in the order of the file, and cuts in order from the marked end. A timber with no
   joints gets a sheet, but a file with no timbers is a mistake.

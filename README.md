@@ -27,7 +27,8 @@ Each line has one statement, with its words in the order shown. `#` starts a com
 is `north`, `south`, `east`, `west`, `top` or `bottom`, as the timber stands in the building.
 
 Lengths look like `40`, `-12.5`, `3/4` or `1-1/2`. In inches, `6"`, `8'` and `8'6-1/2"` work too.
-They can have three decimal places or go down to 1/64, and can be up to 1,000,000,000.
+They can have three decimal places or go down to 1/64, and can be up to 1,000,000,000. Inches that
+follow feet must be less than 12, so `8'66` is a mistake, though `66"` isn't.
 
 ### Timbers
 
@@ -107,6 +108,7 @@ Proved, when sheets are printed:
   added.
 - **Nothing is rounded.** A length that's accepted is read exactly, in any notation, and one that's
   written is spelled exactly.
+- **No length has 12 or more inches after its feet.**
 - **Each joint is the one that was asked for.** Its mortise has its tenon's cross-section, is at
   least as deep, lies within its timber and doesn't cut right across it. With that mortise chopped
   out, the timber is still one piece.

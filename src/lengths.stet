@@ -19,6 +19,7 @@ pub table BadLength | message: Str {
   improper          | "isn't a fraction below 1: write one and a half as 1-1/2"
   too_fine          | "is too fine: use up to 3 decimal places, or fractions down to 1/64"
   too_large         | "is too large: the limit is 1,000,000,000"
+  too_many_inches   | "has 12 or more inches after its feet"
   not_metric        | "is in feet or inches, but the units are mm"
 }
 
@@ -103,7 +104,9 @@ fn read_feet_and_inches(word: Str) -> Int {
   if inches.is_empty() { return ticks }
 
   // Drawings put a hyphen after the feet, as in 8'-6". It isn't a minus sign.
-  ticks + read_number(inches.trim_prefix("-").trim_suffix("\""))
+  beyond_feet = read_number(inches.trim_prefix("-").trim_suffix("\""))
+  if beyond_feet >= 12 * ticks_per_unit { fail BadLength.too_many_inches }
+  ticks + beyond_feet
 }
 
 fn read_number(word: Str) -> Int {

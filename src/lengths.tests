@@ -94,7 +94,7 @@ test "inches after feet are accepted just when they're less than 12, however the
     if inches < 12 {
       expect read(word, :inches) == direction * (feet * 96_000 + ticks)
     } else {
-      expect read(word, :inches) fails _
+      expect read(word, :inches) fails :too_many_inches
     }
 
     expect read(word, :millimeters) fails :not_metric

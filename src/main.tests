@@ -125,6 +125,31 @@ test "a short block gets its sheet if its tenons make it as long as it's wide" w
   })
 }
 
+test "inches may be just under 12 after feet, and any number without them" with scenarios {
+  input = """
+    units in
+    post P at 162 66" 0 size 8 8 8'11-63/64" end bottom faces south west
+    """
+
+  stdout = """
+    ========================================================================
+    post P (sheet 1 of 1, in inches)
+    ========================================================================
+    Length      107-63/64 overall
+    Marked end  bottom
+    Face A      south, 8 wide
+    Face B      west, 8 wide
+    Look along it from the marked end with face A up: face B is on the left.
+
+    No joints.
+
+    """
+
+  with_tool(() => {
+    expect run_command("-", input: input) == CommandResult { stdout }
+  })
+}
+
 test "a file that can't be read, and a wrong command line" with scenarios {
   with_tool(() => {
     expect run_command("x")
