@@ -16,6 +16,50 @@ test "a frame is read from a file or from standard input" with scenarios {
   })
 }
 
+test "a metric frame's sheets say millimeters" with scenarios {
+  input = """
+    units mm
+    post P at 0 0 0 size 200 200 3000 end bottom faces south west
+    beam B at 200 0 2000 size 3000 150 200 end west faces top south
+    joint J tenon B into P length 100 from south 40 to 80 from top 0 to 200
+    """
+
+  stdout = """
+    ========================================================================
+    post P (sheet 1 of 2, in millimeters)
+    ========================================================================
+    Length      3000 overall
+    Marked end  bottom
+    Face A      south, 200 wide
+    Face B      west, 200 wide
+    Look along it from the marked end with face A up: face B is on the left.
+
+    J: mortise in the face opposite B, for the tenon of B
+      from marked end  2000  to  2200    200  long
+      from face A        40  to    80     40  wide
+      from face B       100  to   200    100  deep
+
+    ========================================================================
+    beam B (sheet 2 of 2, in millimeters)
+    ========================================================================
+    Length      3100 overall, 3000 without tenons
+    Marked end  west
+    Face A      top, 150 wide
+    Face B      south, 200 wide
+    Look along it from the marked end with face A up: face B is on the right.
+
+    J: tenon on the marked end, into P
+      from marked end   0  to  100    100  long, shoulder at 100
+      from face A       0  to  200    200  across
+      from face B      40  to   80     40  across
+
+    """
+
+  with_tool(() => {
+    expect run_command("-", input: input) == CommandResult { stdout }
+  })
+}
+
 test "a file from Windows gives the same sheets" with scenarios {
   input = "\u{feff}" + bent.trim_end().replace("\n", "\r\n")
   with_tool(() => {
