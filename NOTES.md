@@ -17,6 +17,7 @@ None.
 8. A timber that's cut as its sheet says is still one piece.
 9. I never get a sheet whose overall length is less than either of its widths.
 10. I never get a sheet for a file with 12 or more inches after feet in a length.
+11. Every sheet names the units that my file gave.
 
 ## Other rules that a user would notice
 - Names are case-sensitive. No two timbers may share one, and nor may two joints, but a joint may

@@ -123,6 +123,7 @@ Proved, when sheets are printed:
 - **The text is those sheets,** one page each. A page has its stock's length, widths and marks, the
   true hand of face B, and one entry for each cut. An entry names its joint, its side and its mate,
   and its table is made from the cut's three pairs of distances.
+- **Every sheet names the units that the file gave:** millimeters for `mm`, and inches for `in`.
 - They're written once, in one piece, and the exit code is 0 just when that succeeded.
 
 Proved, about rejections:
@@ -142,9 +143,9 @@ Only tested:
   in a file of mm, or gives the units out of turn.
 - Reading the command line, opening the file and splitting it into lines.
 - Lining up an entry's table in columns, which a library does.
-- The rest of a sheet: the name of its units, the length without tenons, a tenon's shoulder, the
-  words "long", "wide" and "deep", where a mortise breaks out, the order of the sheets and the cuts,
-  when inches are written as fractions, and that nothing else is on the page.
+- The rest of a sheet: the length without tenons, a tenon's shoulder, the words "long", "wide" and
+  "deep", where a mortise breaks out, the order of the sheets and the cuts, when inches are written
+  as fractions, and that nothing else is on the page.
 - That every undercut, repeated name, overlap and impossible joint is listed when there are several,
   that a wide timber is listed just once, and the wording and amounts in messages.
 

@@ -40,7 +40,15 @@ pub spec fn is_statement(words: [[u8]]) -> Bool {
 }
 
 pub spec fn states_units(words: [[u8]], units: Units) -> Bool {
-  words.size == 2 and words[0] == "units" and words[1] == units.word
+  words.size == 2 and words[0] == "units" and words[1] == word_for(units)
+}
+
+// This doesn't use the Units table, so that a slip there can't change the claim too.
+spec fn word_for(units: Units) -> Str {
+  match units {
+    :millimeters => "mm"
+    :inches => "in"
+  }
 }
 
 pub spec fn states_timber(words: [[u8]], units: Units, timber: Timber) -> Bool {

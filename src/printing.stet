@@ -16,14 +16,21 @@ spec fn are_pages_of(pages: [Text], sheets: [Sheet], count: Int, units: Units) -
 }
 
 spec fn is_page_of(page: [u8], sheet: Sheet, number: Int, count: Int, units: Units) -> Bool {
-  title =
-    "{sheet.timber.kind().name} {sheet.timber.name} (sheet {number} of {count}, in {units.title})"
+  title = "{sheet.timber.kind().name} {sheet.timber.name} (sheet {number} of {count}, in {name_of(units)})"
   any stock: Text {
     any cuts: Text {
       has_stock(stock, sheet)
         and has_cuts(cuts, sheet)
         and page == "{rule}\n{title}\n{rule}\n{stock}\n{cuts}"
     }
+  }
+}
+
+// This doesn't use the Units table, so that a slip there can't change the claim too.
+spec fn name_of(units: Units) -> Str {
+  match units {
+    :millimeters => "millimeters"
+    :inches => "inches"
   }
 }
 
