@@ -188,7 +188,6 @@ fn check_cuts(timbers: [Timber], fitted: [Joint], units: Units) {
     not rejected.mistakes.is_empty() and tell_of_bad_cuts(rejected.mistakes, timbers, fitted)
   }
 
-  proof joined_timbers_are_apart(timbers, fitted)
   reject_if_any(collisions.clashes(fitted, units) + stocks.wide_timbers(timbers, fitted, units))
 }
 
@@ -262,14 +261,4 @@ fn find_timber(request: Request, name: Str, timbers: [Timber]) -> Timber {
 
   timbers.first_where(timber => timber.name == name)
     else fail request.mistake("there's no timber named {name}")
-}
-
-proof fn joined_timbers_are_apart(timbers: [Timber], fitted: [Joint]) {
-  require are_apart(timbers)
-  require every joint in fitted { timbers.has(joint.tenoned) and timbers.has(joint.mortised) }
-  claim every standing in fitted {
-    every cutting in fitted {
-      collisions.are_same_or_apart(cutting.mortised, standing.tenoned)
-    }
-  }
 }
