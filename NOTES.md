@@ -18,14 +18,18 @@ None.
 9. I never get a sheet whose overall length is less than either of its widths.
 10. I never get a sheet for a file with 12 or more inches after feet in a length.
 11. Every sheet names the units that my file gave.
+12. Holes bored as the sheets say line up when assembled, apart from the drawbore, which always pulls
+    the joint tight, however either timber is turned and marked.
+13. I never get sheets with a peg that runs into another peg, or into a mortise that it doesn't hold.
+14. A file without pegs gets the same sheets as it did before there were pegs.
 
 ## Other rules that a user would notice
-- Names are case-sensitive. No two timbers may share one, and nor may two joints, but a joint may
-  have a timber's name.
-- Mistakes are found in four rounds: each line by itself, repeated names, how timbers and joints
-  fit, and last collisions together with timbers that are wider than they're long. Only the first
-  round that finds any is reported, in the order of the lines. So a collision is named only once the
-  earlier rounds find nothing.
+- Names are case-sensitive. No two timbers may share one, and nor may two joints or two pegs, but
+  things of different kinds may.
+- Mistakes are found in four rounds: each line by itself, repeated names, how timbers, joints and
+  pegs fit, and last collisions of mortises and pegs together with timbers that are wider than
+  they're long. Only the first round that finds any is reported, in the order of the lines. So a
+  collision is named only once the earlier rounds find nothing.
 - A timber that's wider than it's long is reported once, on its own line, and never keeps a
   collision from being named.
 - A first statement that's wrong or can't be read is taken to be the units line, so the next one
@@ -34,6 +38,15 @@ None.
   several earlier ones is reported with the first of them.
 - Mortises that touch collide, in beams as in posts, even if it's only along an edge or at a corner.
   Any wall between them is enough, however thin.
+- A peg that can't be placed gets one message, for the first of these: its joint doesn't exist, its
+  SIDE points the wrong way, its mortise is open on both sides, or it doesn't fit its tenon. It gets
+  none if its joint exists but can't be made.
+- A peg's distance of 0 or less isn't a mistake in the line by itself. That peg doesn't fit.
+- A peg's collisions are reported on its own line, or the later peg's, once for each pair. On one
+  line, the mortises that it runs into come before the pegs.
+- A peg stops at the faces of its mortised timber, so it never collides with a peg or a mortise in
+  the timber next to it.
+- Half a peg's diameter is exact, even where that's finer than a length can be written.
 - Distances along a timber are from its tenon's tip, and not the shoulder. A tenon may end flush
   with the far side of its mate, but doesn't stick out of it.
 - A mortise may take off a whole face, even a reference face, if one piece is left.
