@@ -3,24 +3,31 @@ import ./grammar
 import ./joints { Extent, Request }
 import ./lengths { Units }
 import ./mistakes { Mistake, Rejected, reject_if_any }
+import ./pegs { PegRequest }
 import ./space { Block, Span }
 import ./timbers { Kind, Marks, Timber, are_square }
 import ./words { Words, words_of }
 
-pub data Description { units: Units, timbers: List<Timber>, joints: List<Request> }
+pub data Description {
+  units: Units,
+  timbers: List<Timber>,
+  joints: List<Request>,
+  pegs: List<PegRequest>,
+}
 
 type Parser {
   units: Units? = none,
   has_begun: Bool = false,
   timbers: List<Timber> = [],
   joints: List<Request> = [],
+  pegs: List<PegRequest> = [],
 }
 
 // Fails with Rejected, which has the first mistake of every line that has one.
 pub fn parse(lines: [List<u8>]) -> Description {
   // Nothing in the file is skipped or misread, and nothing is made up.
   claim if succeeds {
-    grammar.describe(lines, result.units, result.timbers, result.joints)
+    grammar.describe(lines, result.units, result.timbers, result.joints, result.pegs)
   }
 
   // Every line that makes no sense is reported by its number.
@@ -53,12 +60,17 @@ pub fn parse(lines: [List<u8>]) -> Description {
 
   reject_if_any(mistakes)
   units = parser.units else panic("a first statement that gives no units is a mistake")
-  Description { units, timbers: take parser.timbers, joints: take parser.joints }
+  Description {
+    units,
+    timbers: take parser.timbers,
+    joints: take parser.joints,
+    pegs: take parser.pegs,
+  }
 }
 
 spec fn Parser.has_read(self, lines: [List<u8>]) -> Bool {
   if @units is some(units) {
-    @has_begun and grammar.describe(lines, units, @timbers, @joints)
+    @has_begun and grammar.describe(lines, units, @timbers, @joints, @pegs)
   } else {
     self == Parser {} and every line in lines { words_of(line).is_empty() }
   }
@@ -80,6 +92,12 @@ spec fn Parser.has_added(self, before: Parser, words: [[u8]], line: Int) -> Bool
       and grammar.states_joint(words, units, request)
       and @joints == before.joints + [request]
       and self == Parser { ..before, joints: @joints }
+  } else if words[0] == "peg" {
+    request = @pegs.last() else return false
+    request.line == line
+      and grammar.states_peg(words, units, request)
+      and @pegs == before.pegs + [request]
+      and self == Parser { ..before, pegs: @pegs }
   } else {
     timber = @timbers.last() else return false
     timber.line == line
@@ -111,10 +129,12 @@ fn Parser.read_statement(edit self, take words: Words) {
     @timbers.push(read_timber(edit words, :beam, units))
   } else if words.accept("joint") {
     @joints.push(read_joint(edit words, units))
+  } else if words.accept("peg") {
+    @pegs.push(read_peg(edit words, units))
   } else if words.accept("units") {
     fail words.mistake("`units` must be given just once, before anything else")
   } else {
-    fail words.expected("`post`, `beam` or `joint`")
+    fail words.expected("`post`, `beam`, `joint` or `peg`")
   }
 
   words.finish()
@@ -244,4 +264,32 @@ fn read_extent(edit words: Words, units: Units) -> Extent {
   }
 
   Extent { face, distances: Span { low, high } }
+}
+
+// NAME in JOINT diameter LENGTH from shoulder LENGTH from SIDE LENGTH [drawbore LENGTH]
+fn read_peg(edit words: Words, units: Units) -> PegRequest {
+  claim words.line == old words.line
+  claim if succeeds and words.is_finished() {
+    grammar.gives_peg((old words).unread(), units, result) and result.line == words.line
+  }
+
+  claim if fails Mistake(mistake) { mistake.line == old words.line }
+
+  name = words.word("the peg's name")
+  words.keyword("in")
+  joint = words.word("the name of the peg's joint")
+  words.keyword("diameter")
+  diameter = words.positive_length("the peg's diameter", units)
+  words.keyword("from")
+  words.keyword("shoulder")
+  from_shoulder = words.length("the distance from the shoulder", units)
+  words.keyword("from")
+  side = words.side()
+  from_side = words.length("the distance from the {side.name}", units)
+  drawbore = if words.accept("drawbore") { words.length("the drawbore", units) } else { 0 }
+  if drawbore < 0 or 2 * drawbore >= diameter {
+    fail words.mistake("the drawbore must be at least 0, and less than half the peg's diameter")
+  }
+
+  PegRequest { name, line: words.line, joint, diameter, from_shoulder, side, from_side, drawbore }
 }

@@ -2,6 +2,7 @@ import ./samples { lines_of, mistakes_of }
 
 const post = "post P at -100 0 0.5 size 200 150 3000 end bottom faces south west"
 const joint = "joint J tenon B into P length 100 from south 40 to 80 from top 0 to 150"
+const peg = "peg a in J diameter 25 from shoulder 40 from top 50"
 
 fn mistakes_in(text: Str) -> List<Text> {
   mistakes_of(() => { _ = parse(lines_of(text)) })
@@ -72,7 +73,7 @@ test "a timber's marks are checked" {
 
 test "every line with a mistake is reported" {
   expect mistakes_in("units mm\nbrace\n{post}\npost") == [
-    "2: expected `post`, `beam` or `joint`, but found `brace`",
+    "2: expected `post`, `beam`, `joint` or `peg`, but found `brace`",
     "4: expected the post's name, but the line ends",
   ]
 }
@@ -149,4 +150,42 @@ test "a joint's words are checked" {
     == ["2: the mortise's depth must be at least the tenon's length"]
   expect mistakes_after(joint, " from top 0 to 150", "")
     == ["2: expected `from`, but the line ends"]
+}
+
+test "a peg is read" {
+  request = PegRequest {
+    name: "a",
+    line: 2,
+    joint: "J",
+    diameter: 200_000,
+    from_shoulder: 320_000,
+    side: :top,
+    from_side: 400_000,
+    drawbore: 0,
+  }
+
+  expect parse(lines_of("units mm\n{peg}\n{post}")).pegs == [request]
+  expect parse(lines_of("units mm\n{peg} drawbore 3\n{post}")).pegs
+    == [PegRequest { ..request, drawbore: 24_000 }]
+}
+
+test "a peg's words are checked" {
+  expect mistakes_in("{peg}\n{post}")
+    == ["1: expected `units mm` or `units in` first, but found `peg`"]
+  expect mistakes_after(peg, " in ", " into ") == ["2: expected `in`, but found `into`"]
+  expect mistakes_after(peg, "shoulder", "tip") == ["2: expected `shoulder`, but found `tip`"]
+  expect mistakes_after(peg, "25", each("0", "-1")) == ["2: the peg's diameter must be more than 0"]
+  expect mistakes_after(peg, " 50", "")
+    == ["2: expected the distance from the top, but the line ends"]
+  expect mistakes_after(peg, "50", "50 drawbore") == ["2: expected the drawbore, but the line ends"]
+  expect mistakes_after(peg, "50", "50 3") == ["2: expected the end of the line, but found `3`"]
+}
+
+// The finest length is 0.000125, so half of 25.000125 can't be written.
+test "drawbore is at least 0, and less than half the diameter" {
+  frame = "units mm\n{peg} drawbore DRAWBORE\n{post}"
+  expect mistakes_in(frame.replace("DRAWBORE", each("0", "12.499875"))) == []
+  expect mistakes_in(frame.replace("25", "25.000125").replace("DRAWBORE", "12.5")) == []
+  expect mistakes_in(frame.replace("DRAWBORE", each("-0.000125", "12.5", "25")))
+    == ["2: the drawbore must be at least 0, and less than half the peg's diameter"]
 }

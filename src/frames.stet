@@ -129,7 +129,7 @@ pub fn assemble(description: Description) -> Frame {
         or any fitted: List<Joint> { fits_together(description, fitted) })
   }
 
-  Description { units, timbers, joints: requests } = description
+  Description { units, timbers, joints: requests, .. } = description
   reject_if_any(
     repeated_names("timber", timbers.map(timber => (timber.name, timber.line)))
       + repeated_names("joint", requests.map(request => (request.name, request.line)))
@@ -154,7 +154,7 @@ fn fit_joints(description: Description) -> List<Joint> {
       and every mistake in rejected.mistakes { is_at_fault(mistake.line, description) }
   }
 
-  Description { units, timbers, joints: requests } = description
+  Description { units, timbers, joints: requests, .. } = description
   var mistakes = overlapping_timbers(timbers), fitted = List<Joint>()
   for done, request in requests {
     invariant if mistakes.is_empty() {

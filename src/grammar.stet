@@ -2,16 +2,18 @@
 // claims. The parser in description.stet is proved against it, and shares no code with it.
 import ./joints { Extent, Request }
 import ./lengths { Units, means }
+import ./pegs { PegRequest }
 import ./space { Block, Span }
 import ./timbers { Marks, Timber }
 import ./words { words_of }
 
-// The timbers and joints are just those that the lines state, in the units that they give.
+// The timbers, joints and pegs are just those that the lines state, in the units that they give.
 pub spec fn describe(
   lines: [List<u8>],
   units: Units,
   timbers: [Timber],
   joints: [Request],
+  pegs: [PegRequest],
 ) -> Bool {
   (any line in lines { states_units(words_of(line), units) })
     and (every timber in timbers {
@@ -22,11 +24,16 @@ pub spec fn describe(
       1 <= request.line <= lines.size
         and states_joint(words_of(lines[request.line - 1]), units, request)
     })
+    and (every request in pegs {
+      1 <= request.line <= lines.size
+        and states_peg(words_of(lines[request.line - 1]), units, request)
+    })
     and every index, line in lines {
       words_of(line).is_empty()
         or states_units(words_of(line), units)
         or (any timber in timbers { timber.line == index + 1 })
-        or any request in joints { request.line == index + 1 }
+        or (any request in joints { request.line == index + 1 })
+        or any request in pegs { request.line == index + 1 }
     }
 }
 
@@ -35,7 +42,8 @@ pub spec fn is_statement(words: [[u8]]) -> Bool {
   words.is_empty() or any units: Units {
     states_units(words, units)
       or (any timber: Timber { states_timber(words, units, timber) })
-      or any request: Request { states_joint(words, units, request) }
+      or (any request: Request { states_joint(words, units, request) })
+      or any request: PegRequest { states_peg(words, units, request) }
   }
 }
 
@@ -59,6 +67,10 @@ pub spec fn states_timber(words: [[u8]], units: Units, timber: Timber) -> Bool {
 
 pub spec fn states_joint(words: [[u8]], units: Units, request: Request) -> Bool {
   words.size > 0 and words[0] == "joint" and gives_joint(words[1..], units, request)
+}
+
+pub spec fn states_peg(words: [[u8]], units: Units, request: PegRequest) -> Bool {
+  words.size > 0 and words[0] == "peg" and gives_peg(words[1..], units, request)
 }
 
 // NAME at EAST NORTH UP size EAST NORTH UP end SIDE faces SIDE SIDE
@@ -118,4 +130,25 @@ pub spec fn gives_extent(words: [[u8]], units: Units, extent: Extent) -> Bool {
     and means(words[2], units, extent.distances.low)
     and words[3] == "to"
     and means(words[4], units, extent.distances.high)
+}
+
+// NAME in JOINT diameter DIAMETER from shoulder DISTANCE from SIDE DISTANCE [drawbore DRAWBORE]
+pub spec fn gives_peg(words: [[u8]], units: Units, request: PegRequest) -> Bool {
+  words.size >= 11
+    and words[0] == request.name
+    and words[1] == "in"
+    and words[2] == request.joint
+    and words[3] == "diameter"
+    and means(words[4], units, request.diameter)
+    and words[5] == "from"
+    and words[6] == "shoulder"
+    and means(words[7], units, request.from_shoulder)
+    and words[8] == "from"
+    and words[9] == request.side.name
+    and means(words[10], units, request.from_side)
+    and if words.size == 11 {
+      request.drawbore == 0
+    } else {
+      words.size == 13 and words[11] == "drawbore" and means(words[12], units, request.drawbore)
+    }
 }

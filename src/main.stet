@@ -38,7 +38,7 @@ fn read_lines(file: cli.FileOrDash) -> List<List<u8>> {
 // The lines describe a sound frame, and the text is that frame's sheets.
 spec fn is_schedule_for(text: [u8], lines: [List<u8>]) -> Bool {
   any parsed: Description {
-    grammar.describe(lines, parsed.units, parsed.timbers, parsed.joints)
+    grammar.describe(lines, parsed.units, parsed.timbers, parsed.joints, parsed.pegs)
       and any fitted: List<Joint> {
         frames.fits_together(parsed, fitted)
           and collisions.are_clear(fitted)

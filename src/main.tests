@@ -78,12 +78,14 @@ test "a collision names both joints, and gives no sheets" with scenarios {
 test "mistakes at the very end give no sheets" with scenarios {
   stderr = """
     <stdin>:16: expected the joint's name, but the line ends
-    <stdin>:17: expected `post`, `beam` or `joint`, but found `peg`
+    <stdin>:17: expected the peg's name, but the line ends
+    <stdin>:18: expected `post`, `beam`, `joint` or `peg`, but found `nail`
 
     """
 
   with_tool(() => {
-    expect run_command("-", input: "{bent}joint\npeg") == CommandResult { exit_code: 1, stderr }
+    expect run_command("-", input: "{bent}joint\npeg\nnail")
+      == CommandResult { exit_code: 1, stderr }
   })
 }
 
