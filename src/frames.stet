@@ -1,9 +1,10 @@
-// Puts a description's timbers and joints together, and checks them against each other.
+// Puts a description's timbers, joints and pegs together, and checks them against each other.
 import ./collisions
 import ./description { Description }
 import ./joints { Joint, Request }
 import ./lengths { Units }
 import ./mistakes { Mistake, Rejected, reject_if_any }
+import ./pegs { Peg, PegRequest }
 import ./space { share_volume }
 import ./stocks
 import ./timbers { Timber }
@@ -13,6 +14,7 @@ pub type Frame {
   pub readonly units: Units,
   pub readonly timbers: List<Timber>,
   pub readonly joints: List<Joint>,
+  pub readonly pegs: List<Peg>,
 }
   claim every joint in @joints { @timbers.has(joint.tenoned) and @timbers.has(joint.mortised) }
 
@@ -133,26 +135,26 @@ pub fn assemble(description: Description) -> Frame {
   reject_if_any(
     repeated_names("timber", timbers.map(timber => (timber.name, timber.line)))
       + repeated_names("joint", requests.map(request => (request.name, request.line)))
+      + repeated_names("peg", description.pegs.map(request => (request.name, request.line)))
   )
 
-  fitted = fit_joints(description)
+  (fitted, misfits) = fit_joints(description)
+  (placed, misplaced) = place_pegs(description, fitted)
+  reject_if_any(misfits + misplaced)
   check_cuts(timbers, fitted, units)
-  Frame { units, timbers, joints: fitted }
+  Frame { units, timbers, joints: fitted, pegs: placed }
 }
 
-// Fails with Rejected if timbers overlap, or a joint can't be made.
-fn fit_joints(description: Description) -> List<Joint> {
+// Returns the joints that can be made. The mistakes are for the rest, and for timbers that overlap.
+fn fit_joints(description: Description) -> (List<Joint>, List<Mistake>) {
   proved require are_distinct(description.timbers.map(timber => timber.name))
   proved require are_distinct(description.joints.map(request => request.name))
-  claim if succeeds { fits_together(description, result) }
+  claim if result.1.is_empty() { fits_together(description, result.0) }
   claim every wanted: List<Joint> {
-    if fits_together(description, wanted) { succeeds and result == wanted }
+    if fits_together(description, wanted) { result.1.is_empty() and result.0 == wanted }
   }
 
-  claim if fails Rejected(rejected) {
-    not rejected.mistakes.is_empty()
-      and every mistake in rejected.mistakes { is_at_fault(mistake.line, description) }
-  }
+  claim every mistake in result.1 { is_at_fault(mistake.line, description) }
 
   Description { units, timbers, joints: requests, .. } = description
   var mistakes = overlapping_timbers(timbers), fitted = List<Joint>()
@@ -172,8 +174,22 @@ fn fit_joints(description: Description) -> List<Joint> {
     fitted.push(fit_joint(request, timbers, units)) catch mistake { mistakes.push(mistake) }
   }
 
-  reject_if_any(mistakes)
-  fitted
+  (fitted, mistakes)
+}
+
+// Returns the pegs that can go in these joints, and the mistakes of those that are to blame.
+fn place_pegs(description: Description, fitted: [Joint]) -> (List<Peg>, List<Mistake>) {
+  var placed = List<Peg>(), mistakes = List<Mistake>()
+  for request in description.pegs {
+    if fitted.first_where(joint => joint.name == request.joint) is some(joint) {
+      placed.push(pegs.place(request, joint)) catch mistake { mistakes.push(mistake) }
+    } else if not description.joints.any(joint => joint.name == request.joint) {
+      // A joint that exists but can't be made has its own mistake.
+      mistakes.push(request.mistake("there's no joint named {request.joint}"))
+    }
+  }
+
+  (placed, mistakes)
 }
 
 // Fails with Rejected if cuts clash, or a timber is wider than it's long.

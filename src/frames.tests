@@ -157,3 +157,30 @@ test "a timber isn't called too wide while its tenon can't be made" {
   expect mistakes_in(corner.replace("size 3000", "size 100").replace("E into P", "E into Q"))
     == ["5: joint JE: there's no timber named Q"]
 }
+
+const peg = "peg a in JE diameter 25 from shoulder 40 from top 50"
+
+test "a peg's name is used once, though a joint or a timber may have it too" {
+  expect mistakes_in("{corner}\n{peg.replace("peg a", each("peg JE", "peg P"))}") == []
+  expect mistakes_in("{corner}\n{peg}\n{peg.replace("JE", "nothing")}")
+    == ["8: there's already a peg named a, on line 7"]
+}
+
+test "a peg names a joint that exists, before it or after it" {
+  expect mistakes_in(corner.replace("units mm", "units mm\n{peg}")) == []
+  expect mistakes_in("{corner}\n{peg.replace("JE", "E")}") == ["7: peg a: there's no joint named E"]
+}
+
+test "a peg isn't blamed for a joint that can't be made, but those in other joints are checked" {
+  frame = corner.replace("E into P", "E into Q") + "\n" + """
+    peg a in JE diameter 25 from shoulder 400 from south 50
+    peg b in JN diameter 25 from shoulder 400 from top 50
+    peg c in JW diameter 25 from shoulder 40 from top 50
+    """
+
+  expect mistakes_in(frame) == [
+    "5: joint JE: there's no timber named Q",
+    "8: peg b needs wood all round it in the tenon of joint JN",
+    "9: peg c: there's no joint named JW",
+  ]
+}

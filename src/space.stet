@@ -6,6 +6,14 @@ pub table Axis | title: Str {
   up           | "vertically"
 }
 
+// Returns the axis that's at right angles to both of these.
+pub fn axis_square_to(first: Axis, second: Axis) -> Axis {
+  require first != second
+  claim result != first and result != second
+
+  Axis.all[3 - Int(first) - Int(second)]
+}
+
 pub table Side | axis: Axis | is_high: Bool {
   west         | :east      | false
   east         | :east      | true
@@ -44,11 +52,13 @@ pub fn Span.holds(self, other: Span) -> Bool {
 // apart.
 pub fn Span.shared_with(self, other: Span) -> Int { min(@high, other.high) - max(@low, other.low) }
 
-fn Span.has_room_around(self, other: Span) -> Bool { @low < other.low and other.high < @high }
+pub fn Span.has_room_around(self, other: Span) -> Bool { @low < other.low and other.high < @high }
 
 fn Span.grown_to_hold(self, other: Span) -> Span {
   Span { low: min(@low, other.low), high: max(@high, other.high) }
 }
+
+fn Span.in_half_ticks(self) -> Span { Span { low: 2 * @low, high: 2 * @high } }
 
 pub data Block { east: Span, north: Span, up: Span }
 
@@ -82,6 +92,13 @@ pub fn Block.grown_to_hold(self, other: Block) -> Block {
     north: @north.grown_to_hold(other.north),
     up: @up.grown_to_hold(other.up),
   }
+}
+
+// Returns the same block, measured in half ticks.
+pub fn Block.in_half_ticks(self) -> Block {
+  claim every side: Side { level(result, side) == 2 * level(self, side) }
+
+  Block { east: @east.in_half_ticks(), north: @north.in_half_ticks(), up: @up.in_half_ticks() }
 }
 
 // Returns true if the blocks share some volume, and don't just touch.
@@ -164,8 +181,25 @@ pub fn Block.place(self, part: Block, from: Side, distances: Span) -> Block {
   }
 }
 
-// The claims speak of points. These terms spell out each side, and use none of the code above.
 pub data Point { east: Int, north: Int, up: Int }
+
+// Returns the corner that's farthest west, south and down.
+pub fn Block.corner(self) -> Point { Point { east: @east.low, north: @north.low, up: @up.low } }
+
+// Returns `point`, moved along one axis to lie `distance` in from one of this block's sides.
+pub fn Block.place_point(self, point: Point, from: Side, distance: Int) -> Point {
+  claim depth_below(self, from, result) == distance
+
+  whole = @span(from.axis)
+  position = if from.is_high { whole.high - distance } else { whole.low + distance }
+  match from.axis {
+    :east => Point { ..point, east: position }
+    :north => Point { ..point, north: position }
+    :up => Point { ..point, up: position }
+  }
+}
+
+// The terms from here on are for claims. They spell out each side, and use none of the code above.
 
 // A block includes its surface.
 pub spec fn is_in(point: Point, block: Block) -> Bool {

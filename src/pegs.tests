@@ -1,0 +1,77 @@
+import ./description
+import ./frames
+import ./lengths { ticks_per_unit }
+import ./samples { lines_of, mistakes_of }
+
+// The tenon is 100 to 200 east, 40 to 80 north, and 2030 to 2180 up.
+const corner = """
+  units mm
+  post P at 0 0 0 size 200 150 3000 end bottom faces south west
+  beam B at 200 0 2000 size 3000 150 200 end east faces top south
+  joint J tenon B into P length 100 from south 40 to 80 from top 20 to 170 depth 105
+  """
+
+const no_wood: List<Text> = ["5: peg a needs wood all round it in the tenon of joint J"]
+
+fn mistakes_with(peg: Str, frame: Str = corner) -> List<Text> {
+  mistakes_of(() => {
+    _ = frames.assemble(description.parse(lines_of("{frame}\npeg a in J {peg}")))
+  })
+}
+
+fn in_units(point: Point) -> [Int; 2] { [point.east / ticks_per_unit, point.up / ticks_per_unit] }
+
+test "a peg is measured from the tenon's own timber, and the tenon's hole is nearer its shoulder" {
+  from_side = each("top 50", "bottom 150")
+  text = "{corner}\npeg a in J diameter 24 from shoulder 40 from {from_side} drawbore 3"
+  peg = frames.assemble(description.parse(lines_of(text))).pegs[0]
+  expect peg.axis == :north
+  expect in_units(peg.mortise_center) == [160, 2150] and in_units(peg.tenon_center) == [163, 2150]
+
+  unit = 2 * ticks_per_unit
+  expect peg.box == Block {
+    east: Span { low: 148 * unit, high: 175 * unit },
+    north: Span { low: 0, high: 150 * unit },
+    up: Span { low: 2138 * unit, high: 2162 * unit },
+  }
+}
+
+test "a peg's side points along the mortised timber" {
+  side = each("north", "south", "east", "west")
+  expect mistakes_with("diameter 25 from shoulder 40 from {side} 50")
+    == ["5: peg a: {side} doesn't point along post P, so measure from bottom or top"]
+}
+
+test "a peg needs a cheek to go through, and one is enough" {
+  peg = "diameter 25 from shoulder 40 from top 50"
+  expect mistakes_with(peg, corner.replace("40 to 80", each("0 to 149", "1 to 150"))) == []
+  expect mistakes_with(peg, corner.replace("40 to 80", "0 to 150"))
+    == ["5: peg a: the mortise of joint J is open on both sides, so there's nothing to peg through"]
+}
+
+test "only a peg's first fault is named" {
+  open = corner.replace("40 to 80", "0 to 150")
+  expect mistakes_with("diameter 25 from shoulder 400 from south 50", open)
+    == ["5: peg a: south doesn't point along post P, so measure from bottom or top"]
+  expect mistakes_with("diameter 25 from shoulder 400 from top 50", open)
+    == ["5: peg a: the mortise of joint J is open on both sides, so there's nothing to peg through"]
+}
+
+test "neither hole may touch the tenon's shoulder or its tip, though the mortise is deeper" {
+  peg = "diameter 25 from shoulder DISTANCE from top 50 drawbore 3"
+  expect mistakes_with(peg.replace("DISTANCE", each("15.501", "87.499"))) == []
+  expect mistakes_with(peg.replace("DISTANCE", each("15.5", "87.5", "0", "-40", "400"))) == no_wood
+}
+
+test "a peg may not touch the tenon's edges, though its timber is wider" {
+  peg = "diameter 25 from shoulder 40 from top DISTANCE drawbore 3"
+  expect mistakes_with(peg.replace("DISTANCE", each("32.501", "157.499"))) == []
+  expect mistakes_with(peg.replace("DISTANCE", each("32.5", "157.5", "0", "-50"))) == no_wood
+}
+
+// A tick is 0.000125, so these radii are half a tick less than 12.5, and half a tick more.
+test "a radius isn't rounded" {
+  spot = each("12.5 from top 50", "87.5 from top 50", "40 from top 32.5", "40 from top 157.5")
+  expect mistakes_with("diameter 24.999875 from shoulder {spot}") == []
+  expect mistakes_with("diameter 25.000125 from shoulder {spot}") == no_wood
+}
