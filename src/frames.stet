@@ -4,6 +4,7 @@ import ./description { Description }
 import ./joints { Joint, Request }
 import ./lengths { Units }
 import ./mistakes { Mistake, Rejected, reject_if_any }
+import ./peg_collisions
 import ./pegs { Peg, PegRequest }
 import ./space { share_volume }
 import ./stocks
@@ -141,7 +142,7 @@ pub fn assemble(description: Description) -> Frame {
   (fitted, misfits) = fit_joints(description)
   (placed, misplaced) = place_pegs(description, fitted)
   reject_if_any(misfits + misplaced)
-  check_cuts(timbers, fitted, units)
+  check_cuts(timbers, fitted, placed, units)
   Frame { units, timbers, joints: fitted, pegs: placed }
 }
 
@@ -192,8 +193,8 @@ fn place_pegs(description: Description, fitted: [Joint]) -> (List<Peg>, List<Mis
   (placed, mistakes)
 }
 
-// Fails with Rejected if cuts clash, or a timber is wider than it's long.
-fn check_cuts(timbers: [Timber], fitted: [Joint], units: Units) {
+// Fails with Rejected if cuts or pegs clash, or a timber is wider than it's long.
+fn check_cuts(timbers: [Timber], fitted: [Joint], placed: [Peg], units: Units) {
   proved require are_apart(timbers)
   proved require every joint in fitted {
     timbers.has(joint.tenoned) and timbers.has(joint.mortised)
@@ -204,7 +205,11 @@ fn check_cuts(timbers: [Timber], fitted: [Joint], units: Units) {
     not rejected.mistakes.is_empty() and tell_of_bad_cuts(rejected.mistakes, timbers, fitted)
   }
 
-  reject_if_any(collisions.clashes(fitted, units) + stocks.wide_timbers(timbers, fitted, units))
+  reject_if_any(
+    collisions.clashes(fitted, units)
+      + peg_collisions.clashes(placed, fitted)
+      + stocks.wide_timbers(timbers, fitted, units)
+  )
 }
 
 // `named` has each name with its line.

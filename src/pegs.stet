@@ -66,6 +66,13 @@ pub fn place(request: PegRequest, joint: Joint) -> Peg {
   Peg { name, line, joint, diameter, drawbore, axis, mortise_center, tenon_center, box }
 }
 
+// Returns true for the peg's own joint, and for any twin of it whose tenon the peg fits.
+pub fn Peg.holds(self, joint: Joint) -> Bool {
+  fits_tenon(@box, joint)
+    and joint.tenoned.name == @joint.tenoned.name
+    and joint.mortised.name == @joint.mortised.name
+}
+
 pub fn PegRequest.mistake(self, message: Str) -> Mistake {
   Mistake { line: @line, message: "peg {@name}: {message}" }
 }

@@ -1,0 +1,113 @@
+import ./description
+import ./frames
+import ./samples { lines_of, mistakes_of }
+
+// Two beams meet a post from the east and the north, at the same height.
+const corner = """
+  units in
+  post left at 0 0 0 size 8 8 9' end bottom faces south west
+  beam tie at 8 0 7' size 128 6 10 end west faces top south
+  beam girt at 0 8 7' size 6 10' 8 end north faces top west
+  joint T tenon tie into left length 4 from south 1-1/2 to 3 from top 0 to 10 depth 4-1/8
+  joint G tenon girt into left length 4 from west 1-1/2 to 3 from top 0 to 8 depth 4-1/8
+  peg t in T diameter 1 from shoulder 1-1/2 from bottom 2
+  """
+
+const twins = """
+  units mm
+  beam sill at 0 0 -200 size 4000 250 200 end east faces north top
+  post P at 1000 0 0 size 200 250 2400 end top faces east south
+  joint J tenon P into sill length 100 from south 40 to 80 from west 0 to 200
+  joint K tenon P into sill length 120 from north 40 to 80 from west 0 to 200
+  peg a in K diameter 20 from shoulder 50 from west 60 drawbore 2.5
+  """
+
+fn mistakes_in(text: Str) -> List<Text> {
+  mistakes_of(() => { _ = frames.assemble(description.parse(lines_of(text))) })
+}
+
+test "pegs that cross inside a post collide, even if they only touch" {
+  crossed = "{corner}\npeg g in G diameter 1 from shoulder 1-1/2 from bottom HEIGHT"
+  expect mistakes_in(crossed.replace("HEIGHT", each("1", "2", "3")))
+    == ["8: pegs t (line 7) and g collide inside post left"]
+  expect mistakes_in(crossed.replace("HEIGHT", each("63/64", "3-1/64"))) == []
+}
+
+test "half a tick of wood between two pegs is enough" {
+  pair = "{corner}\npeg u in T diameter SIZE from shoulder 1-1/2 from bottom 3"
+  expect mistakes_in(pair.replace("SIZE", "0.999875")) == []
+  expect mistakes_in(pair.replace("SIZE", "1.000125")).size == 1
+}
+
+test "a peg's room includes its drawbore" {
+  pair = "{corner}\npeg u in T diameter 1 from shoulder 2-3/4 from bottom 2 drawbore DRAWBORE"
+  expect mistakes_in(pair.replace("DRAWBORE", "15/64")) == []
+  expect mistakes_in(pair.replace("DRAWBORE", "1/4"))
+    == ["8: pegs t (line 7) and u collide inside post left"]
+}
+
+// Peg t is 6 to 7 from the west.
+test "a peg may not touch the mortise of a joint that it doesn't hold" {
+  expect mistakes_in(corner.replace("west 1-1/2 to 3", "west 4-1/2 to 5-63/64")) == []
+  expect mistakes_in(corner.replace("west 1-1/2 to 3", "west 4-1/2 to 6"))
+    == ["7: peg t of joint T runs into the mortise of joint G (line 6) inside post left"]
+}
+
+test "a peg goes through a twin tenon only if it fits that one too" {
+  hit: List<Text> = [
+    "6: peg a of joint K runs into the mortise of joint J (line 4) inside beam sill",
+  ]
+  expect mistakes_in(twins.replace("length 100", "length 60.001")) == []
+  expect mistakes_in(twins.replace("length 100", "length 60")) == hit
+
+  // It misses this tenon, so all that matters is the mortise.
+  short = twins.replace("length 100", "length 30")
+  expect mistakes_in(short.replace("200\njoint K", "200 depth 37.499\njoint K")) == []
+  expect mistakes_in(short.replace("200\njoint K", "200 depth 37.5\njoint K")) == hit
+}
+
+test "a peg doesn't hold another timber's tenon, though it would fit" {
+  frame = twins.replace("200 250 2400", "200 125 2400").replace("J tenon P", "J tenon Q")
+  expect mistakes_in("{frame}\npost Q at 1000 125 0 size 200 125 2400 end top faces east south")
+    == ["6: peg a of joint K runs into the mortise of joint J (line 4) inside beam sill"]
+}
+
+test "pegs and mortises in timbers that are side by side don't collide" {
+  frame = twins + "\n" + """
+    beam next at 0 250 -200 size 4000 250 200 end east faces north top
+    post Q at 1000 250 0 size 200 250 2400 end top faces east south
+    joint L tenon Q into next length 100 from south 0 to 80 from west 0 to 200
+    peg b in L diameter 20 from shoulder 50 from west 60
+    """
+
+  expect mistakes_in(frame) == []
+}
+
+test "every pair is named once, beside the round's other mistakes" {
+  frame = twins.replace("length 100", "length 60") + "\n" + """
+    peg b in K diameter 20 from shoulder 50 from west 60
+    peg c in J diameter 20 from shoulder 30 from west 60
+    joint L tenon P into sill length 10 from south 40 to 80 from west 0 to 200
+    post door at 9000 0 0 size 900 200 200 end top faces east south
+    """
+
+  expect mistakes_in(frame) == [
+    "6: peg a of joint K runs into the mortise of joint J (line 4) inside beam sill",
+    "7: peg b of joint K runs into the mortise of joint J (line 4) inside beam sill",
+    "7: pegs a (line 6) and b collide inside beam sill",
+    "8: pegs a (line 6) and c collide inside beam sill",
+    "8: pegs b (line 7) and c collide inside beam sill",
+    "9: joints J (line 4) and L collide inside beam sill: "
+      + "their mortises overlap by 200 east-west, 40 north-south, 10 vertically",
+    "10: post door is 200 long but 900 wide: check its end and size",
+  ]
+}
+
+test "collisions wait until every peg fits" {
+  frame = corner + "\n" + """
+    peg g in G diameter 1 from shoulder 1-1/2 from bottom 2
+    peg h in G diameter 1 from shoulder 4 from bottom 6
+    """
+
+  expect mistakes_in(frame) == ["9: peg h needs wood all round it in the tenon of joint G"]
+}
