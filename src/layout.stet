@@ -3,7 +3,7 @@ part printing
 
 import unicode
 import ./lengths { Units, spells }
-import ./sheets { Cut, Position, Sheet }
+import ./sheets { Cut, Hole, Position, Sheet }
 import ./space { Side, Span, opposite, thickness }
 import ./timbers { Marks }
 
@@ -70,6 +70,7 @@ fn write_tenon(sheet: Sheet, cut: Cut, units: Units) -> Text {
   shoulder = units.write(if cut.side == marks.end { along.high } else { along.low })
   "{cut.joint}: tenon on {side_name(marks, cut.side)}, into {cut.mate}\n"
     + write_position(cut, ["long, shoulder at {shoulder}", "across", "across"], units)
+    + write_holes(marks, cut.holes, units)
 }
 
 fn write_mortise(sheet: Sheet, cut: Cut, units: Units) -> Text {
@@ -90,7 +91,25 @@ fn write_mortise(sheet: Sheet, cut: Cut, units: Units) -> Text {
     text += "  It {how} {side_name(marks, side)}.\n"
   }
 
-  text
+  text + write_holes(marks, cut.holes, units)
+}
+
+fn write_holes(marks: Marks, holes: [Hole], units: Units) -> Text {
+  holes.map(hole => write_hole(marks, hole, units)).join("")
+}
+
+fn write_hole(marks: Marks, hole: Hole, units: Units) -> Text {
+  diameter = units.write(hole.diameter)
+  drawbore = if hole.drawbore > 0 {
+    ", drawbore of {units.write(hole.drawbore)} included"
+  } else {
+    ""
+  }
+
+  from_end = units.write(hole.from_end)
+  from_face = units.write(hole.from_face)
+  "  Peg {hole.peg}: {diameter} diameter, square to {side_name(marks, hole.square_to)}{drawbore}\n"
+    + "    center {from_end} from marked end, {from_face} from {side_name(marks, hole.face)}\n"
 }
 
 // Returns the sides of the timber's body that a mortise breaks out of.

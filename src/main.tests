@@ -196,6 +196,175 @@ test "inches may be just under 12 after feet, and any number without them" with 
   })
 }
 
+test "pegs are on both sheets, and only the tenon's hole has drawbore" with scenarios {
+  input = """
+    units mm
+    post P at 0 0 0 size 200 200 3000 end bottom faces south west
+    beam B at 200 0 2000 size 3000 150 200 end west faces top south
+    joint J tenon B into P length 100 from south 40 to 80 from top 0 to 200
+    peg a in J diameter 25 from shoulder 40 from top 50 drawbore 3
+    peg b in J diameter 25 from shoulder 40 from bottom 50
+    """
+
+  stdout = """
+    ========================================================================
+    post P (sheet 1 of 2, in millimeters)
+    ========================================================================
+    Length      3000 overall
+    Marked end  bottom
+    Face A      south, 200 wide
+    Face B      west, 200 wide
+    Look along it from the marked end with face A up: face B is on the left.
+
+    J: mortise in the face opposite B, for the tenon of B
+      from marked end  2000  to  2200    200  long
+      from face A        40  to    80     40  wide
+      from face B       100  to   200    100  deep
+      Peg a: 25 diameter, square to face A
+        center 2150 from marked end, 160 from face B
+      Peg b: 25 diameter, square to face A
+        center 2050 from marked end, 160 from face B
+
+    ========================================================================
+    beam B (sheet 2 of 2, in millimeters)
+    ========================================================================
+    Length      3100 overall, 3000 without tenons
+    Marked end  west
+    Face A      top, 150 wide
+    Face B      south, 200 wide
+    Look along it from the marked end with face A up: face B is on the right.
+
+    J: tenon on the marked end, into P
+      from marked end   0  to  100    100  long, shoulder at 100
+      from face A       0  to  200    200  across
+      from face B      40  to   80     40  across
+      Peg a: 25 diameter, square to face B, drawbore of 3 included
+        center 63 from marked end, 50 from face A
+      Peg b: 25 diameter, square to face B
+        center 60 from marked end, 150 from face A
+
+    """
+
+  with_tool(() => {
+    expect run_command("-", input: input) == CommandResult { stdout }
+  })
+}
+
+test "a peg's lines come after those that say where its mortise breaks out" with scenarios {
+  input = """
+    units in
+    peg J in J diameter 3/4 from shoulder 1-1/2 from east 2-1/2 drawbore 1/16
+    beam plate at 0 0 0 size 12' 8 8 end east faces bottom north
+    beam joist at 3' -10' 2 size 6 10' 6 end south faces west top
+    joint J tenon joist into plate length 8 from top 0 to 2 from west 0 to 6
+    """
+
+  stdout = """
+    ========================================================================
+    beam plate (sheet 1 of 2, in inches)
+    ========================================================================
+    Length      144 overall
+    Marked end  east
+    Face A      bottom, 8 wide
+    Face B      north, 8 wide
+    Look along it from the marked end with face A up: face B is on the left.
+
+    J: mortise in the face opposite B, for the tenon of joist
+      from marked end  102  to  108    6  long
+      from face A        6  to    8    2  wide
+      from face B        0  to    8    8  deep
+      It is open at the face opposite A.
+      It goes through to face B.
+      Peg J: 3/4 diameter, square to face A
+        center 104-1/2 from marked end, 6-1/2 from face B
+
+    ========================================================================
+    beam joist (sheet 2 of 2, in inches)
+    ========================================================================
+    Length      128 overall, 120 without tenons
+    Marked end  south
+    Face A      west, 6 wide
+    Face B      top, 6 wide
+    Look along it from the marked end with face A up: face B is on the right.
+
+    J: tenon on the far end, into plate
+      from marked end  120  to  128    8  long, shoulder at 120
+      from face A        0  to    6    6  across
+      from face B        0  to    2    2  across
+      Peg J: 3/4 diameter, square to face B, drawbore of 1/16 included
+        center 121-7/16 from marked end, 3-1/2 from face A
+
+    """
+
+  with_tool(() => {
+    expect run_command("-", input: input) == CommandResult { stdout }
+  })
+}
+
+test "twin tenons share a peg" with scenarios {
+  input = """
+    units mm
+    beam sill at 0 0 -200 size 4000 250 200 end east faces north top
+    post P at 1000 0 0 size 200 250 2400 end top faces east south
+    joint J tenon P into sill length 100 from south 40 to 80 from west 0 to 200
+    joint K tenon P into sill length 120 from north 40 to 80 from west 0 to 200
+    peg a in K diameter 20 from shoulder 50 from west 60 drawbore 2.5
+    """
+
+  stdout = """
+    ========================================================================
+    beam sill (sheet 1 of 2, in millimeters)
+    ========================================================================
+    Length      4000 overall
+    Marked end  east
+    Face A      north, 200 wide
+    Face B      top, 250 wide
+    Look along it from the marked end with face A up: face B is on the left.
+
+    J: mortise in face B, for the tenon of P
+      from marked end  2800  to  3000    200  long
+      from face A       170  to   210     40  wide
+      from face B         0  to   100    100  deep
+      Peg a: 20 diameter, square to face A
+        center 2940 from marked end, 50 from face B
+
+    K: mortise in face B, for the tenon of P
+      from marked end  2800  to  3000    200  long
+      from face A        40  to    80     40  wide
+      from face B         0  to   120    120  deep
+      Peg a: 20 diameter, square to face A
+        center 2940 from marked end, 50 from face B
+
+    ========================================================================
+    post P (sheet 2 of 2, in millimeters)
+    ========================================================================
+    Length      2520 overall, 2400 without tenons
+    Marked end  top
+    Face A      east, 250 wide
+    Face B      south, 200 wide
+    Look along it from the marked end with face A up: face B is on the right.
+
+    J: tenon on the far end, into sill
+      from marked end  2400  to  2500    100  long, shoulder at 2400
+      from face A         0  to   200    200  across
+      from face B        40  to    80     40  across
+      Peg a: 20 diameter, square to face B, drawbore of 2.5 included
+        center 2447.5 from marked end, 140 from face A
+
+    K: tenon on the far end, into sill
+      from marked end  2400  to  2520    120  long, shoulder at 2400
+      from face A         0  to   200    200  across
+      from face B       170  to   210     40  across
+      Peg a: 20 diameter, square to face B, drawbore of 2.5 included
+        center 2447.5 from marked end, 140 from face A
+
+    """
+
+  with_tool(() => {
+    expect run_command("-", input: input) == CommandResult { stdout }
+  })
+}
+
 test "a file that can't be read, and a wrong command line" with scenarios {
   with_tool(() => {
     expect run_command("x")

@@ -1,8 +1,9 @@
-// Restates a frame's joints in each timber's own measurements.
+// Restates a frame's joints and pegs in each timber's own measurements.
 part lining_up
 
 import ./frames { Frame }
 import ./joints { Joint }
+import ./pegs { Peg }
 import ./space { Block, Point, Side, Span, depth_below, is_in, opposite }
 import ./stocks { is_long_enough, is_stock_of, stock_for }
 import ./timbers { Marks, Timber }
@@ -10,8 +11,20 @@ import ./timbers { Marks, Timber }
 // Where a tenon or a mortise is, as distances from a timber's marked end and reference faces.
 pub data Position { from_end: Span, from_a: Span, from_b: Span }
 
+// A peg's hole. The drill is square to one reference face, and `face` is the other one. The center
+// is `from_end` and `from_face` in from the marks, and has already been moved by `drawbore`.
+pub data Hole {
+  peg: Text,
+  diameter: Int,
+  drawbore: Int,
+  square_to: Side,
+  from_end: Int,
+  face: Side,
+  from_face: Int,
+}
+
 // One half of a joint. `side` is the end that a tenon is on, or the face that a mortise opens in.
-pub data Cut { joint: Text, mate: Text, side: Side, position: Position }
+pub data Cut { joint: Text, mate: Text, side: Side, position: Position, holes: List<Hole> }
 
 // `stock` is the timber before its joints are cut, so it includes the length of its tenons.
 pub data Sheet { timber: Timber, stock: Block, tenons: List<Cut>, mortises: List<Cut> }
@@ -68,10 +81,10 @@ pub spec fn are_sheets_for(sheets: [Sheet], timbers: [Timber], joints: [Joint]) 
 pub fn for_frame(frame: Frame) -> List<Sheet> {
   claim are_sheets_for(result, frame.timbers, frame.joints)
 
-  frame.timbers.map(timber => for_timber(timber, frame.joints))
+  frame.timbers.map(timber => for_timber(timber, frame.joints, frame.pegs))
 }
 
-fn for_timber(timber: Timber, joints: [Joint]) -> Sheet {
+fn for_timber(timber: Timber, joints: [Joint], pegs: [Peg]) -> Sheet {
   claim result.timber == timber and is_complete(result, joints)
   claim is_stock_of(result.stock, timber, joints)
 
@@ -81,23 +94,31 @@ fn for_timber(timber: Timber, joints: [Joint]) -> Sheet {
   Sheet {
     timber,
     stock,
-    tenons: tenoned.map(joint => tenon_cut(stock, joint)),
-    mortises: mortised.map(joint => mortise_cut(stock, joint)),
+    tenons: tenoned.map(joint => tenon_cut(stock, joint, pegs)),
+    mortises: mortised.map(joint => mortise_cut(stock, joint, pegs)),
   }
 }
 
-fn tenon_cut(stock: Block, joint: Joint) -> Cut {
+fn tenon_cut(stock: Block, joint: Joint, pegs: [Peg]) -> Cut {
   claim shows_tenon(stock, result, joint)
 
-  position = position_of(joint.tenon, stock, joint.tenoned.marks)
-  Cut { joint: joint.name, mate: joint.mortised.name, side: joint.end, position }
+  marks = joint.tenoned.marks
+  position = position_of(joint.tenon, stock, marks)
+  holes = pegs
+    .filter(peg => peg.holds(joint))
+    .map(peg => hole_for(peg, peg.tenon_center, peg.drawbore, stock, marks))
+  Cut { joint: joint.name, mate: joint.mortised.name, side: joint.end, position, holes }
 }
 
-fn mortise_cut(stock: Block, joint: Joint) -> Cut {
+fn mortise_cut(stock: Block, joint: Joint, pegs: [Peg]) -> Cut {
   claim shows_mortise(stock, result, joint)
 
-  position = position_of(joint.mortise, stock, joint.mortised.marks)
-  Cut { joint: joint.name, mate: joint.tenoned.name, side: opposite(joint.end), position }
+  marks = joint.mortised.marks
+  position = position_of(joint.mortise, stock, marks)
+  holes = pegs
+    .filter(peg => peg.holds(joint))
+    .map(peg => hole_for(peg, peg.mortise_center, 0, stock, marks))
+  Cut { joint: joint.name, mate: joint.tenoned.name, side: opposite(joint.end), position, holes }
 }
 
 fn position_of(part: Block, stock: Block, marks: Marks) -> Position {
@@ -107,5 +128,19 @@ fn position_of(part: Block, stock: Block, marks: Marks) -> Position {
     from_end: stock.measure(part, marks.end),
     from_a: stock.measure(part, marks.face_a),
     from_b: stock.measure(part, marks.face_b),
+  }
+}
+
+fn hole_for(peg: Peg, center: Point, drawbore: Int, stock: Block, marks: Marks) -> Hole {
+  Marks { end, face_a, face_b } = marks
+  (square_to, face) = if face_a.axis == peg.axis { (face_a, face_b) } else { (face_b, face_a) }
+  Hole {
+    peg: peg.name,
+    diameter: peg.diameter,
+    drawbore,
+    square_to,
+    from_end: stock.measure_point(center, end),
+    face,
+    from_face: stock.measure_point(center, face),
   }
 }

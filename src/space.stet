@@ -186,6 +186,20 @@ pub data Point { east: Int, north: Int, up: Int }
 // Returns the corner that's farthest west, south and down.
 pub fn Block.corner(self) -> Point { Point { east: @east.low, north: @north.low, up: @up.low } }
 
+// Returns how far in from one of this block's sides a point is.
+pub fn Block.measure_point(self, point: Point, from: Side) -> Int {
+  claim result == depth_below(self, from, point)
+
+  whole = @span(from.axis)
+  position = match from.axis {
+    :east => point.east
+    :north => point.north
+    :up => point.up
+  }
+
+  if from.is_high { whole.high - position } else { position - whole.low }
+}
+
 // Returns `point`, moved along one axis to lie `distance` in from one of this block's sides.
 pub fn Block.place_point(self, point: Point, from: Side, distance: Int) -> Point {
   claim depth_below(self, from, result) == distance
