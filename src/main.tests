@@ -365,6 +365,149 @@ test "twin tenons share a peg" with scenarios {
   })
 }
 
+test "a peg that doesn't fit a twin tenon gets no sheets" with scenarios {
+  input = """
+    units mm
+    beam sill at 0 0 -200 size 4000 250 200 end east faces north top
+    post P at 1000 0 0 size 200 250 2400 end top faces east south
+    joint J tenon P into sill length 60 from south 40 to 80 from west 0 to 200
+    joint K tenon P into sill length 120 from north 40 to 80 from west 0 to 200
+    peg a in K diameter 20 from shoulder 50 from west 60 drawbore 2.5
+    """
+
+  stderr =
+    "<stdin>:6: peg a of joint K runs into the mortise of joint J (line 4) inside beam sill\n"
+  with_tool(() => {
+    expect run_command("-", input: input) == CommandResult { exit_code: 1, stderr }
+  })
+}
+
+test "pegs that touch inside a post get no sheets" with scenarios {
+  input = """
+    units in
+    post left at 0 0 0 size 8 8 9' end bottom faces south west
+    beam tie at 8 0 7' size 128 6 10 end west faces top south
+    beam girt at 0 8 7' size 6 10' 8 end north faces top west
+    joint T tenon tie into left length 4 from south 1-1/2 to 3 from top 0 to 10 depth 4-1/8
+    joint G tenon girt into left length 4 from west 1-1/2 to 3 from top 0 to 8 depth 4-1/8
+    peg t in T diameter 1 from shoulder 1-1/2 from bottom 2
+    peg g in G diameter 1 from shoulder 1-1/2 from bottom 3
+    """
+
+  stderr = "<stdin>:8: pegs t (line 7) and g collide inside post left\n"
+  with_tool(() => {
+    expect run_command("-", input: input) == CommandResult { exit_code: 1, stderr }
+  })
+}
+
+test "pegs that just clear each other get their sheets" with scenarios {
+  input = """
+    units in
+    post left at 0 0 0 size 8 8 9' end bottom faces south west
+    beam tie at 8 0 7' size 128 6 10 end west faces top south
+    beam girt at 0 8 7' size 6 10' 8 end north faces top west
+    joint T tenon tie into left length 4 from south 1-1/2 to 3 from top 0 to 10 depth 4-1/8
+    joint G tenon girt into left length 4 from west 1-1/2 to 3 from top 0 to 8 depth 4-1/8
+    peg t in T diameter 1 from shoulder 1-1/2 from bottom 2
+    peg g in G diameter 1 from shoulder 1-1/2 from bottom 3-1/64 drawbore 0
+    """
+
+  stdout = """
+    ========================================================================
+    post left (sheet 1 of 3, in inches)
+    ========================================================================
+    Length      108 overall
+    Marked end  bottom
+    Face A      south, 8 wide
+    Face B      west, 8 wide
+    Look along it from the marked end with face A up: face B is on the left.
+
+    T: mortise in the face opposite B, for the tenon of tie
+      from marked end     84  to  94       10  long
+      from face A      1-1/2  to   3    1-1/2  wide
+      from face B      3-7/8  to   8    4-1/8  deep
+      Peg t: 1 diameter, square to face A
+        center 86 from marked end, 6-1/2 from face B
+
+    G: mortise in the face opposite A, for the tenon of girt
+      from marked end     84  to  92        8  long
+      from face A      3-7/8  to   8    4-1/8  deep
+      from face B      1-1/2  to   3    1-1/2  wide
+      Peg g: 1 diameter, square to face B
+        center 87-1/64 from marked end, 6-1/2 from face A
+
+    ========================================================================
+    beam tie (sheet 2 of 3, in inches)
+    ========================================================================
+    Length      132 overall, 128 without tenons
+    Marked end  west
+    Face A      top, 6 wide
+    Face B      south, 10 wide
+    Look along it from the marked end with face A up: face B is on the right.
+
+    T: tenon on the marked end, into left
+      from marked end      0  to   4        4  long, shoulder at 4
+      from face A          0  to  10       10  across
+      from face B      1-1/2  to   3    1-1/2  across
+      Peg t: 1 diameter, square to face B
+        center 2-1/2 from marked end, 8 from face A
+
+    ========================================================================
+    beam girt (sheet 3 of 3, in inches)
+    ========================================================================
+    Length      124 overall, 120 without tenons
+    Marked end  north
+    Face A      top, 6 wide
+    Face B      west, 8 wide
+    Look along it from the marked end with face A up: face B is on the right.
+
+    G: tenon on the far end, into left
+      from marked end    120  to  124        4  long, shoulder at 120
+      from face A          0  to    8        8  across
+      from face B      1-1/2  to    3    1-1/2  across
+      Peg g: 1 diameter, square to face B
+        center 121-1/2 from marked end, 4-63/64 from face A
+
+    """
+
+  with_tool(() => {
+    expect run_command("-", input: input) == CommandResult { stdout }
+  })
+}
+
+test "a peg through another joint's mortise gets no sheets" with scenarios {
+  input = """
+    units in
+    post left at 0 0 0 size 8 8 9' end bottom faces south west
+    beam tie at 8 0 7' size 128 6 10 end west faces top south
+    beam girt at 0 8 7' size 6 10' 8 end north faces top west
+    joint T tenon tie into left length 4 from south 1-1/2 to 3 from top 0 to 10 depth 4-1/8
+    joint G tenon girt into left length 4 from west 4-1/2 to 6 from top 0 to 8 depth 4-1/8
+    peg t in T diameter 1 from shoulder 1-1/2 from bottom 2
+    """
+
+  stderr =
+    "<stdin>:7: peg t of joint T runs into the mortise of joint G (line 6) inside post left\n"
+  with_tool(() => {
+    expect run_command("-", input: input) == CommandResult { exit_code: 1, stderr }
+  })
+}
+
+test "a peg that's drawn up to the shoulder gets no sheets" with scenarios {
+  input = """
+    units mm
+    post P at 0 0 0 size 200 200 3000 end bottom faces south west
+    beam B at 200 0 2000 size 3000 150 200 end west faces top south
+    joint J tenon B into P length 100 from south 40 to 80 from top 0 to 200
+    peg a in J diameter 25 from shoulder 15.5 from top 50 drawbore 3
+    """
+
+  stderr = "<stdin>:5: peg a needs wood all round it in the tenon of joint J\n"
+  with_tool(() => {
+    expect run_command("-", input: input) == CommandResult { exit_code: 1, stderr }
+  })
+}
+
 test "a file that can't be read, and a wrong command line" with scenarios {
   with_tool(() => {
     expect run_command("x")
