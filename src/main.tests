@@ -549,9 +549,16 @@ fn check_outcome(input: [u8]) {
   }
 }
 
+const pegged: Text = bent + """
+  peg tie   in tie-left   diameter 1    from shoulder 1-1/2  from bottom 2  drawbore 1/8
+  peg girt  in girt-left  diameter 3/4  from shoulder 1-1/2  from top 2
+  """
+
+expect convert(pegged.lines().map(line => copy line.bytes)).count("  Peg ") == 4
+
 test "any one word can be wrong" {
   set_time_limit(120s)
-  words = bent.replace("\n", " \n ").split(' ').filter(word => not word.is_empty())
+  words = pegged.replace("\n", " \n ").split(' ').filter(word => not word.is_empty())
   for index in 0..words.size {
     for damage in Damage.all {
       check_outcome((words[..index] + [damage.word] + words[index + 1..]).join(" "))
@@ -560,7 +567,7 @@ test "any one word can be wrong" {
 }
 
 test "any bytes can be wrong" (changes: List<(u16, u8)>) {
-  var input = copy bent.bytes
+  var input = copy pegged.bytes
   for (position, byte) in changes { input[Int(position) % input.size] = byte }
   check_outcome(input)
 }

@@ -3,6 +3,8 @@
 // The model makes up a frame as sets of points: a hub, with an arm against each of its four faces.
 // It describes that to the program. Then it follows the sheets as a carpenter would, turns each
 // timber into place, and expects to have cut just those points.
+import arrays
+import random
 import ./description
 import ./frames
 import ./layout
@@ -405,4 +407,223 @@ test "a timber is refused just when it's wider than it's long, however it's turn
       }
     }
   }
+}
+
+// A peg for one of a plan's tenons. Its lengths are in eighths, and so are the solids below.
+data Peg {
+  tenon: Int,
+  radius: Int,
+  from_shoulder: Int,
+  from_edge: Int,  // This is from the tenon's edge that's toward the hub's low end.
+  drawbore: Int,
+  is_described_from_high_end: Bool,
+}
+
+fn Solid.in_eighths(self) -> Solid {
+  Solid { low: arrays.map(@low, low => low * 8), high: arrays.map(@high, high => high * 8) }
+}
+
+fn Solid.meets(self, other: Solid) -> Bool {
+  [0, 1, 2].all(axis => @low[axis] <= other.high[axis] and other.low[axis] <= @high[axis])
+}
+
+fn decimal(eighths: Int) -> Text { "{F64(eighths) / 8.0}" }
+
+fn Plan.mouth(self, peg: Peg) -> Int { @side_of(@tenons[peg.tenon].arm) }
+
+fn Plan.drill_axis(self, peg: Peg) -> Int { 3 - @hub_axis - @mouth(peg) / 2 }
+
+// Returns the center of a hole that's `nearer` the shoulder. It's at 0 along the drill's axis.
+fn Plan.center(self, peg: Peg, nearer: Int) -> Triple {
+  mouth = @mouth(peg)
+  var center: Triple = [0, 0, 0]
+  center[@hub_axis] = @mortise(@tenons[peg.tenon]).low[@hub_axis] * 8 + peg.from_edge
+  center[mouth / 2] = hub.level(mouth) * 8 + inward(mouth)[mouth / 2] * (peg.from_shoulder - nearer)
+  center
+}
+
+fn Plan.room(self, peg: Peg) -> Solid {
+  var room = hub.in_eighths()
+  for axis in [@hub_axis, @mouth(peg) / 2] {
+    (first, second) = (@center(peg, 0)[axis], @center(peg, peg.drawbore)[axis])
+    room.low[axis] = min(first, second) - peg.radius
+    room.high[axis] = max(first, second) + peg.radius
+  }
+
+  room
+}
+
+fn Plan.holds(self, peg: Peg, tenon: Tenon) -> Bool {
+  (room, wood) = (@room(peg), @pocket(tenon, tenon.length).in_eighths())
+  tenon.arm == @tenons[peg.tenon].arm
+    and [@hub_axis, @mouth(peg) / 2].all(
+      axis => wood.low[axis] < room.low[axis] and room.high[axis] < wood.high[axis]
+    )
+}
+
+fn Plan.describe_peg(self, index: Int, peg: Peg) -> Text {
+  side = @hub_axis * 2 + if peg.is_described_from_high_end { 1 } else { 0 }
+  face = @arm(@tenons[peg.tenon].arm).level(side) * 8
+  from_side = (@center(peg, 0)[@hub_axis] - face) * inward(side)[@hub_axis]
+  "peg p{index} in J{peg.tenon} diameter {decimal(peg.radius * 2)} "
+    + "from shoulder {decimal(peg.from_shoulder)} from {side_names[side]} {decimal(from_side)} "
+    + "drawbore {decimal(peg.drawbore)}\n"
+}
+
+// Returns the mistakes of the first round that has any. The pegs' lines follow the joints'.
+fn Plan.peg_mistakes(self, pegs: [Peg]) -> List<Text> {
+  first_line = 7 + @tenons.size
+  var misfits = List<Text>(), clashes = @collisions()
+  for index, peg in pegs {
+    line = first_line + index
+    if not @holds(peg, @tenons[peg.tenon]) {
+      misfits.push(
+        "{line}: peg p{index} needs wood all round it in the tenon of joint J{peg.tenon}"
+      )
+    }
+
+    for at, tenon in @tenons {
+      if @holds(peg, tenon) or not @room(peg).meets(@mortise(tenon).in_eighths()) { continue }
+      clashes.push(
+        "{line}: peg p{index} of joint J{peg.tenon} runs into the mortise of joint J{at} "
+          + "(line {7 + at}) inside {kind_along(@hub_axis)} hub"
+      )
+    }
+
+    for at, other in pegs[..index] {
+      if @room(peg).meets(@room(other)) {
+        clashes.push("{line}: pegs p{at} (line {first_line + at}) and p{index}")
+      }
+    }
+  }
+
+  if misfits.is_empty() { clashes } else { misfits }
+}
+
+// Follows a hole's second line, and returns where its center is once the stock is in its place.
+fn follow_hole(sheet: Str, stock: Solid, line: Str) -> Triple {
+  words = words_after(line, "    center")
+  expect line == "    center {words[0]} from marked end, {words[4]} from face {words[7]}"
+
+  var center: Triple = [0, 0, 0]
+  for (label, word) in [("Marked end", words[0][..]), ("Face {words[7]}"[..], words[4][..])] {
+    side = side_after(sheet, label)
+    eighths = (word.to_float() else panic("`{word}` isn't a number")) * 8.0
+    expect eighths == eighths.round()
+    distance = eighths.to_int() else panic("`{word}` is too large")
+    center[side / 2] = stock.level(side) * 8 + inward(side)[side / 2] * distance
+  }
+
+  center
+}
+
+// Checks that one half of a joint ends with a hole for each peg that holds it, and has no others.
+fn Plan.check_holes(self, pegs: [Peg], joint: Int, sheet: Str, stock: Solid, is_tenon: Bool) {
+  entry = entry_lines(sheet, "J{joint}")
+  var lines = entry[entry.find_where(line => line.starts_with("  Peg ")) else entry.size..]
+  for index, peg in pegs {
+    if not @holds(peg, @tenons[joint]) { continue }
+    nearer = if is_tenon { peg.drawbore } else { 0 }
+    face = if side_after(sheet, "Face A") / 2 == @drill_axis(peg) { "A" } else { "B" }
+    note = if nearer > 0 { ", drawbore of {decimal(nearer)} included" } else { "" }
+    expect lines[0]
+      == "  Peg p{index}: {decimal(peg.radius * 2)} diameter, square to face {face}{note}"
+    expect follow_hole(sheet, stock, lines[1]) == @center(peg, nearer)
+    lines = lines[2..]
+  }
+
+  expect lines.is_empty()
+}
+
+// Returns the sheets, or else the mistakes.
+fn check_pegs(plan: Plan, pegs: [Peg]) -> Text {
+  var input = plan.describe()
+  for index, peg in pegs { input += plan.describe_peg(index, peg) }
+  mistakes = plan.peg_mistakes(pegs)
+  frame = frames.assemble(description.parse(lines_of(input))) catch Rejected(e) {
+    named = e.mistakes.map(mistake => "{mistake.line}: {mistake.message.cut_text(" collide").0}")
+    expect named == mistakes
+    return named.join("\n")
+  }
+
+  expect mistakes == []
+  text = layout.write_sheets(sheets.for_frame(frame), frame.units)
+  pages = text.split_text("(sheet ").list()[1..]
+  for joint, tenon in plan.tenons {
+    plan.check_holes(pegs, joint, pages[0], plan.whole_hub(), is_tenon: false)
+    plan.check_holes(pegs, joint, pages[1 + tenon.arm], plan.arm_stock(tenon.arm), is_tenon: true)
+  }
+
+  text
+}
+
+test "a peg's holes line up for every way to turn and mark its two timbers" {
+  set_time_limit(120s)
+  peg = Peg {
+    tenon: 0,
+    radius: 3,
+    from_shoulder: 9,
+    from_edge: 7,
+    drawbore: 2,
+    is_described_from_high_end: false,
+  }
+
+  other = Peg { ..peg, from_edge: 17, drawbore: 0, is_described_from_high_end: true }
+  for hub_axis in 0..3 {
+    for arm in 0..4 {
+      tenon = Tenon { arm, offsets: [1, 0, 2], extras: [2, 2, 2], length: 3, described_from: 0 }
+      for hub_marking in 0..16 {
+        for arm_marking in 0..16 {
+          plan = Plan { hub_axis, hub_marking, arm_markings: [arm_marking; 4], tenons: [tenon] }
+          expect check_pegs(plan, [peg, other]).count("  Peg ") == 4
+        }
+      }
+    }
+  }
+}
+
+// The first two tenons are twins, and all three are at about the same place along the hub.
+fn crowded_plan(edit rng: random.Rng) -> Plan {
+  hub_axis = rng.below(3)
+  twin_arm = rng.below(4)
+  var tenons = List<Tenon>()
+  for arm in [twin_arm, twin_arm, rng.below(4)] {
+    var offsets: [Offset; 3] = [rng.below(6), rng.below(6), rng.below(6)]
+    var extras: [Extra; 3] = [rng.below(2), rng.below(2), rng.below(2)]
+    offsets[hub_axis] = rng.below(2)
+    extras[hub_axis] = 2
+    tenons.push(Tenon { arm, offsets, extras, length: 2 + rng.below(3), described_from: 0 })
+  }
+
+  Plan { hub_axis, hub_marking: rng.below(16), arm_markings: [rng.below(16); 4], tenons }
+}
+
+fn random_peg(edit rng: random.Rng) -> Peg {
+  radius = 1 + rng.below(4)
+  Peg {
+    tenon: rng.below(3),
+    radius,
+    from_shoulder: 4 + rng.below(16),
+    from_edge: 3 + rng.below(19),
+    drawbore: rng.below(radius),
+    is_described_from_high_end: rng.below(2) == 0,
+  }
+}
+
+// Generated parameters would hardly ever give a peg that fits, so this draws its own.
+test "crowded pegs either line up, or are named in their mistakes" {
+  set_time_limit(120s)
+  var rng = random.new(1), outcomes = List<Text>()
+  for _ in 0..3000 {
+    plan = crowded_plan(edit rng)
+    pegs = [random_peg(edit rng), random_peg(edit rng), random_peg(edit rng)]
+    outcomes.push(check_pegs(plan, pegs))
+  }
+
+  // Each outcome comes up often, including sheets on which twins share a peg.
+  for words in ["needs wood", "runs into", ": pegs ", ": joints "] {
+    expect outcomes.count(outcome => outcome.contains(words)) >= 50
+  }
+
+  expect outcomes.count(outcome => outcome.count("  Peg ") > 6) >= 50
 }

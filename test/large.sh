@@ -1,6 +1,6 @@
 #!/bin/sh
-# Runs $PROGRAM on a frame far larger than any real one: a row of 5,001 posts, 5,000 beams and
-# 10,000 joints.
+# Runs $PROGRAM on a frame far larger than any real one: a row of 5,001 posts, 5,000 beams,
+# 10,000 joints and, at the end, 10,000 pegs.
 set -eu
 
 awk 'BEGIN {
@@ -20,6 +20,8 @@ test "$(grep -c '(sheet ' out)" = 10001
 test "$(grep -c ': tenon on ' out)" = 10000
 test "$(grep -c ': mortise in ' out)" = 10000
 
+cp row.frame pegged.frame
+
 # One collision, on the last line, is enough to stop every sheet.
 echo 'joint last tenon B0 into P0 length 90 from south 70 to 110 from top 0 to 200' >> row.frame
 code=0
@@ -28,3 +30,21 @@ test "$code" = 1
 test ! -s out
 test "$(wc -l < err)" -eq 1
 grep -qF 'row.frame:20003: joints W0 (line 5004) and last collide inside post P0' err
+
+awk 'BEGIN {
+  for (i = 0; i < 5000; i++) {
+    print "peg W" i " in W" i " diameter 25 from shoulder 40 from top 50 drawbore 3"
+    print "peg E" i " in E" i " diameter 25 from shoulder 40 from top 50"
+  }
+}' >> pegged.frame
+
+"$PROGRAM" pegged.frame > out
+test "$(grep -c '^  Peg ' out)" = 20000
+test "$(grep -c 'drawbore of 3 included' out)" = 5000
+
+echo 'peg last in W0 diameter 25 from shoulder 40 from top 75' >> pegged.frame
+code=0
+"$PROGRAM" pegged.frame > out 2> err || code=$?
+test "$code" = 1
+test ! -s out
+test "$(cat err)" = 'pegged.frame:30003: pegs W0 (line 20003) and last collide inside post P0'
