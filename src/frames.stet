@@ -36,6 +36,11 @@ pub type Frame {
     every cutting in @joints { not collisions.cuts_under(cutting, standing) }
   }
 
+  // There's wood between a peg and any other, or any mortise that it doesn't hold.
+  claim peg_collisions.are_clear(@pegs, @joints)
+  claim are_distinct(@pegs.map(peg => peg.name))
+  claim every peg in @pegs { @joints.has(peg.joint) }
+
 spec fn are_distinct(names: [Text]) -> Bool {
   every later in 0..names.size {
     every earlier in 0..later { names[earlier] != names[later] }
@@ -48,9 +53,14 @@ spec fn are_apart(timbers: [Timber]) -> Bool {
   }
 }
 
+// These are the joints and pegs that were described. All that can still be wrong is that they
+// clash, or that a timber is wider than it's long.
+pub spec fn fits_together(description: Description, fitted: [Joint], placed: [Peg]) -> Bool {
+  joints_fit(description, fitted) and pegs_fit(description.pegs, fitted, placed)
+}
+
 // These are the joints that were described, between timbers that have their own names and places.
-// All that can still be wrong is that their cuts clash, or that a timber is wider than it's long.
-pub spec fn fits_together(description: Description, fitted: [Joint]) -> Bool {
+spec fn joints_fit(description: Description, fitted: [Joint]) -> Bool {
   are_distinct(description.timbers.map(timber => timber.name))
     and are_distinct(description.joints.map(request => request.name))
     and are_apart(description.timbers)
@@ -60,17 +70,33 @@ pub spec fn fits_together(description: Description, fitted: [Joint]) -> Bool {
     }
 }
 
-// No cuts clash, and no timber is wider than it's long.
-spec fn can_be_cut(timbers: [Timber], fitted: [Joint]) -> Bool {
-  collisions.are_clear(fitted) and stocks.are_long_enough(timbers, fitted)
+spec fn pegs_fit(requests: [PegRequest], fitted: [Joint], placed: [Peg]) -> Bool {
+  are_distinct(requests.map(request => request.name))
+    and placed.size == requests.size
+    and every index, peg in placed { pegs.follows(peg, requests[index]) and fitted.has(peg.joint) }
+}
+
+// No cuts or pegs clash, and no timber is wider than it's long.
+spec fn can_be_cut(timbers: [Timber], fitted: [Joint], placed: [Peg]) -> Bool {
+  collisions.are_clear(fitted)
+    and peg_collisions.are_clear(placed, fitted)
+    and stocks.are_long_enough(timbers, fitted)
 }
 
 // Every collision and every timber that's too wide is named, and nothing is reported that isn't so.
-spec fn tell_of_bad_cuts(mistakes: [Mistake], timbers: [Timber], fitted: [Joint]) -> Bool {
+spec fn tell_of_bad_cuts(
+  mistakes: [Mistake],
+  timbers: [Timber],
+  fitted: [Joint],
+  placed: [Peg],
+) -> Bool {
   collisions.names_every_collision(mistakes, fitted)
+    and peg_collisions.names_every_collision(mistakes, placed, fitted)
     and stocks.names_every_wide_timber(mistakes, timbers, fitted)
     and every mistake in mistakes {
-      collisions.is_true_of(mistake, fitted) or stocks.is_true_of(mistake, timbers, fitted)
+      collisions.is_true_of(mistake, fitted)
+        or peg_collisions.is_true_of(mistake, placed, fitted)
+        or stocks.is_true_of(mistake, timbers, fitted)
     }
 }
 
@@ -78,16 +104,33 @@ spec fn is_made_for(joint: Joint, request: Request, timbers: [Timber]) -> Bool {
   joints.follows(joint, request) and timbers.has(joint.tenoned) and timbers.has(joint.mortised)
 }
 
-// The line repeats a name, or has a timber that overlaps an earlier one, or a joint that can't be
-// made.
+// The line repeats a name, or has a timber that overlaps an earlier one, a joint that can't be
+// made, or a peg that can't be placed.
 pub spec fn is_at_fault(line: Int, description: Description) -> Bool {
   Description { timbers, joints: requests, .. } = description
   repeats_name(line, timbers.map(timber => (timber.name, timber.line)))
     or repeats_name(line, requests.map(request => (request.name, request.line)))
+    or repeats_name(line, description.pegs.map(request => (request.name, request.line)))
     or overlaps_earlier(line, timbers)
+    or (any request in description.pegs {
+      request.line == line and is_misplaced(request, description)
+    })
     or any request in requests {
       request.line == line and every joint: Joint { not is_made_for(joint, request, timbers) }
     }
+}
+
+// The peg's joint doesn't exist, or else that joint can be made and the peg can't go in it.
+spec fn is_misplaced(request: PegRequest, description: Description) -> Bool {
+  (every named in description.joints { named.name != request.joint }) or any joint: Joint {
+    joint.name == request.joint
+      and is_described(joint, description)
+      and every peg: Peg { not (pegs.follows(peg, request) and peg.joint == joint) }
+  }
+}
+
+spec fn is_described(joint: Joint, description: Description) -> Bool {
+  any request in description.joints { is_made_for(joint, request, description.timbers) }
 }
 
 spec fn repeats_name(line: Int, named: [(Text, Int)]) -> Bool {
@@ -110,26 +153,37 @@ pub fn assemble(description: Description) -> Frame {
   claim if succeeds {
     result.units == description.units
       and result.timbers == description.timbers
-      and fits_together(description, result.joints)
+      and fits_together(description, result.joints, result.pegs)
   }
 
   // Every sound frame is accepted.
   claim every fitted: List<Joint> {
-    if fits_together(description, fitted) and can_be_cut(description.timbers, fitted) { succeeds }
-  }
-
-  // Once the joints fit, a frame that can't be cut is rejected with the true reasons.
-  claim every fitted: List<Joint> {
-    if fits_together(description, fitted) and not can_be_cut(description.timbers, fitted) {
-      fails Rejected(rejected) and tell_of_bad_cuts(rejected.mistakes, description.timbers, fitted)
+    every placed: List<Peg> {
+      if fits_together(description, fitted, placed)
+          and can_be_cut(description.timbers, fitted, placed) {
+        succeeds
+      }
     }
   }
 
-  // A rejection gives a reason. If the joints don't fit, it blames only lines that are at fault.
+  // Once the joints and pegs fit, a frame that can't be cut is rejected with the true reasons.
+  claim every fitted: List<Joint> {
+    every placed: List<Peg> {
+      if fits_together(description, fitted, placed)
+          and not can_be_cut(description.timbers, fitted, placed) {
+        fails Rejected(rejected)
+          and tell_of_bad_cuts(rejected.mistakes, description.timbers, fitted, placed)
+      }
+    }
+  }
+
+  // A rejection gives a reason. If they don't fit, it blames only lines that are at fault.
   claim if fails Rejected(rejected) {
     not rejected.mistakes.is_empty()
       and ((every mistake in rejected.mistakes { is_at_fault(mistake.line, description) })
-        or any fitted: List<Joint> { fits_together(description, fitted) })
+        or any fitted: List<Joint> {
+          any placed: List<Peg> { fits_together(description, fitted, placed) }
+        })
   }
 
   Description { units, timbers, joints: requests, .. } = description
@@ -150,11 +204,12 @@ pub fn assemble(description: Description) -> Frame {
 fn fit_joints(description: Description) -> (List<Joint>, List<Mistake>) {
   proved require are_distinct(description.timbers.map(timber => timber.name))
   proved require are_distinct(description.joints.map(request => request.name))
-  claim if result.1.is_empty() { fits_together(description, result.0) }
+  claim if result.1.is_empty() { joints_fit(description, result.0) }
   claim every wanted: List<Joint> {
-    if fits_together(description, wanted) { result.1.is_empty() and result.0 == wanted }
+    if joints_fit(description, wanted) { result.1.is_empty() and result.0 == wanted }
   }
 
+  claim every joint in result.0 { is_described(joint, description) }
   claim every mistake in result.1 { is_at_fault(mistake.line, description) }
 
   Description { units, timbers, joints: requests, .. } = description
@@ -167,9 +222,10 @@ fn fit_joints(description: Description) -> (List<Joint>, List<Mistake>) {
     }
 
     invariant every wanted: List<Joint> {
-      if fits_together(description, wanted) { mistakes.is_empty() and fitted == wanted[..done] }
+      if joints_fit(description, wanted) { mistakes.is_empty() and fitted == wanted[..done] }
     }
 
+    invariant every joint in fitted { is_described(joint, description) }
     invariant every mistake in mistakes { is_at_fault(mistake.line, description) }
 
     fitted.push(fit_joint(request, timbers, units)) catch mistake { mistakes.push(mistake) }
@@ -180,8 +236,34 @@ fn fit_joints(description: Description) -> (List<Joint>, List<Mistake>) {
 
 // Returns the pegs that can go in these joints, and the mistakes of those that are to blame.
 fn place_pegs(description: Description, fitted: [Joint]) -> (List<Peg>, List<Mistake>) {
+  proved require are_distinct(description.pegs.map(request => request.name))
+  proved require every joint in fitted { is_described(joint, description) }
+  claim if joints_fit(description, fitted) and result.1.is_empty() {
+    pegs_fit(description.pegs, fitted, result.0)
+  }
+
+  claim every wanted: List<Peg> {
+    if fits_together(description, fitted, wanted) { result.1.is_empty() and result.0 == wanted }
+  }
+
+  claim every mistake in result.1 { is_at_fault(mistake.line, description) }
+
   var placed = List<Peg>(), mistakes = List<Mistake>()
-  for request in description.pegs {
+  for done, request in description.pegs {
+    invariant if joints_fit(description, fitted) and mistakes.is_empty() {
+      placed.size == done and every index, peg in placed {
+        pegs.follows(peg, description.pegs[index]) and fitted.has(peg.joint)
+      }
+    }
+
+    invariant every wanted: List<Peg> {
+      if fits_together(description, fitted, wanted) {
+        mistakes.is_empty() and placed == wanted[..done]
+      }
+    }
+
+    invariant every mistake in mistakes { is_at_fault(mistake.line, description) }
+
     if fitted.first_where(joint => joint.name == request.joint) is some(joint) {
       placed.push(pegs.place(request, joint)) catch mistake { mistakes.push(mistake) }
     } else if not description.joints.any(joint => joint.name == request.joint) {
@@ -200,16 +282,19 @@ fn check_cuts(timbers: [Timber], fitted: [Joint], placed: [Peg], units: Units) {
     timbers.has(joint.tenoned) and timbers.has(joint.mortised)
   }
 
-  claim succeeds == can_be_cut(timbers, fitted)
+  claim succeeds == can_be_cut(timbers, fitted, placed)
   claim if fails Rejected(rejected) {
-    not rejected.mistakes.is_empty() and tell_of_bad_cuts(rejected.mistakes, timbers, fitted)
+    not rejected.mistakes.is_empty()
+      and tell_of_bad_cuts(rejected.mistakes, timbers, fitted, placed)
   }
 
-  reject_if_any(
-    collisions.clashes(fitted, units)
-      + peg_collisions.clashes(placed, fitted)
-      + stocks.wide_timbers(timbers, fitted, units)
-  )
+  var mistakes = collisions.clashes(fitted, units)
+  mistakes.append(peg_collisions.clashes(placed, fitted))
+  prove collisions.names_every_collision(mistakes, fitted)
+  prove peg_collisions.names_every_collision(mistakes, placed, fitted)
+  mistakes.append(stocks.wide_timbers(timbers, fitted, units))
+  prove tell_of_bad_cuts(mistakes, timbers, fitted, placed)
+  reject_if_any(mistakes)
 }
 
 // `named` has each name with its line.

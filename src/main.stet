@@ -11,6 +11,8 @@ import ./grammar
 import ./joints { Joint }
 import ./layout
 import ./mistakes { Rejected }
+import ./peg_collisions
+import ./pegs { Peg }
 import ./sheets { Sheet }
 
 // Prints a cutting sheet for each timber in a frame.
@@ -40,12 +42,15 @@ spec fn is_schedule_for(text: [u8], lines: [List<u8>]) -> Bool {
   any parsed: Description {
     grammar.describe(lines, parsed.units, parsed.timbers, parsed.joints, parsed.pegs)
       and any fitted: List<Joint> {
-        frames.fits_together(parsed, fitted)
-          and collisions.are_clear(fitted)
-          and any drawn: List<Sheet> {
-            sheets.are_sheets_for(drawn, parsed.timbers, fitted)
-              and layout.is_printout_of(text, drawn, parsed.units)
-          }
+        any placed: List<Peg> {
+          frames.fits_together(parsed, fitted, placed)
+            and collisions.are_clear(fitted)
+            and peg_collisions.are_clear(placed, fitted)
+            and any drawn: List<Sheet> {
+              sheets.are_sheets_for(drawn, parsed.timbers, fitted)
+                and layout.is_printout_of(text, drawn, parsed.units)
+            }
+        }
       }
   }
 }

@@ -1,7 +1,9 @@
 // Works out where a peg's holes are in the building, and checks that they can be bored.
 import ./joints { Joint }
 import ./mistakes { Mistake }
-import ./space { Axis, Block, Point, Side, Span, axis_square_to, opposite }
+import ./space {
+  Axis, Block, Point, Side, Span, axis_square_to, coordinate, depth_below, level, opposite,
+}
 
 // A peg as the description gives it. `joint` is a joint's name, and `side` is a side of the timber
 // with that joint's tenon.
@@ -16,7 +18,6 @@ pub data PegRequest {
   drawbore: Int,
 } where 0 <= 2 * drawbore < diameter
 
-// The two centers are on the face of the mortised timber that's low on `axis`.
 pub type Peg {
   pub readonly name: Text,
   pub readonly line: Int,
@@ -30,10 +31,88 @@ pub type Peg {
   // The room that it takes up. This is in half ticks, since a radius may not be a whole tick.
   pub readonly box: Block,
 }
+  // It runs at right angles to both timbers, and goes through at least one cheek.
+  claim @axis != @joint.tenoned.marks.end.axis and @axis != @joint.mortised.marks.end.axis
+  claim @joint.mortise.span(@axis) != @joint.mortised.body.span(@axis)
+
+  // A hole's center is given where the peg enters the mortised timber.
+  claim coordinate(@mortise_center, @axis) == @joint.mortised.body.span(@axis).low
+
+  // The tenon's hole is nearer its shoulder by the drawbore, and is otherwise in line.
+  claim 0 <= 2 * @drawbore < @diameter
+  claim beyond_shoulder(@joint, @tenon_center)
+    == beyond_shoulder(@joint, @mortise_center) - @drawbore
+  claim every axis: Axis {
+    axis == @joint.end.axis or coordinate(@tenon_center, axis) == coordinate(@mortise_center, axis)
+  }
+
+  // The box goes right through the mortised timber, and ends a radius beyond the holes' centers.
+  claim @box.span(@axis).low == 2 * @joint.mortised.body.span(@axis).low
+  claim @box.span(@axis).high == 2 * @joint.mortised.body.span(@axis).high
+  claim every axis: Axis {
+    axis == @axis
+      or just_holds(
+        @box.span(axis),
+        coordinate(@tenon_center, axis),
+        coordinate(@mortise_center, axis),
+        @diameter,
+      )
+  }
+
+  claim fits(@box, @joint)
+
+pub spec fn beyond_shoulder(joint: Joint, point: Point) -> Int {
+  -depth_below(joint.tenoned.body, joint.end, point)
+}
+
+spec fn just_holds(half_ticks: Span, first: Int, second: Int, diameter: Int) -> Bool {
+  half_ticks.low == 2 * min(first, second) - diameter
+    and half_ticks.high == 2 * max(first, second) + diameter
+}
+
+// Looking along the peg, the box is inside the tenon, and touches none of its outline.
+spec fn fits(box: Block, joint: Joint) -> Bool {
+  every side: Side {
+    if side.axis == joint.end.axis or side.axis == joint.mortised.marks.end.axis {
+      if side.is_high {
+        level(box, side) < 2 * level(joint.tenon, side)
+      } else {
+        level(box, side) > 2 * level(joint.tenon, side)
+      }
+    }
+  }
+}
+
+pub spec fn is_held_by(joint: Joint, peg: Peg) -> Bool {
+  joint == peg.joint
+    or joint.tenoned.name == peg.joint.tenoned.name
+      and joint.mortised.name == peg.joint.mortised.name
+      and fits(peg.box, joint)
+}
+
+// The peg is the one that was asked for.
+pub spec fn follows(peg: Peg, request: PegRequest) -> Bool {
+  peg.name == request.name
+    and peg.line == request.line
+    and peg.joint.name == request.joint
+    and peg.diameter == request.diameter
+    and peg.drawbore == request.drawbore
+    and request.side.axis == peg.joint.mortised.marks.end.axis
+    and beyond_shoulder(peg.joint, peg.mortise_center) == request.from_shoulder
+    and depth_below(peg.joint.tenoned.body, request.side, peg.mortise_center) == request.from_side
+}
 
 // Fails with a Mistake if the peg can't go in its joint.
 pub fn place(request: PegRequest, joint: Joint) -> Peg {
   require joint.name == request.joint
+  claim if succeeds { follows(result, request) and result.joint == joint }
+
+  // A request is refused only if no Peg follows it, and it never leaves a choice between two.
+  claim every peg: Peg {
+    if follows(peg, request) and peg.joint == joint { succeeds and result == peg }
+  }
+
+  claim if fails Mistake(mistake) { mistake.line == request.line }
 
   PegRequest { name, line, diameter, from_shoulder, side, from_side, drawbore, .. } = request
   Joint { tenoned, mortised, .. } = joint
@@ -68,6 +147,8 @@ pub fn place(request: PegRequest, joint: Joint) -> Peg {
 
 // Returns true for the peg's own joint, and for any twin of it whose tenon the peg fits.
 pub fn Peg.holds(self, joint: Joint) -> Bool {
+  claim result == is_held_by(joint, self)
+
   fits_tenon(@box, joint)
     and joint.tenoned.name == @joint.tenoned.name
     and joint.mortised.name == @joint.mortised.name
@@ -89,6 +170,8 @@ fn box_for(request: PegRequest, joint: Joint) -> Block {
 }
 
 fn fits_tenon(box: Block, joint: Joint) -> Bool {
+  claim result == fits(box, joint)
+
   tenon = joint.tenon.in_half_ticks()
   [joint.tenoned.axis(), joint.mortised.axis()].all(
     axis => tenon.span(axis).has_room_around(box.span(axis))

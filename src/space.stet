@@ -284,3 +284,11 @@ pub spec fn shared_corner(first: Block, second: Block) -> Point {
 pub spec fn thickness(block: Block, side: Side) -> Int {
   (level(block, side) - level(block, opposite(side))).abs()
 }
+
+pub spec fn coordinate(point: Point, axis: Axis) -> Int {
+  match axis {
+    :east => point.east
+    :north => point.north
+    :up => point.up
+  }
+}
