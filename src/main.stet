@@ -47,7 +47,7 @@ spec fn is_schedule_for(text: [u8], lines: [List<u8>]) -> Bool {
             and collisions.are_clear(fitted)
             and peg_collisions.are_clear(placed, fitted)
             and any drawn: List<Sheet> {
-              sheets.are_sheets_for(drawn, parsed.timbers, fitted)
+              sheets.are_sheets_for(drawn, parsed.timbers, fitted, placed)
                 and layout.is_printout_of(text, drawn, parsed.units)
             }
         }

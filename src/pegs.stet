@@ -85,8 +85,8 @@ spec fn fits(box: Block, joint: Joint) -> Bool {
 
 pub spec fn is_held_by(joint: Joint, peg: Peg) -> Bool {
   joint == peg.joint
-    or joint.tenoned.name == peg.joint.tenoned.name
-      and joint.mortised.name == peg.joint.mortised.name
+    or joint.tenoned == peg.joint.tenoned
+      and joint.mortised == peg.joint.mortised
       and fits(peg.box, joint)
 }
 
@@ -149,9 +149,7 @@ pub fn place(request: PegRequest, joint: Joint) -> Peg {
 pub fn Peg.holds(self, joint: Joint) -> Bool {
   claim result == is_held_by(joint, self)
 
-  fits_tenon(@box, joint)
-    and joint.tenoned.name == @joint.tenoned.name
-    and joint.mortised.name == @joint.mortised.name
+  fits_tenon(@box, joint) and joint.tenoned == @joint.tenoned and joint.mortised == @joint.mortised
 }
 
 pub fn PegRequest.mistake(self, message: Str) -> Mistake {

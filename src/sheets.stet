@@ -3,8 +3,8 @@ part lining_up
 
 import ./frames { Frame }
 import ./joints { Joint }
-import ./pegs { Peg }
-import ./space { Block, Point, Side, Span, depth_below, is_in, opposite }
+import ./pegs { Peg, beyond_shoulder, is_held_by }
+import ./space { Block, Point, Side, Span, coordinate, depth_below, is_in, opposite }
 import ./stocks { is_long_enough, is_stock_of, stock_for }
 import ./timbers { Marks, Timber }
 
@@ -43,49 +43,90 @@ pub spec fn locates(stock: Block, marks: Marks, position: Position, part: Block)
   }
 }
 
-pub spec fn shows_tenon(stock: Block, cut: Cut, joint: Joint) -> Bool {
+// A carpenter who measures from the marks on this stock finds the point on the hole's center line.
+pub spec fn is_centered(stock: Block, marks: Marks, hole: Hole, point: Point) -> Bool {
+  depth_below(stock, marks.end, point) == hole.from_end
+    and depth_below(stock, hole.face, point) == hole.from_face
+}
+
+spec fn shows_hole(stock: Block, marks: Marks, hole: Hole, peg: Peg, center: Point) -> Bool {
+  hole.peg == peg.name
+    and hole.diameter == peg.diameter
+    and (hole.square_to == marks.face_a and hole.face == marks.face_b
+      or hole.square_to == marks.face_b and hole.face == marks.face_a)
+    and hole.square_to.axis == peg.axis
+    and is_centered(stock, marks, hole, center)
+}
+
+// There's a hole for each peg that holds the joint, in order, and for no other.
+spec fn are_tenon_holes(stock: Block, holes: [Hole], joint: Joint, pegs: [Peg]) -> Bool {
+  holding = pegs.filter(peg => is_held_by(joint, peg))
+  holes.size == holding.size and every index, peg in holding {
+    shows_hole(stock, joint.tenoned.marks, holes[index], peg, peg.tenon_center)
+      and holes[index].drawbore == peg.drawbore
+  }
+}
+
+spec fn are_mortise_holes(stock: Block, holes: [Hole], joint: Joint, pegs: [Peg]) -> Bool {
+  holding = pegs.filter(peg => is_held_by(joint, peg))
+  holes.size == holding.size and every index, peg in holding {
+    shows_hole(stock, joint.mortised.marks, holes[index], peg, peg.mortise_center)
+      and holes[index].drawbore == 0
+  }
+}
+
+pub spec fn shows_tenon(stock: Block, cut: Cut, joint: Joint, pegs: [Peg]) -> Bool {
   cut.joint == joint.name
     and cut.mate == joint.mortised.name
     and cut.side == joint.end
     and locates(stock, joint.tenoned.marks, cut.position, joint.tenon)
+    and are_tenon_holes(stock, cut.holes, joint, pegs)
 }
 
-pub spec fn shows_mortise(stock: Block, cut: Cut, joint: Joint) -> Bool {
+pub spec fn shows_mortise(stock: Block, cut: Cut, joint: Joint, pegs: [Peg]) -> Bool {
   cut.joint == joint.name
     and cut.mate == joint.tenoned.name
     and cut.side.axis == joint.end.axis
     and cut.side != joint.end
     and locates(stock, joint.mortised.marks, cut.position, joint.mortise)
+    and are_mortise_holes(stock, cut.holes, joint, pegs)
 }
 
 // The sheet has a cut for each of its timber's tenons and mortises, and no others.
-pub spec fn is_complete(sheet: Sheet, joints: [Joint]) -> Bool {
+pub spec fn is_complete(sheet: Sheet, joints: [Joint], pegs: [Peg]) -> Bool {
   tenoned = joints.filter(joint => joint.tenoned == sheet.timber)
   mortised = joints.filter(joint => joint.mortised == sheet.timber)
   sheet.tenons.size == tenoned.size
     and sheet.mortises.size == mortised.size
-    and (every index, cut in sheet.tenons { shows_tenon(sheet.stock, cut, tenoned[index]) })
-    and (every index, cut in sheet.mortises { shows_mortise(sheet.stock, cut, mortised[index]) })
+    and (every index, cut in sheet.tenons { shows_tenon(sheet.stock, cut, tenoned[index], pegs) })
+    and (every index, cut in sheet.mortises {
+      shows_mortise(sheet.stock, cut, mortised[index], pegs)
+    })
 }
 
 // There's one complete sheet for each timber, in order, and none is wider than it's long.
-pub spec fn are_sheets_for(sheets: [Sheet], timbers: [Timber], joints: [Joint]) -> Bool {
+pub spec fn are_sheets_for(
+  sheets: [Sheet],
+  timbers: [Timber],
+  joints: [Joint],
+  pegs: [Peg],
+) -> Bool {
   sheets.size == timbers.size and every index, sheet in sheets {
     sheet.timber == timbers[index]
-      and is_complete(sheet, joints)
+      and is_complete(sheet, joints, pegs)
       and is_stock_of(sheet.stock, sheet.timber, joints)
       and is_long_enough(sheet.stock, sheet.timber.marks)
   }
 }
 
 pub fn for_frame(frame: Frame) -> List<Sheet> {
-  claim are_sheets_for(result, frame.timbers, frame.joints)
+  claim are_sheets_for(result, frame.timbers, frame.joints, frame.pegs)
 
   frame.timbers.map(timber => for_timber(timber, frame.joints, frame.pegs))
 }
 
 fn for_timber(timber: Timber, joints: [Joint], pegs: [Peg]) -> Sheet {
-  claim result.timber == timber and is_complete(result, joints)
+  claim result.timber == timber and is_complete(result, joints, pegs)
   claim is_stock_of(result.stock, timber, joints)
 
   tenoned = joints.filter(joint => joint.tenoned == timber)
@@ -100,7 +141,7 @@ fn for_timber(timber: Timber, joints: [Joint], pegs: [Peg]) -> Sheet {
 }
 
 fn tenon_cut(stock: Block, joint: Joint, pegs: [Peg]) -> Cut {
-  claim shows_tenon(stock, result, joint)
+  claim shows_tenon(stock, result, joint, pegs)
 
   marks = joint.tenoned.marks
   position = position_of(joint.tenon, stock, marks)
@@ -111,7 +152,7 @@ fn tenon_cut(stock: Block, joint: Joint, pegs: [Peg]) -> Cut {
 }
 
 fn mortise_cut(stock: Block, joint: Joint, pegs: [Peg]) -> Cut {
-  claim shows_mortise(stock, result, joint)
+  claim shows_mortise(stock, result, joint, pegs)
 
   marks = joint.mortised.marks
   position = position_of(joint.mortise, stock, marks)
@@ -132,6 +173,9 @@ fn position_of(part: Block, stock: Block, marks: Marks) -> Position {
 }
 
 fn hole_for(peg: Peg, center: Point, drawbore: Int, stock: Block, marks: Marks) -> Hole {
+  claim if peg.axis != marks.end.axis { shows_hole(stock, marks, result, peg, center) }
+  claim result.drawbore == drawbore
+
   Marks { end, face_a, face_b } = marks
   (square_to, face) = if face_a.axis == peg.axis { (face_a, face_b) } else { (face_b, face_a) }
   Hole {
