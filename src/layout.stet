@@ -95,21 +95,37 @@ fn write_mortise(sheet: Sheet, cut: Cut, units: Units) -> Text {
 }
 
 fn write_holes(marks: Marks, holes: [Hole], units: Units) -> Text {
+  claim lists_holes(result, marks, holes)
+
   holes.map(hole => write_hole(marks, hole, units)).join("")
 }
 
 fn write_hole(marks: Marks, hole: Hole, units: Units) -> Text {
+  claim gives_hole(result, marks, hole)
+
+  write_drill(marks, hole, units) + write_center(marks, hole, units)
+}
+
+fn write_drill(marks: Marks, hole: Hole, units: Units) -> Text {
+  claim gives_drill(result, marks, hole)
+
   diameter = units.write(hole.diameter)
-  drawbore = if hole.drawbore > 0 {
-    ", drawbore of {units.write(hole.drawbore)} included"
-  } else {
-    ""
-  }
+  note = write_drawbore(hole.drawbore, units)
+  "  Peg {hole.peg}: {diameter} diameter, square to {side_name(marks, hole.square_to)}{note}\n"
+}
+
+fn write_drawbore(drawbore: Int, units: Units) -> Text {
+  claim gives_drawbore(result, drawbore)
+
+  if drawbore > 0 { ", drawbore of {units.write(drawbore)} included" } else { "" }
+}
+
+fn write_center(marks: Marks, hole: Hole, units: Units) -> Text {
+  claim gives_center(result, marks, hole)
 
   from_end = units.write(hole.from_end)
   from_face = units.write(hole.from_face)
-  "  Peg {hole.peg}: {diameter} diameter, square to {side_name(marks, hole.square_to)}{drawbore}\n"
-    + "    center {from_end} from marked end, {from_face} from {side_name(marks, hole.face)}\n"
+  "    center {from_end} from marked end, {from_face} from {side_name(marks, hole.face)}\n"
 }
 
 // Returns the sides of the timber's body that a mortise breaks out of.

@@ -70,7 +70,7 @@ spec fn has_tenon(text: [u8], marks: Marks, cut: Cut) -> Bool {
     text,
     "{cut.joint}: tenon on {side_name(marks, cut.side)}, into {cut.mate}\n",
     cut.position,
-  )
+  ) and ends_with_holes(text, marks, cut.holes)
 }
 
 spec fn has_mortise(text: [u8], marks: Marks, cut: Cut) -> Bool {
@@ -78,12 +78,64 @@ spec fn has_mortise(text: [u8], marks: Marks, cut: Cut) -> Bool {
     text,
     "{cut.joint}: mortise in {side_name(marks, cut.side)}, for the tenon of {cut.mate}\n",
     cut.position,
-  )
+  ) and ends_with_holes(text, marks, cut.holes)
 }
 
 spec fn has_entry(text: [u8], heading: [u8], position: Position) -> Bool {
   any table: Text {
     is_table_of(table, position) and text.starts_with(heading + table.bytes)
+  }
+}
+
+spec fn ends_with_holes(text: [u8], marks: Marks, holes: [Hole]) -> Bool {
+  any ending: Text { lists_holes(ending, marks, holes) and text.ends_with(ending) }
+}
+
+// The text is two lines for each hole, in order, and nothing else.
+spec fn lists_holes(text: [u8], marks: Marks, holes: [Hole]) -> Bool {
+  any pairs: List<Text> {
+    pairs.size == holes.size
+      and text == pairs.join("")
+      and every index, pair in pairs { gives_hole(pair, marks, holes[index]) }
+  }
+}
+
+spec fn gives_hole(text: [u8], marks: Marks, hole: Hole) -> Bool {
+  any drill: Text {
+    any center: Text {
+      gives_drill(drill, marks, hole)
+        and gives_center(center, marks, hole)
+        and text == drill.bytes + center.bytes
+    }
+  }
+}
+
+spec fn gives_drill(line: [u8], marks: Marks, hole: Hole) -> Bool {
+  any diameter: Text {
+    any note: Text {
+      spells(diameter, hole.diameter)
+        and gives_drawbore(note, hole.drawbore)
+        and line
+          == "  Peg {hole.peg}: {diameter} diameter, square to {side_name(marks, hole.square_to)}{note}\n"
+    }
+  }
+}
+
+spec fn gives_drawbore(note: [u8], drawbore: Int) -> Bool {
+  if drawbore <= 0 { return note.is_empty() }
+  any amount: Text {
+    spells(amount, drawbore) and note == ", drawbore of {amount} included"
+  }
+}
+
+spec fn gives_center(line: [u8], marks: Marks, hole: Hole) -> Bool {
+  any from_end: Text {
+    any from_face: Text {
+      spells(from_end, hole.from_end)
+        and spells(from_face, hole.from_face)
+        and line
+          == "    center {from_end} from marked end, {from_face} from {side_name(marks, hole.face)}\n"
+    }
   }
 }
 
