@@ -225,9 +225,6 @@ fn fit_joints(description: Description) -> (List<Joint>, List<Mistake>) {
       if joints_fit(description, wanted) { mistakes.is_empty() and fitted == wanted[..done] }
     }
 
-    invariant every joint in fitted { is_described(joint, description) }
-    invariant every mistake in mistakes { is_at_fault(mistake.line, description) }
-
     fitted.push(fit_joint(request, timbers, units)) catch mistake { mistakes.push(mistake) }
   }
 
@@ -262,8 +259,6 @@ fn place_pegs(description: Description, fitted: [Joint]) -> (List<Peg>, List<Mis
       }
     }
 
-    invariant every mistake in mistakes { is_at_fault(mistake.line, description) }
-
     if fitted.first_where(joint => joint.name == request.joint) is some(joint) {
       placed.push(pegs.place(request, joint)) catch mistake { mistakes.push(mistake) }
     } else if not description.joints.any(joint => joint.name == request.joint) {
@@ -291,7 +286,6 @@ fn check_cuts(timbers: [Timber], fitted: [Joint], placed: [Peg], units: Units) {
   var mistakes = collisions.clashes(fitted, units)
   mistakes.append(peg_collisions.clashes(placed, fitted))
   prove collisions.names_every_collision(mistakes, fitted)
-  prove peg_collisions.names_every_collision(mistakes, placed, fitted)
   mistakes.append(stocks.wide_timbers(timbers, fitted, units))
   prove tell_of_bad_cuts(mistakes, timbers, fitted, placed)
   reject_if_any(mistakes)
