@@ -18,9 +18,10 @@ None.
 9. I never get a sheet whose overall length is less than either of its widths.
 10. I never get a sheet for a file with 12 or more inches after feet in a length.
 11. Every sheet names the units that my file gave.
-12. Holes bored as the sheets say line up when assembled, apart from the drawbore, which always pulls
-    the joint tight, however either timber is turned and marked.
-13. I never get sheets with a peg that runs into another peg, or into a mortise that it doesn't hold.
+12. Holes bored as the sheets say line up when assembled, apart from the drawbore, which always
+    pulls the joint tight, however either timber is turned and marked.
+13. I never get sheets with a peg that runs into another peg, or into a mortise that it doesn't
+    hold.
 14. A file without pegs gets the same sheets as it did before there were pegs.
 
 ## Other rules that a user would notice
@@ -53,7 +54,8 @@ None.
 - A length is accepted if it's a whole number of 8000ths of a unit, and refused if it isn't.
 - A fraction must be less than 1, since `11/2` is most likely a slip for `1-1/2`.
 - Inches after feet are compared with 12 only once they can be read, so `8'12-1/3` is "too fine".
-- Sheets give inches without feet, as fractions down to 1/64 where that's exact, or else as decimals.
+- Sheets give inches without feet, as fractions down to 1/64 where that's exact, or else as
+  decimals.
 - Sheets come in the order of the file, and cuts in order from the marked end. A timber with no
   joints gets a sheet, but a file with no timbers is a mistake.
 - The file is UTF-8 outside its comments, and lines end with LF or CR LF. A comment can't hold any

@@ -1,8 +1,8 @@
 # joinery
 
 Turns a description of a timber frame into a cutting sheet for each post and beam, with every
-tenon and mortise measured from that timber's own end and reference faces. It rejects a frame whose
-mortises run into each other.
+tenon, mortise and peg hole measured from that timber's own end and reference faces. It rejects a
+frame whose mortises or pegs run into each other.
 
     stet build -o tmp/joinery
     tmp/joinery examples/bent.frame
@@ -65,6 +65,30 @@ joints. A mortise may go right through its timber, or be open at an end or a sid
 beyond the timber, cut right across it, split it in two from end to end, cut under one of its
 tenons, or touch another mortise.
 
+### Pegs
+
+    peg NAME in JOINT diameter DIAMETER from shoulder DISTANCE from SIDE DISTANCE [drawbore DRAWBORE]
+
+| Part | Meaning |
+|-|-|
+| `in` | Its joint, which may have several. A peg runs at right angles to both timbers, right through the mortised one. |
+| `diameter` | More than 0. |
+| `from shoulder` | How far its center is beyond the tenon's shoulder. |
+| `from SIDE` | How far its center is in from a face of the tenon's **own** timber. SIDE must point along the mortised timber: `top` or `bottom` for a beam into a post. |
+| `drawbore` | How much nearer the shoulder the tenon's hole is than the mortise's, to pull the joint tight. It's 0 if you leave it out, and must be at least 0 and less than half the diameter. |
+
+For every check, a peg takes up the smallest box that holds both of its holes, right through the
+mortised timber. It *fits* a tenon if, looking along the peg, that box is inside the tenon and
+touches neither its shoulder, its tip nor its edges. A peg must fit its own joint's tenon, and that
+mortise needs at least one cheek to peg through.
+
+Twin tenons share pegs: a peg *holds* its own joint, and every other joint between the same two
+timbers whose tenon it fits. Within one timber, it may not overlap or touch another peg, or the
+mortise of a joint that it doesn't hold:
+
+    peg t of joint T runs into the mortise of joint G (line 6) inside post left
+    pegs t (line 7) and g collide inside post left
+
 ## Reading a sheet
 
 This is the post's sheet from the four lines above.
@@ -88,6 +112,18 @@ or you'll make the timber's mirror image. Each joint then has three pairs of dis
 the wood to chop out for a mortise, or to leave for a tenon. If the marked end has a tenon, measure
 from its tip (the longest one's, if there are several).
 
+An entry ends with two lines for each peg that holds its joint, in the order of the file. With
+`peg a in J diameter 25 from shoulder 40 from top 50 drawbore 3`, the post and then the beam get:
+
+      Peg a: 25 diameter, square to face A
+        center 2150 from marked end, 160 from face B
+
+      Peg a: 25 diameter, square to face B, drawbore of 3 included
+        center 63 from marked end, 50 from face A
+
+Hold the drill square to the face that's named, and bore at the center as it's given. The tenon's
+center has already been moved by the drawbore. A peg through twin tenons is listed under both.
+
 ## Limits
 
 - Names that only look alike are different. An invisible character, or another encoding of an
@@ -96,6 +132,8 @@ from its tip (the longest one's, if there are several).
   even if its last `200` has become `20`.
 - The order of raising isn't judged, and nor is a frame's strength. Four beams that are each tenoned
   into the next get sheets, though no one of them can go in last.
+- A peg's strength isn't judged, so any wood around it is enough, however thin. Nor is whether
+  there's room to drive it: another timber may stand right over its hole.
 
 ## What's proved, and what's tested
 
@@ -104,7 +142,7 @@ from the lines of the file to the text that's printed.
 
 Proved, when sheets are printed:
 - **The file is read as it's written.** Every line is blank, a comment, the units, or one of the
-  frame's timbers or joints, with the names, sides and lengths that its words give. Nothing is
+  frame's timbers, joints or pegs, with the names, sides and lengths that its words give. Nothing is
   added.
 - **Nothing is rounded.** A length that's accepted is read exactly, in any notation, and one that's
   written is spelled exactly.
@@ -112,26 +150,35 @@ Proved, when sheets are printed:
 - **Each joint is the one that was asked for.** Its mortise has its tenon's cross-section, is at
   least as deep, lies within its timber and doesn't cut right across it. With that mortise chopped
   out, the timber is still one piece.
-- **The frame is sound.** No two timbers or two joints share a name, no timbers overlap, no two
+- **Each peg is the one that was asked for.** It's at right angles to both timbers, goes through a
+  cheek, and fits its tenon. Its drawbore is at least 0, and less than half its diameter.
+- **The frame is sound.** No two timbers, joints or pegs share a name, no timbers overlap, no two
   mortises in a timber overlap or touch, no mortise cuts under a tenon, and no timber is wider than
   it's long with its tenons.
+- **Within a timber, no peg overlaps or touches another peg,** or a mortise that it doesn't hold.
 - **Each timber has one sheet,** with all of its tenons and mortises and no others. Its stock has
   the timber's own faces, and ends at the tip of the longest tenon on each end, or else where the
   timber does. Its overall length is no less than either of its widths.
 - **A joint's halves line up.** Every point of a tenon, measured on its sheet's stock, is in the
   mortise of the same name as measured on the other's, however the timbers are turned and marked.
+- **A peg's holes line up.** Both halves of a joint have a hole for each peg that holds it, and for
+  no other. Measured on their sheets' stock, the two are drilled the same way and differ only by the
+  drawbore, which puts the tenon's nearer its shoulder, however the timbers are turned and marked.
 - **The text is those sheets,** one page each. A page has its stock's length, widths and marks, the
   true hand of face B, and one entry for each cut. An entry names its joint, its side and its mate,
-  and its table is made from the cut's three pairs of distances.
+  and its table is made from the cut's three pairs of distances. It ends with the two lines for each
+  of its holes.
 - **Every sheet names the units that the file gave:** millimeters for `mm`, and inches for `in`.
 - They're written once, in one piece, and the exit code is 0 just when that succeeded.
 
 Proved, about rejections:
 - Every line that isn't a statement, in either mm or inches, is reported by its number.
 - Once the lines have been parsed, **every sound frame is accepted.**
-- If names are repeated, timbers overlap or a joint can't be made, at least one line is blamed, and
-  only lines that have such a fault.
-- Otherwise **every pair of mortises that collide is reported, with both joints' names,** and so is
+- If names are repeated, timbers overlap, a joint can't be made or a peg can't be placed, at least
+  one line is blamed, and only lines that have such a fault. A peg isn't blamed for a joint that
+  can't be made.
+- Otherwise **every pair of mortises that collide is reported, with both joints' names.** So is
+  every peg that runs into another or into a mortise that it doesn't hold, with both names, and
   every timber that's wider than it's long, by its name and line. No collision, undercut or wide
   timber is reported that isn't there. So these are named only after the file's other mistakes are
   mended.
@@ -144,21 +191,27 @@ Only tested:
 - Reading the command line, opening the file and splitting it into lines.
 - Lining up an entry's table in columns, which a library does.
 - The rest of a sheet: the length without tenons, a tenon's shoulder, the words "long", "wide" and
-  "deep", where a mortise breaks out, the order of the sheets and the cuts, when inches are written
-  as fractions, and that nothing else is on the page.
-- That every undercut, repeated name, overlap and impossible joint is listed when there are several,
-  that a wide timber is listed just once, and the wording and amounts in messages.
+  "deep", where a mortise breaks out, the order of the sheets, the cuts and the pegs, when inches
+  are written as fractions, and that nothing else is on the page.
+- That a file without pegs gets the same sheets as it did before there were pegs.
+- That every undercut, repeated name, overlap, impossible joint and misplaced peg is listed when
+  there are several, which of a peg's faults is named, that a wide timber or a peg's collision is
+  listed just once, and the wording and amounts in messages.
 
 A separate model follows the printed sheets as a carpenter would, and checks their numbers and
 words, for all 3,072 ways to turn and mark two joined timbers, and for random crowded joints. It
-also works out which timbers of random lengths are too wide, and their messages.
+also works out which timbers of random lengths are too wide, and their messages. It follows the peg
+holes for the same 3,072 ways, and works out the holes or the mistakes of 3,000 sets of crowded
+pegs.
 
 Overflow and indexes are checked at run time, and the proofs are about runs that don't stop at such
 a check. Tests on damaged files and the largest lengths find none that does.
 
 The proof that a timber stays in one piece takes one mortise at a time. Mortises that don't touch
-can't part it between them either, but that step isn't proved.
+can't part it between them either, but that step isn't proved. Nor is it proved that peg holes
+can't, though each has wood all round it.
 
 The time that it takes grows with the square of the frame's size, and is a second or two for 10,000
-timbers and 10,000 joints. Each pair that collides gets a message, so 3,000 joints in the same spot
-give 4.5 million messages, and take 1.5 GB of memory.
+timbers and 10,000 joints, or about five with 10,000 pegs as well. Each pair that collides gets a
+message, so 3,000 joints in the same spot give 4.5 million messages, and take 1.5 GB of memory. The
+same number of pegs in one spot give as many messages, and take 0.8 GB.
