@@ -3,7 +3,6 @@
 // The model makes up a frame as sets of points: a hub, with an arm against each of its four faces.
 // It describes that to the program. Then it follows the sheets as a carpenter would, turns each
 // timber into place, and expects to have cut just those points.
-import arrays
 import random
 import ./description
 import ./frames
@@ -420,7 +419,13 @@ data Peg {
 }
 
 fn Solid.in_eighths(self) -> Solid {
-  Solid { low: arrays.map(@low, low => low * 8), high: arrays.map(@high, high => high * 8) }
+  var solid = self
+  for axis in 0..3 {
+    solid.low[axis] *= 8
+    solid.high[axis] *= 8
+  }
+
+  solid
 }
 
 fn Solid.meets(self, other: Solid) -> Bool {
