@@ -3,7 +3,7 @@ import ./grammar
 import ./joints { Extent, Request }
 import ./lengths { Units }
 import ./mistakes { Mistake, Rejected, reject_if_any }
-import ./pegs { PegRequest }
+import ./pegs { Blind, PegRequest }
 import ./space { Block, Span }
 import ./timbers { Kind, Marks, Timber, are_square }
 import ./words { Words, words_of }
@@ -267,6 +267,7 @@ fn read_extent(edit words: Words, units: Units) -> Extent {
 }
 
 // NAME in JOINT diameter LENGTH from shoulder LENGTH from SIDE LENGTH [drawbore LENGTH]
+// [blind LENGTH from SIDE]
 fn read_peg(edit words: Words, units: Units) -> PegRequest {
   claim words.line == old words.line
   claim if succeeds and words.is_finished() {
@@ -291,5 +292,14 @@ fn read_peg(edit words: Words, units: Units) -> PegRequest {
     fail words.mistake("the drawbore must be at least 0, and less than half the peg's diameter")
   }
 
-  PegRequest { name, line: words.line, joint, diameter, from_shoulder, side, from_side, drawbore }
+  blind: Blind? = if words.accept("blind") { read_blind(edit words, units) } else { none }
+  line = words.line
+  PegRequest { name, line, joint, diameter, from_shoulder, side, from_side, drawbore, blind }
+}
+
+// LENGTH from SIDE
+fn read_blind(edit words: Words, units: Units) -> Blind {
+  depth = words.positive_length("the blind hole's depth", units)
+  words.keyword("from")
+  Blind { depth, face: words.side() }
 }

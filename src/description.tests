@@ -162,6 +162,7 @@ test "a peg is read" {
     side: :top,
     from_side: 400_000,
     drawbore: 0,
+    blind: none,
   }
 
   expect parse(lines_of("units mm\n{peg}\n{post}")).pegs == [request]
@@ -188,4 +189,23 @@ test "drawbore is at least 0, and less than half the diameter" {
   expect mistakes_in(frame.replace("25", "25.000125").replace("DRAWBORE", "12.5")) == []
   expect mistakes_in(frame.replace("DRAWBORE", each("-0.000125", "12.5", "25")))
     == ["2: the drawbore must be at least 0, and less than half the peg's diameter"]
+}
+
+test "a blind hole is read, after any drawbore" {
+  (words, drawbore) = each(("", 0), ("drawbore 3", 24_000))
+  request = parse(lines_of("units mm\n{peg} {words} blind 120 from south\n{post}")).pegs[0]
+  expect request.drawbore == drawbore and request.blind == Blind { depth: 960_000, face: :south }
+}
+
+test "a blind hole's words are checked" {
+  blind = "{peg} blind 120 from south"
+  expect mistakes_after(blind, "120", each("0", "-1"))
+    == ["2: the blind hole's depth must be more than 0"]
+  expect mistakes_after(blind, " 120 from south", "")
+    == ["2: expected the blind hole's depth, but the line ends"]
+  expect mistakes_after(blind, " from south", "") == ["2: expected `from`, but the line ends"]
+  expect mistakes_after(blind, "south", "A")
+    == ["2: expected a side (north, south, east, west, top or bottom), but found `A`"]
+  expect mistakes_after(blind, "south", "south drawbore 3")
+    == ["2: expected the end of the line, but found `drawbore`"]
 }

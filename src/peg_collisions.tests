@@ -111,3 +111,20 @@ test "collisions wait until every peg fits" {
 
   expect mistakes_in(frame) == ["9: peg h needs wood all round it in the tenon of joint G"]
 }
+
+// Each peg is 6 to 7 from the face that the other is bored from.
+test "pegs that would cross are clear if either stops short of the other" {
+  crossed = "{corner}{each("", " blind 6 from south")}\n"
+    + "peg g in G diameter 1 from shoulder 1-1/2 from bottom 2 blind DEPTH from west"
+  expect mistakes_in(crossed.replace("DEPTH", "5.999875")) == []
+  expect mistakes_in(crossed.replace("DEPTH", each("6", "7-1/2")))
+    == ["8: pegs t (line 7) and g collide inside post left"]
+}
+
+// Mortise G begins 3-7/8 from the south.
+test "a blind peg is clear of a mortise beyond it, unless they touch" {
+  frame = corner.replace("west 1-1/2 to 3", "west 4-1/2 to 6")
+  expect mistakes_in("{frame} blind 3.874875 from south") == []
+  expect mistakes_in("{frame} blind {each("3-7/8 from south", "7 from north")}")
+    == ["7: peg t of joint T runs into the mortise of joint G (line 6) inside post left"]
+}

@@ -5,6 +5,9 @@ import ./space {
   Axis, Block, Point, Side, Span, axis_square_to, coordinate, depth_below, level, opposite,
 }
 
+// A hole that's bored in from one face of the mortised timber, and stops at a depth.
+pub data Blind { depth: Int, face: Side } where depth > 0
+
 // A peg as the description gives it. `joint` is a joint's name, and `side` is a side of the timber
 // with that joint's tenon.
 pub data PegRequest {
@@ -16,6 +19,7 @@ pub data PegRequest {
   side: Side,
   from_side: Int,
   drawbore: Int,
+  blind: Blind?,
 } where 0 <= 2 * drawbore < diameter
 
 pub type Peg {
@@ -24,6 +28,7 @@ pub type Peg {
   pub readonly joint: Joint,
   pub readonly diameter: Int,
   pub readonly drawbore: Int,
+  pub readonly blind: Blind?,
   pub readonly axis: Axis,
   pub readonly mortise_center: Point,
   pub readonly tenon_center: Point,
@@ -114,7 +119,7 @@ pub fn place(request: PegRequest, joint: Joint) -> Peg {
 
   claim if fails Mistake(mistake) { mistake.line == request.line }
 
-  PegRequest { name, line, diameter, from_shoulder, side, from_side, drawbore, .. } = request
+  PegRequest { name, line, diameter, from_shoulder, side, from_side, drawbore, blind, .. } = request
   Joint { tenoned, mortised, .. } = joint
   if side.axis != mortised.axis() {
     end = mortised.marks.end
@@ -131,7 +136,7 @@ pub fn place(request: PegRequest, joint: Joint) -> Peg {
     )
   }
 
-  box = box_for(request, joint)
+  var box = box_for(request, joint)
   if not fits_tenon(box, joint) {
     fail Mistake {
       line,
@@ -139,10 +144,15 @@ pub fn place(request: PegRequest, joint: Joint) -> Peg {
     }
   }
 
+  if blind is some(hole) {
+    check_blind(request, hole, joint, axis)
+    box = mortised.body.in_half_ticks().place(box, hole.face, Span { low: 0, high: 2 * hole.depth })
+  }
+
   in_line = tenoned.body.place_point(mortised.body.corner(), side, from_side)
   mortise_center = tenoned.body.place_point(in_line, joint.end, -from_shoulder)
   tenon_center = tenoned.body.place_point(in_line, joint.end, drawbore - from_shoulder)
-  Peg { name, line, joint, diameter, drawbore, axis, mortise_center, tenon_center, box }
+  Peg { name, line, joint, diameter, drawbore, blind, axis, mortise_center, tenon_center, box }
 }
 
 // Returns true for the peg's own joint, and for any twin of it whose tenon the peg fits.
@@ -154,6 +164,24 @@ pub fn Peg.holds(self, joint: Joint) -> Bool {
 
 pub fn PegRequest.mistake(self, message: Str) -> Mistake {
   Mistake { line: @line, message: "peg {@name}: {message}" }
+}
+
+// Fails with a Mistake if a peg that runs along `axis` can't have this blind hole.
+fn check_blind(request: PegRequest, blind: Blind, joint: Joint, axis: Axis) {
+  Blind { depth, face } = blind
+  timber = joint.mortised
+  if face.axis != axis {
+    faces = Side.all.filter(side => side.axis == axis).map(side => side.name).join(" or ")
+    fail request.mistake(
+      "it isn't square to the {face.name} of {timber.title()}, so bore it from {faces}"
+    )
+  }
+
+  if depth >= timber.body.span(axis).size() {
+    fail request.mistake(
+      "a blind hole that deep would break out of the {opposite(face).name} face of {timber.title()}"
+    )
+  }
 }
 
 // Returns the smallest box that holds both holes, right through the mortised timber, in half ticks.

@@ -75,3 +75,30 @@ test "a radius isn't rounded" {
   expect mistakes_with("diameter 24.999875 from shoulder {spot}") == []
   expect mistakes_with("diameter 25.000125 from shoulder {spot}") == no_wood
 }
+
+const blind_peg = "diameter 25 from shoulder 40 from top 50 blind"
+
+test "a blind peg's box starts at its face, and stops at its depth" {
+  (face, low, high) = each(("south", 0, 120), ("north", 30, 150))
+  text = "{corner}\npeg a in J {blind_peg} 120 from {face}"
+  peg = frames.assemble(description.parse(lines_of(text))).pegs[0]
+  expect peg.box.north == Span { low: 2 * low * ticks_per_unit, high: 2 * high * ticks_per_unit }
+}
+
+test "a blind hole starts in a face that the peg is square to, whatever its depth" {
+  face = each("east", "west", "top", "bottom")
+  expect mistakes_with("{blind_peg} {each(1, 120, 9000)} from {face}")
+    == ["5: peg a: it isn't square to the {face} of post P, so bore it from south or north"]
+}
+
+test "a blind hole may not reach the opposite face" {
+  (face, far) = each(("south", "north"), ("north", "south"))
+  expect mistakes_with("{blind_peg} 149.999875 from {face}") == []
+  expect mistakes_with("{blind_peg} {each(150, 151, 1_000_000_000)} from {face}")
+    == ["5: peg a: a blind hole that deep would break out of the {far} face of post P"]
+}
+
+test "a blind hole's faults come after the peg's others" {
+  hole = each("120 from west", "150 from south")
+  expect mistakes_with("diameter 25 from shoulder 400 from top 50 blind {hole}") == no_wood
+}
