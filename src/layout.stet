@@ -3,6 +3,7 @@ part printing
 
 import unicode
 import ./lengths { Units, spells }
+import ./pegs { Blind }
 import ./sheets { Cut, Hole, Position, Sheet }
 import ./space { Side, Span, opposite, thickness }
 import ./timbers { Marks }
@@ -110,14 +111,21 @@ fn write_drill(marks: Marks, hole: Hole, units: Units) -> Text {
   claim gives_drill(result, marks, hole)
 
   diameter = units.write(hole.diameter)
-  note = write_drawbore(hole.drawbore, units)
-  "  Peg {hole.peg}: {diameter} diameter, square to {side_name(marks, hole.square_to)}{note}\n"
+  face = side_name(marks, hole.square_to)
+  drawbore = write_drawbore(hole.drawbore, units)
+  depth = write_depth(marks, hole.blind, units)
+  "  Peg {hole.peg}: {diameter} diameter, square to {face}{drawbore}{depth}\n"
 }
 
 fn write_drawbore(drawbore: Int, units: Units) -> Text {
   claim gives_drawbore(result, drawbore)
 
   if drawbore > 0 { ", drawbore of {units.write(drawbore)} included" } else { "" }
+}
+
+fn write_depth(marks: Marks, blind: Blind?, units: Units) -> Text {
+  hole = blind else return ""
+  ", {units.write(hole.depth)} deep from {side_name(marks, hole.face)}"
 }
 
 fn write_center(marks: Marks, hole: Hole, units: Units) -> Text {

@@ -508,6 +508,243 @@ test "a peg that's drawn up to the shoulder gets no sheets" with scenarios {
   })
 }
 
+test "a blind hole's depth and face are in its mortise's entry" with scenarios {
+  input = """
+    units mm
+    post P at 0 0 0 size 200 200 3000 end bottom faces south west
+    beam B at 200 0 2000 size 3000 150 200 end west faces top south
+    joint J tenon B into P length 100 from south 40 to 80 from top 0 to 200
+    peg a in J diameter 25 from shoulder 40 from top 50 drawbore 3 blind 120 from south
+    peg b in J diameter 25 from shoulder 40 from bottom 50 blind 185 from north
+    peg c in J diameter 25 from shoulder 40 from top 100
+    """
+
+  stdout = """
+    ========================================================================
+    post P (sheet 1 of 2, in millimeters)
+    ========================================================================
+    Length      3000 overall
+    Marked end  bottom
+    Face A      south, 200 wide
+    Face B      west, 200 wide
+    Look along it from the marked end with face A up: face B is on the left.
+
+    J: mortise in the face opposite B, for the tenon of B
+      from marked end  2000  to  2200    200  long
+      from face A        40  to    80     40  wide
+      from face B       100  to   200    100  deep
+      Peg a: 25 diameter, square to face A, 120 deep from face A
+        center 2150 from marked end, 160 from face B
+      Peg b: 25 diameter, square to face A, 185 deep from the face opposite A
+        center 2050 from marked end, 160 from face B
+      Peg c: 25 diameter, square to face A
+        center 2100 from marked end, 160 from face B
+
+    ========================================================================
+    beam B (sheet 2 of 2, in millimeters)
+    ========================================================================
+    Length      3100 overall, 3000 without tenons
+    Marked end  west
+    Face A      top, 150 wide
+    Face B      south, 200 wide
+    Look along it from the marked end with face A up: face B is on the right.
+
+    J: tenon on the marked end, into P
+      from marked end   0  to  100    100  long, shoulder at 100
+      from face A       0  to  200    200  across
+      from face B      40  to   80     40  across
+      Peg a: 25 diameter, square to face B, drawbore of 3 included
+        center 63 from marked end, 50 from face A
+      Peg b: 25 diameter, square to face B
+        center 60 from marked end, 150 from face A
+      Peg c: 25 diameter, square to face B
+        center 60 from marked end, 100 from face A
+
+    """
+
+  with_tool(() => {
+    expect run_command("-", input: input) == CommandResult { stdout }
+  })
+}
+
+test "pegs that would cross get their sheets if one stops short" with scenarios {
+  input = """
+    units in
+    post left at 0 0 0 size 8 8 9' end top faces south east
+    beam tie at 8 0 7' size 128 6 10 end west faces top south
+    beam girt at 0 8 7' size 6 10' 8 end north faces top west
+    joint T tenon tie into left length 4 from south 1-1/2 to 3 from top 0 to 10
+    joint G tenon girt into left length 4 from west 1-1/2 to 3 from top 0 to 8
+    peg t in T diameter 1 from shoulder 1-1/2 from bottom 2 drawbore 1/8 blind 6 from south
+    peg g in G diameter 1 from shoulder 1-1/2 from bottom 2 blind 5-1/2" from west
+    """
+
+  stdout = """
+    ========================================================================
+    post left (sheet 1 of 3, in inches)
+    ========================================================================
+    Length      108 overall
+    Marked end  top
+    Face A      south, 8 wide
+    Face B      east, 8 wide
+    Look along it from the marked end with face A up: face B is on the left.
+
+    T: mortise in face B, for the tenon of tie
+      from marked end     14  to  24       10  long
+      from face A      1-1/2  to   3    1-1/2  wide
+      from face B          0  to   4        4  deep
+      Peg t: 1 diameter, square to face A, 6 deep from face A
+        center 22 from marked end, 1-1/2 from face B
+
+    G: mortise in the face opposite A, for the tenon of girt
+      from marked end  16  to     24        8  long
+      from face A       4  to      8        4  deep
+      from face B       5  to  6-1/2    1-1/2  wide
+      Peg g: 1 diameter, square to face B, 5-1/2 deep from the face opposite B
+        center 22 from marked end, 6-1/2 from face A
+
+    ========================================================================
+    beam tie (sheet 2 of 3, in inches)
+    ========================================================================
+    Length      132 overall, 128 without tenons
+    Marked end  west
+    Face A      top, 6 wide
+    Face B      south, 10 wide
+    Look along it from the marked end with face A up: face B is on the right.
+
+    T: tenon on the marked end, into left
+      from marked end      0  to   4        4  long, shoulder at 4
+      from face A          0  to  10       10  across
+      from face B      1-1/2  to   3    1-1/2  across
+      Peg t: 1 diameter, square to face B, drawbore of 1/8 included
+        center 2-5/8 from marked end, 8 from face A
+
+    ========================================================================
+    beam girt (sheet 3 of 3, in inches)
+    ========================================================================
+    Length      124 overall, 120 without tenons
+    Marked end  north
+    Face A      top, 6 wide
+    Face B      west, 8 wide
+    Look along it from the marked end with face A up: face B is on the right.
+
+    G: tenon on the far end, into left
+      from marked end    120  to  124        4  long, shoulder at 120
+      from face A          0  to    8        8  across
+      from face B      1-1/2  to    3    1-1/2  across
+      Peg g: 1 diameter, square to face B
+        center 121-1/2 from marked end, 6 from face A
+
+    """
+
+  stderr = "<stdin>:8: pegs t (line 7) and g collide inside post left\n"
+  with_tool(() => {
+    expect run_command("-", input: input) == CommandResult { stdout }
+    expect run_command("-", input: input.replace(`5-1/2"`, "6"))
+      == CommandResult { exit_code: 1, stderr }
+  })
+}
+
+test "a blind peg may stop just short of another joint's mortise" with scenarios {
+  input = """
+    units mm
+    post P at 0 0 0 size 200 200 3000 end bottom faces south west
+    beam B at 200 0 2000 size 3000 150 200 end west faces top south
+    joint J tenon B into P length 100 from south 40 to 80 from top 0 to 200
+    beam C at 50 200 2000 size 150 3000 200 end south faces top east
+    joint K tenon C into P length 70 from east 30 to 70 from top 0 to 200
+    peg a in J diameter 25 from shoulder 40 from top 50 blind 129.5 from south
+    """
+
+  stdout = """
+    ========================================================================
+    post P (sheet 1 of 3, in millimeters)
+    ========================================================================
+    Length      3000 overall
+    Marked end  bottom
+    Face A      south, 200 wide
+    Face B      west, 200 wide
+    Look along it from the marked end with face A up: face B is on the left.
+
+    J: mortise in the face opposite B, for the tenon of B
+      from marked end  2000  to  2200    200  long
+      from face A        40  to    80     40  wide
+      from face B       100  to   200    100  deep
+      Peg a: 25 diameter, square to face A, 129.5 deep from face A
+        center 2150 from marked end, 160 from face B
+
+    K: mortise in the face opposite A, for the tenon of C
+      from marked end  2000  to  2200    200  long
+      from face A       130  to   200     70  deep
+      from face B       130  to   170     40  wide
+
+    ========================================================================
+    beam B (sheet 2 of 3, in millimeters)
+    ========================================================================
+    Length      3100 overall, 3000 without tenons
+    Marked end  west
+    Face A      top, 150 wide
+    Face B      south, 200 wide
+    Look along it from the marked end with face A up: face B is on the right.
+
+    J: tenon on the marked end, into P
+      from marked end   0  to  100    100  long, shoulder at 100
+      from face A       0  to  200    200  across
+      from face B      40  to   80     40  across
+      Peg a: 25 diameter, square to face B
+        center 60 from marked end, 50 from face A
+
+    ========================================================================
+    beam C (sheet 3 of 3, in millimeters)
+    ========================================================================
+    Length      3070 overall, 3000 without tenons
+    Marked end  south
+    Face A      top, 150 wide
+    Face B      east, 200 wide
+    Look along it from the marked end with face A up: face B is on the right.
+
+    K: tenon on the marked end, into P
+      from marked end   0  to   70     70  long, shoulder at 70
+      from face A       0  to  200    200  across
+      from face B      30  to   70     40  across
+
+    """
+
+  stderr = "<stdin>:7: peg a of joint J runs into the mortise of joint K (line 6) inside post P\n"
+  with_tool(() => {
+    expect run_command("-", input: input) == CommandResult { stdout }
+    expect run_command("-", input: input.replace("129.5", "130"))
+      == CommandResult { exit_code: 1, stderr }
+  })
+}
+
+test "a blind hole that can't be bored gets no sheets" with scenarios {
+  input = """
+    units mm
+    post P at 0 0 0 size 200 200 3000 end bottom faces south west
+    beam B at 200 0 2000 size 3000 150 200 end west faces top south
+    joint J tenon B into P length 100 from south 40 to 80 from top 0 to 200
+    peg pin7 in J diameter 25 from shoulder 40 from top 50 blind
+    """
+
+  (hole, message) = each(
+    (
+      "200 from south",
+      "peg pin7: a blind hole that deep would break out of the north face of post P",
+    ),
+    (
+      "120 from west",
+      "peg pin7: it isn't square to the west of post P, so bore it from south or north",
+    ),
+    ("120", "expected `from`, but the line ends"),
+  )
+
+  with_tool(() => {
+    expect run_command("-", input: "{input} {hole}\n")
+      == CommandResult { exit_code: 1, stderr: "<stdin>:5: {message}\n" }
+  })
+}
+
 test "a file that can't be read, and a wrong command line" with scenarios {
   with_tool(() => {
     expect run_command("x")

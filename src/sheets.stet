@@ -3,7 +3,7 @@ part lining_up
 
 import ./frames { Frame }
 import ./joints { Joint }
-import ./pegs { Peg, beyond_shoulder, is_held_by }
+import ./pegs { Blind, Peg, beyond_shoulder, is_held_by }
 import ./space { Block, Point, Side, Span, coordinate, depth_below, is_in, opposite }
 import ./stocks { is_long_enough, is_stock_of, stock_for }
 import ./timbers { Marks, Timber }
@@ -12,11 +12,13 @@ import ./timbers { Marks, Timber }
 pub data Position { from_end: Span, from_a: Span, from_b: Span }
 
 // A peg's hole. The drill is square to one reference face, and `face` is the other one. The center
-// is `from_end` and `from_face` in from the marks, and has already been moved by `drawbore`.
+// is `from_end` and `from_face` in from the marks, and has already been moved by `drawbore`. Only a
+// mortise's hole can be blind.
 pub data Hole {
   peg: Text,
   diameter: Int,
   drawbore: Int,
+  blind: Blind?,
   square_to: Side,
   from_end: Int,
   face: Side,
@@ -158,7 +160,7 @@ fn mortise_cut(stock: Block, joint: Joint, pegs: [Peg]) -> Cut {
   position = position_of(joint.mortise, stock, marks)
   holes = pegs
     .filter(peg => peg.holds(joint))
-    .map(peg => hole_for(peg, peg.mortise_center, 0, stock, marks))
+    .map(peg => Hole { ..hole_for(peg, peg.mortise_center, 0, stock, marks), blind: peg.blind })
   Cut { joint: joint.name, mate: joint.tenoned.name, side: opposite(joint.end), position, holes }
 }
 
@@ -172,6 +174,7 @@ fn position_of(part: Block, stock: Block, marks: Marks) -> Position {
   }
 }
 
+// Returns a hole that goes right through.
 fn hole_for(peg: Peg, center: Point, drawbore: Int, stock: Block, marks: Marks) -> Hole {
   claim if peg.axis != marks.end.axis { shows_hole(stock, marks, result, peg, center) }
   claim result.drawbore == drawbore
@@ -182,6 +185,7 @@ fn hole_for(peg: Peg, center: Point, drawbore: Int, stock: Block, marks: Marks) 
     peg: peg.name,
     diameter: peg.diameter,
     drawbore,
+    blind: none,
     square_to,
     from_end: stock.measure_point(center, end),
     face,
