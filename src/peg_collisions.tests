@@ -128,3 +128,12 @@ test "a blind peg is clear of a mortise beyond it, unless they touch" {
   expect mistakes_in("{frame} blind {each("3-7/8 from south", "7 from north")}")
     == ["7: peg t of joint T runs into the mortise of joint G (line 6) inside post left"]
 }
+
+// Tenon J is 170 to 210 from the north.
+test "a blind peg holds a twin tenon only if it reaches into it, and may not just touch it" {
+  (depth, is_held) = each(("169.999875", false), ("170.000125", true), ("230", true))
+  frame = frames.assemble(description.parse(lines_of("{twins} blind {depth} from north")))
+  expect frame.joints.map(joint => frame.pegs[0].holds(joint)) == [is_held, true]
+  expect mistakes_in("{twins} blind 170 from north")
+    == ["6: peg a of joint K runs into the mortise of joint J (line 4) inside beam sill"]
+}

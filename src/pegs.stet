@@ -155,11 +155,15 @@ pub fn place(request: PegRequest, joint: Joint) -> Peg {
   Peg { name, line, joint, diameter, drawbore, blind, axis, mortise_center, tenon_center, box }
 }
 
-// Returns true for the peg's own joint, and for any twin of it whose tenon the peg fits.
+// Returns true for the peg's own joint, and for any twin of it whose tenon the peg fits and
+// reaches into.
 pub fn Peg.holds(self, joint: Joint) -> Bool {
   claim result == is_held_by(joint, self)
 
-  fits_tenon(@box, joint) and joint.tenoned == @joint.tenoned and joint.mortised == @joint.mortised
+  fits_tenon(@box, joint)
+    and @box.overlaps(joint.tenon.in_half_ticks())
+    and joint.tenoned == @joint.tenoned
+    and joint.mortised == @joint.mortised
 }
 
 pub fn PegRequest.mistake(self, message: Str) -> Mistake {
@@ -180,6 +184,19 @@ fn check_blind(request: PegRequest, blind: Blind, joint: Joint, axis: Axis) {
   if depth >= timber.body.span(axis).size() {
     fail request.mistake(
       "a blind hole that deep would break out of the {opposite(face).name} face of {timber.title()}"
+    )
+  }
+
+  // A peg can't pull the joint tight unless it's in the wood of both timbers.
+  mortise = timber.body.measure(joint.mortise, face)
+  if depth <= mortise.low {
+    fail request.mistake("its blind hole doesn't reach into the tenon of joint {joint.name}")
+  }
+
+  if mortise.low == 0 and depth <= mortise.high {
+    fail request.mistake(
+      "the mortise of joint {joint.name} is open at the {face.name}, "
+        + "and the blind hole doesn't reach into its cheek"
     )
   }
 }

@@ -102,3 +102,21 @@ test "a blind hole's faults come after the peg's others" {
   hole = each("120 from west", "150 from south")
   expect mistakes_with("diameter 25 from shoulder 400 from top 50 blind {hole}") == no_wood
 }
+
+test "a blind hole has to reach into its tenon, and any way in is enough" {
+  (face, cheek) = each(("south", 40), ("north", 70))
+  expect mistakes_with("{blind_peg} {cheek}.000125 from {face}") == []
+  expect mistakes_with("{blind_peg} {each(1, cheek)} from {face}")
+    == ["5: peg a: its blind hole doesn't reach into the tenon of joint J"]
+}
+
+test "a blind hole from a mortise's open side has to reach into the cheek" {
+  (face, far) = each(("south", "north"), ("north", "south"))
+  open = corner.replace("south 40 to 80", "{face} 0 to 80")
+  expect mistakes_with("{blind_peg} 80.000125 from {face}", open) == []
+  expect mistakes_with("{blind_peg} 80 from {far}", open) == []
+  expect mistakes_with("{blind_peg} {each(1, 80)} from {face}", open) == [
+    "5: peg a: the mortise of joint J is open at the {face}, "
+      + "and the blind hole doesn't reach into its cheek",
+  ]
+}
