@@ -84,7 +84,7 @@ pub fn clashes(pegs: [Peg], joints: [Joint]) -> List<Mistake> {
   var mistakes = List<Mistake>()
   for later, peg in pegs {
     mistakes.append(mortises_hit(peg, joints))
-    mistakes.append(pegs_hit(peg, pegs[..later]))
+    mistakes.append(pegs_hit(peg, pegs[..later], joints))
   }
 
   mistakes
@@ -119,7 +119,7 @@ fn hits_mortise(peg: Peg, joint: Joint) -> Bool {
     and not peg.holds(joint)
 }
 
-fn pegs_hit(peg: Peg, earlier: [Peg]) -> List<Mistake> {
+fn pegs_hit(peg: Peg, earlier: [Peg], joints: [Joint]) -> List<Mistake> {
   claim names_pegs_hit(result, peg, earlier)
   claim every mistake in result {
     any other in earlier {
@@ -129,7 +129,7 @@ fn pegs_hit(peg: Peg, earlier: [Peg]) -> List<Mistake> {
 
   var mistakes = List<Mistake>()
   for other in earlier {
-    if not collide(other, peg) { continue }
+    if not collide(other, peg, joints) { continue }
     mistakes.push(Mistake {
       line: peg.line,
       message: "pegs {other.name} (line {other.line}) and {peg.name} collide inside "
@@ -140,8 +140,12 @@ fn pegs_hit(peg: Peg, earlier: [Peg]) -> List<Mistake> {
   mistakes
 }
 
-fn collide(first: Peg, second: Peg) -> Bool {
+// A tenon's holes go right through it, so blind pegs that share one can't stop short of each other.
+fn collide(first: Peg, second: Peg, joints: [Joint]) -> Bool {
   claim result == run_together(first, second)
 
-  first.box.touches(second.box) and first.joint.mortised.name == second.joint.mortised.name
+  first.through_box.touches(second.through_box)
+    and first.joint.mortised.name == second.joint.mortised.name
+    and (first.box.touches(second.box)
+      or joints.any(joint => first.holds(joint) and second.holds(joint)))
 }

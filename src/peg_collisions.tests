@@ -137,3 +137,20 @@ test "a blind peg holds a twin tenon only if it reaches into it, and may not jus
   expect mistakes_in("{twins} blind 170 from north")
     == ["6: peg a of joint K runs into the mortise of joint J (line 4) inside beam sill"]
 }
+
+// Tenon K is 40 to 80 from the north, so these pegs stop 20 apart inside it.
+test "blind pegs from opposite sides collide if their holes through one tenon do" {
+  pair = "{twins} blind 50 from north\n"
+    + "peg b in {each("J", "K")} diameter 20 from shoulder 50 from west SPOT blind 180 from south"
+  expect mistakes_in(pair.replace("SPOT", "80.000125")) == []
+  expect mistakes_in(pair.replace("SPOT", each("60", "70", "80")))
+    == ["7: pegs a (line 6) and b collide inside beam sill"]
+}
+
+test "blind pegs may be in line if each has a twin tenon to itself" {
+  pair = "{twins} blind 125 from north\n"
+    + "peg b in J diameter 20 from shoulder 50 from west 60 blind DEPTH from south"
+  expect mistakes_in(pair.replace("DEPTH", "124.999875")) == []
+  expect mistakes_in(pair.replace("DEPTH", "125"))
+    == ["7: pegs a (line 6) and b collide inside beam sill"]
+}

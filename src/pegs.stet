@@ -35,6 +35,7 @@ pub type Peg {
 
   // The room that it takes up. This is in half ticks, since a radius may not be a whole tick.
   pub readonly box: Block,
+  pub readonly through_box: Block,  // This is what `box` would be if the peg weren't blind.
 }
   // It runs at right angles to both timbers, and goes through at least one cheek.
   claim @axis != @joint.tenoned.marks.end.axis and @axis != @joint.mortised.marks.end.axis
@@ -136,14 +137,15 @@ pub fn place(request: PegRequest, joint: Joint) -> Peg {
     )
   }
 
-  var box = box_for(request, joint)
-  if not fits_tenon(box, joint) {
+  through_box = box_for(request, joint)
+  if not fits_tenon(through_box, joint) {
     fail Mistake {
       line,
       message: "peg {name} needs wood all round it in the tenon of joint {joint.name}",
     }
   }
 
+  var box = through_box
   if blind is some(hole) {
     check_blind(request, hole, joint, axis)
     box = mortised.body.in_half_ticks().place(box, hole.face, Span { low: 0, high: 2 * hole.depth })
@@ -152,7 +154,19 @@ pub fn place(request: PegRequest, joint: Joint) -> Peg {
   in_line = tenoned.body.place_point(mortised.body.corner(), side, from_side)
   mortise_center = tenoned.body.place_point(in_line, joint.end, -from_shoulder)
   tenon_center = tenoned.body.place_point(in_line, joint.end, drawbore - from_shoulder)
-  Peg { name, line, joint, diameter, drawbore, blind, axis, mortise_center, tenon_center, box }
+  Peg {
+    name,
+    line,
+    joint,
+    diameter,
+    drawbore,
+    blind,
+    axis,
+    mortise_center,
+    tenon_center,
+    box,
+    through_box,
+  }
 }
 
 // Returns true for the peg's own joint, and for any twin of it whose tenon the peg fits and
