@@ -299,6 +299,13 @@ fn read_peg(edit words: Words, units: Units) -> PegRequest {
 
 // LENGTH from SIDE
 fn read_blind(edit words: Words, units: Units) -> Blind {
+  claim if succeeds {
+    words.has_advanced(old words, 3)
+      and grammar.gives_blind((old words).unread()[..3], units, result)
+  }
+
+  claim if fails Mistake(mistake) { mistake.line == old words.line }
+
   depth = words.positive_length("the blind hole's depth", units)
   words.keyword("from")
   Blind { depth, face: words.side() }

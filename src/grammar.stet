@@ -2,7 +2,7 @@
 // claims. The parser in description.stet is proved against it, and shares no code with it.
 import ./joints { Extent, Request }
 import ./lengths { Units, means }
-import ./pegs { PegRequest }
+import ./pegs { Blind, PegRequest }
 import ./space { Block, Span }
 import ./timbers { Marks, Timber }
 import ./words { words_of }
@@ -133,6 +133,7 @@ pub spec fn gives_extent(words: [[u8]], units: Units, extent: Extent) -> Bool {
 }
 
 // NAME in JOINT diameter DIAMETER from shoulder DISTANCE from SIDE DISTANCE [drawbore DRAWBORE]
+// [blind DEPTH from SIDE]
 pub spec fn gives_peg(words: [[u8]], units: Units, request: PegRequest) -> Bool {
   words.size >= 11
     and words[0] == request.name
@@ -146,9 +147,22 @@ pub spec fn gives_peg(words: [[u8]], units: Units, request: PegRequest) -> Bool 
     and words[8] == "from"
     and words[9] == request.side.name
     and means(words[10], units, request.from_side)
-    and if words.size == 11 {
-      request.drawbore == 0
+    and if words.size >= 13 and words[11] == "drawbore" {
+      means(words[12], units, request.drawbore) and ends_peg(words[13..], units, request.blind)
     } else {
-      words.size == 13 and words[11] == "drawbore" and means(words[12], units, request.drawbore)
+      request.drawbore == 0 and ends_peg(words[11..], units, request.blind)
     }
+}
+
+spec fn ends_peg(words: [[u8]], units: Units, blind: Blind?) -> Bool {
+  hole = blind else return words.is_empty()
+  words.size > 0 and words[0] == "blind" and gives_blind(words[1..], units, hole)
+}
+
+// DEPTH from SIDE
+pub spec fn gives_blind(words: [[u8]], units: Units, blind: Blind) -> Bool {
+  words.size == 3
+    and means(words[0], units, blind.depth)
+    and words[1] == "from"
+    and words[2] == blind.face.name
 }

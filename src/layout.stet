@@ -124,6 +124,8 @@ fn write_drawbore(drawbore: Int, units: Units) -> Text {
 }
 
 fn write_depth(marks: Marks, blind: Blind?, units: Units) -> Text {
+  claim gives_depth(result, marks, blind)
+
   hole = blind else return ""
   ", {units.write(hole.depth)} deep from {side_name(marks, hole.face)}"
 }

@@ -789,9 +789,10 @@ fn check_outcome(input: [u8]) {
 const pegged: Text = bent + """
   peg tie   in tie-left   diameter 1    from shoulder 1-1/2  from bottom 2  drawbore 1/8
   peg girt  in girt-left  diameter 3/4  from shoulder 1-1/2  from top 2
+  peg stub  in tie-right  diameter 1    from shoulder 1-1/2  from top 2  blind 6 from south
   """
 
-expect convert(pegged.lines().map(line => copy line.bytes)).count("  Peg ") == 4
+expect convert(pegged.lines().map(line => copy line.bytes)).count("  Peg ") == 6
 
 test "any one word can be wrong" {
   set_time_limit(120s)

@@ -2,12 +2,18 @@
 import ./joints { Joint }
 import ./mistakes { Mistake }
 import ./pegs { Peg, is_held_by }
-import ./space { Axis, Point, is_in }
+import ./space { Axis, Block, Point, is_in }
 
-// Some point of one timber is in both pegs' boxes.
-spec fn run_together(first: Peg, second: Peg) -> Bool {
+// Some point of one timber is in both pegs' boxes, or else their holes through one tenon meet.
+spec fn run_together(first: Peg, second: Peg, joints: [Joint]) -> Bool {
   first.joint.mortised.name == second.joint.mortised.name
-    and any point: Point { is_in(point, first.box) and is_in(point, second.box) }
+    and (share_point(first.box, second.box)
+      or share_point(first.through_box, second.through_box)
+        and any joint in joints { is_held_by(joint, first) and is_held_by(joint, second) })
+}
+
+spec fn share_point(first: Block, second: Block) -> Bool {
+  any point: Point { is_in(point, first) and is_in(point, second) }
 }
 
 // The peg's box overlaps or touches a mortise in its timber, and the peg doesn't hold that joint.
@@ -23,7 +29,7 @@ spec fn runs_into(peg: Peg, joint: Joint) -> Bool {
 pub spec fn are_clear(pegs: [Peg], joints: [Joint]) -> Bool {
   every later, peg in pegs {
     (every joint in joints { not runs_into(peg, joint) })
-      and every earlier in 0..later { not run_together(pegs[earlier], peg) }
+      and every earlier in 0..later { not run_together(pegs[earlier], peg, joints) }
   }
 }
 
@@ -43,7 +49,8 @@ spec fn tells_of_pegs(mistake: Mistake, earlier: Peg, later: Peg) -> Bool {
 
 pub spec fn names_every_collision(mistakes: [Mistake], pegs: [Peg], joints: [Joint]) -> Bool {
   every later, peg in pegs {
-    names_mortises_hit(mistakes, peg, joints) and names_pegs_hit(mistakes, peg, pegs[..later])
+    names_mortises_hit(mistakes, peg, joints)
+      and names_pegs_hit(mistakes, peg, pegs[..later], joints)
   }
 }
 
@@ -55,9 +62,9 @@ spec fn names_mortises_hit(mistakes: [Mistake], peg: Peg, joints: [Joint]) -> Bo
   }
 }
 
-spec fn names_pegs_hit(mistakes: [Mistake], peg: Peg, earlier: [Peg]) -> Bool {
+spec fn names_pegs_hit(mistakes: [Mistake], peg: Peg, earlier: [Peg], joints: [Joint]) -> Bool {
   every other in earlier {
-    if run_together(other, peg) {
+    if run_together(other, peg, joints) {
       any mistake in mistakes { tells_of_pegs(mistake, other, peg) }
     }
   }
@@ -70,7 +77,7 @@ pub spec fn is_true_of(mistake: Mistake, pegs: [Peg], joints: [Joint]) -> Bool {
       runs_into(peg, joint) and tells_of_mortise(mistake, peg, joint)
     })
       or any other in pegs[..later] {
-        run_together(other, peg) and tells_of_pegs(mistake, other, peg)
+        run_together(other, peg, joints) and tells_of_pegs(mistake, other, peg)
       }
   }
 }
@@ -120,10 +127,10 @@ fn hits_mortise(peg: Peg, joint: Joint) -> Bool {
 }
 
 fn pegs_hit(peg: Peg, earlier: [Peg], joints: [Joint]) -> List<Mistake> {
-  claim names_pegs_hit(result, peg, earlier)
+  claim names_pegs_hit(result, peg, earlier, joints)
   claim every mistake in result {
     any other in earlier {
-      run_together(other, peg) and tells_of_pegs(mistake, other, peg)
+      run_together(other, peg, joints) and tells_of_pegs(mistake, other, peg)
     }
   }
 
@@ -142,7 +149,7 @@ fn pegs_hit(peg: Peg, earlier: [Peg], joints: [Joint]) -> List<Mistake> {
 
 // A tenon's holes go right through it, so blind pegs that share one can't stop short of each other.
 fn collide(first: Peg, second: Peg, joints: [Joint]) -> Bool {
-  claim result == run_together(first, second)
+  claim result == run_together(first, second, joints)
 
   first.through_box.touches(second.through_box)
     and first.joint.mortised.name == second.joint.mortised.name

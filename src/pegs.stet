@@ -3,6 +3,7 @@ import ./joints { Joint }
 import ./mistakes { Mistake }
 import ./space {
   Axis, Block, Point, Side, Span, axis_square_to, coordinate, depth_below, level, opposite,
+  thickness,
 }
 
 // A hole that's bored in from one face of the mortised timber, and stops at a depth.
@@ -37,11 +38,11 @@ pub type Peg {
   pub readonly box: Block,
   pub readonly through_box: Block,  // This is what `box` would be if the peg weren't blind.
 }
-  // It runs at right angles to both timbers, and goes through at least one cheek.
+  // It runs at right angles to both timbers, and its mortise has at least one cheek.
   claim @axis != @joint.tenoned.marks.end.axis and @axis != @joint.mortised.marks.end.axis
   claim @joint.mortise.span(@axis) != @joint.mortised.body.span(@axis)
 
-  // A hole's center is given where the peg enters the mortised timber.
+  // A hole's center is given on the mortised timber's west, south or bottom face.
   claim coordinate(@mortise_center, @axis) == @joint.mortised.body.span(@axis).low
 
   // The tenon's hole is nearer its shoulder by the drawbore, and is otherwise in line.
@@ -52,20 +53,38 @@ pub type Peg {
     axis == @joint.end.axis or coordinate(@tenon_center, axis) == coordinate(@mortise_center, axis)
   }
 
-  // The box goes right through the mortised timber, and ends a radius beyond the holes' centers.
-  claim @box.span(@axis).low == 2 * @joint.mortised.body.span(@axis).low
-  claim @box.span(@axis).high == 2 * @joint.mortised.body.span(@axis).high
+  // This box goes right through the mortised timber, and ends a radius beyond the holes' centers.
+  claim @through_box.span(@axis).low == 2 * @joint.mortised.body.span(@axis).low
+  claim @through_box.span(@axis).high == 2 * @joint.mortised.body.span(@axis).high
   claim every axis: Axis {
     axis == @axis
       or just_holds(
-        @box.span(axis),
+        @through_box.span(axis),
         coordinate(@tenon_center, axis),
         coordinate(@mortise_center, axis),
         @diameter,
       )
   }
 
-  claim fits(@box, @joint)
+  // The peg's own box differs only where a blind hole stops.
+  claim every side: Side {
+    level(@box, side)
+      == if @blind is some(hole) and side == opposite(hole.face) {
+        level(@through_box, hole.face) + if side.is_high { 2 * hole.depth } else { -2 * hole.depth }
+      } else {
+        level(@through_box, side)
+      }
+  }
+
+  // A blind hole starts in a face that the peg is square to, and stops short of the opposite one.
+  claim if @blind is some(hole) {
+    hole.face.axis == @axis and hole.depth < thickness(@joint.mortised.body, hole.face)
+  }
+
+  // The peg is in the wood of both timbers.
+  claim fits(@box, @joint) and reaches_into(@box, @joint)
+  claim @box.span(@axis).low < 2 * @joint.mortise.span(@axis).low
+    or @box.span(@axis).high > 2 * @joint.mortise.span(@axis).high
 
 pub spec fn beyond_shoulder(joint: Joint, point: Point) -> Int {
   -depth_below(joint.tenoned.body, joint.end, point)
@@ -89,11 +108,20 @@ spec fn fits(box: Block, joint: Joint) -> Bool {
   }
 }
 
+// Some of the box is inside the tenon, and doesn't just touch it.
+spec fn reaches_into(box: Block, joint: Joint) -> Bool {
+  every axis: Axis {
+    box.span(axis).low < 2 * joint.tenon.span(axis).high
+      and 2 * joint.tenon.span(axis).low < box.span(axis).high
+  }
+}
+
 pub spec fn is_held_by(joint: Joint, peg: Peg) -> Bool {
   joint == peg.joint
     or joint.tenoned == peg.joint.tenoned
       and joint.mortised == peg.joint.mortised
       and fits(peg.box, joint)
+      and reaches_into(peg.box, joint)
 }
 
 // The peg is the one that was asked for.
@@ -103,6 +131,7 @@ pub spec fn follows(peg: Peg, request: PegRequest) -> Bool {
     and peg.joint.name == request.joint
     and peg.diameter == request.diameter
     and peg.drawbore == request.drawbore
+    and peg.blind == request.blind
     and request.side.axis == peg.joint.mortised.marks.end.axis
     and beyond_shoulder(peg.joint, peg.mortise_center) == request.from_shoulder
     and depth_below(peg.joint.tenoned.body, request.side, peg.mortise_center) == request.from_side

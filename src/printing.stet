@@ -111,12 +111,15 @@ spec fn gives_hole(text: [u8], marks: Marks, hole: Hole) -> Bool {
 }
 
 spec fn gives_drill(line: [u8], marks: Marks, hole: Hole) -> Bool {
+  face = side_name(marks, hole.square_to)
   any diameter: Text {
-    any note: Text {
-      spells(diameter, hole.diameter)
-        and gives_drawbore(note, hole.drawbore)
-        and line
-          == "  Peg {hole.peg}: {diameter} diameter, square to {side_name(marks, hole.square_to)}{note}\n"
+    any drawbore: Text {
+      any depth: Text {
+        spells(diameter, hole.diameter)
+          and gives_drawbore(drawbore, hole.drawbore)
+          and gives_depth(depth, marks, hole.blind)
+          and line == "  Peg {hole.peg}: {diameter} diameter, square to {face}{drawbore}{depth}\n"
+      }
     }
   }
 }
@@ -125,6 +128,13 @@ spec fn gives_drawbore(note: [u8], drawbore: Int) -> Bool {
   if drawbore <= 0 { return note.is_empty() }
   any amount: Text {
     spells(amount, drawbore) and note == ", drawbore of {amount} included"
+  }
+}
+
+spec fn gives_depth(note: [u8], marks: Marks, blind: Blind?) -> Bool {
+  hole = blind else return note.is_empty()
+  any depth: Text {
+    spells(depth, hole.depth) and note == ", {depth} deep from {side_name(marks, hole.face)}"
   }
 }
 

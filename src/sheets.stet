@@ -4,7 +4,7 @@ part lining_up
 import ./frames { Frame }
 import ./joints { Joint }
 import ./pegs { Blind, Peg, beyond_shoulder, is_held_by }
-import ./space { Block, Point, Side, Span, coordinate, depth_below, is_in, opposite }
+import ./space { Block, Point, Side, Span, coordinate, depth_below, is_in, opposite, thickness }
 import ./stocks { is_long_enough, is_stock_of, stock_for }
 import ./timbers { Marks, Timber }
 
@@ -66,6 +66,7 @@ spec fn are_tenon_holes(stock: Block, holes: [Hole], joint: Joint, pegs: [Peg]) 
   holes.size == holding.size and every index, peg in holding {
     shows_hole(stock, joint.tenoned.marks, holes[index], peg, peg.tenon_center)
       and holes[index].drawbore == peg.drawbore
+      and holes[index].blind is none
   }
 }
 
@@ -74,6 +75,7 @@ spec fn are_mortise_holes(stock: Block, holes: [Hole], joint: Joint, pegs: [Peg]
   holes.size == holding.size and every index, peg in holding {
     shows_hole(stock, joint.mortised.marks, holes[index], peg, peg.mortise_center)
       and holes[index].drawbore == 0
+      and holes[index].blind == peg.blind
   }
 }
 
@@ -177,7 +179,7 @@ fn position_of(part: Block, stock: Block, marks: Marks) -> Position {
 // Returns a hole that goes right through.
 fn hole_for(peg: Peg, center: Point, drawbore: Int, stock: Block, marks: Marks) -> Hole {
   claim if peg.axis != marks.end.axis { shows_hole(stock, marks, result, peg, center) }
-  claim result.drawbore == drawbore
+  claim result.drawbore == drawbore and result.blind is none
 
   Marks { end, face_a, face_b } = marks
   (square_to, face) = if face_a.axis == peg.axis { (face_a, face_b) } else { (face_b, face_a) }

@@ -416,6 +416,8 @@ data Peg {
   from_edge: Int,  // This is from the tenon's edge that's toward the hub's low end.
   drawbore: Int,
   is_described_from_high_end: Bool,
+  blind_depth: Int? = none,
+  is_bored_from_high_side: Bool = false,
 }
 
 fn Solid.in_eighths(self) -> Solid {
@@ -438,6 +440,10 @@ fn Plan.mouth(self, peg: Peg) -> Int { @side_of(@tenons[peg.tenon].arm) }
 
 fn Plan.drill_axis(self, peg: Peg) -> Int { 3 - @hub_axis - @mouth(peg) / 2 }
 
+fn Plan.bored_from(self, peg: Peg) -> Int {
+  @drill_axis(peg) * 2 + if peg.is_bored_from_high_side { 1 } else { 0 }
+}
+
 // Returns the center of a hole that's `nearer` the shoulder. It's at 0 along the drill's axis.
 fn Plan.center(self, peg: Peg, nearer: Int) -> Triple {
   mouth = @mouth(peg)
@@ -455,10 +461,40 @@ fn Plan.room(self, peg: Peg) -> Solid {
     room.high[axis] = max(first, second) + peg.radius
   }
 
+  if peg.blind_depth is some(depth) {
+    axis = @drill_axis(peg)
+    if peg.is_bored_from_high_side {
+      room.low[axis] = room.high[axis] - depth
+    } else {
+      room.high[axis] = room.low[axis] + depth
+    }
+  }
+
   room
 }
 
+// Returns how far the drill travels inside a tenon's mortise.
+fn Plan.travel_in(self, peg: Peg, tenon: Tenon) -> Int {
+  (room, mortise, axis) = (@room(peg), @mortise(tenon).in_eighths(), @drill_axis(peg))
+  var travel = 0
+  for step in room.low[axis]..room.high[axis] {
+    if mortise.low[axis] <= step < mortise.high[axis] { travel += 1 }
+  }
+
+  travel
+}
+
 fn Plan.holds(self, peg: Peg, tenon: Tenon) -> Bool {
+  @fits(peg, tenon) and @travel_in(peg, tenon) > 0
+}
+
+// A tenon is always bored right through.
+fn Plan.meet_in_a_tenon(self, first: Peg, second: Peg) -> Bool {
+  @tenons.any(tenon => @holds(first, tenon) and @holds(second, tenon))
+    and @room(Peg { ..first, blind_depth: none }).meets(@room(Peg { ..second, blind_depth: none }))
+}
+
+fn Plan.fits(self, peg: Peg, tenon: Tenon) -> Bool {
   (room, wood) = (@room(peg), @pocket(tenon, tenon.length).in_eighths())
   tenon.arm == @tenons[peg.tenon].arm
     and [@hub_axis, @mouth(peg) / 2].all(
@@ -470,9 +506,32 @@ fn Plan.describe_peg(self, index: Int, peg: Peg) -> Text {
   side = @hub_axis * 2 + if peg.is_described_from_high_end { 1 } else { 0 }
   face = @arm(@tenons[peg.tenon].arm).level(side) * 8
   from_side = (@center(peg, 0)[@hub_axis] - face) * inward(side)[@hub_axis]
+  blind = if peg.blind_depth is some(depth) {
+    " blind {decimal(depth)} from {side_names[@bored_from(peg)]}"
+  } else {
+    ""
+  }
+
   "peg p{index} in J{peg.tenon} diameter {decimal(peg.radius * 2)} "
     + "from shoulder {decimal(peg.from_shoulder)} from {side_names[side]} {decimal(from_side)} "
-    + "drawbore {decimal(peg.drawbore)}\n"
+    + "drawbore {decimal(peg.drawbore)}{blind}\n"
+}
+
+// Returns the first thing that's wrong with a peg's blind hole.
+fn Plan.blind_fault(self, peg: Peg) -> Text? {
+  depth = try peg.blind_depth
+  (face, travel) = (@bored_from(peg), @travel_in(peg, @tenons[peg.tenon]))
+  if depth >= (hub.level(face) - hub.level(face ^ 1)).abs() * 8 {
+    "a blind hole that deep would break out of the {side_names[face ^ 1]} face "
+      + "of {kind_along(@hub_axis)} hub"
+  } else if travel == 0 {
+    "its blind hole doesn't reach into the tenon of joint J{peg.tenon}"
+  } else if travel == depth {
+    "the mortise of joint J{peg.tenon} is open at the {side_names[face]}, "
+      + "and the blind hole doesn't reach into its cheek"
+  } else {
+    none
+  }
 }
 
 // Returns the mistakes of the first round that has any. The pegs' lines follow the joints'.
@@ -481,10 +540,12 @@ fn Plan.peg_mistakes(self, pegs: [Peg]) -> List<Text> {
   var misfits = List<Text>(), clashes = @collisions()
   for index, peg in pegs {
     line = first_line + index
-    if not @holds(peg, @tenons[peg.tenon]) {
+    if not @fits(peg, @tenons[peg.tenon]) {
       misfits.push(
         "{line}: peg p{index} needs wood all round it in the tenon of joint J{peg.tenon}"
       )
+    } else if @blind_fault(peg) is some(fault) {
+      misfits.push("{line}: peg p{index}: {fault}")
     }
 
     for at, tenon in @tenons {
@@ -496,7 +557,7 @@ fn Plan.peg_mistakes(self, pegs: [Peg]) -> List<Text> {
     }
 
     for at, other in pegs[..index] {
-      if @room(peg).meets(@room(other)) {
+      if @room(peg).meets(@room(other)) or @meet_in_a_tenon(peg, other) {
         clashes.push("{line}: pegs p{at} (line {first_line + at}) and p{index}")
       }
     }
@@ -530,7 +591,14 @@ fn Plan.check_holes(self, pegs: [Peg], joint: Int, sheet: Str, stock: Solid, is_
     if not @holds(peg, @tenons[joint]) { continue }
     nearer = if is_tenon { peg.drawbore } else { 0 }
     face = if side_after(sheet, "Face A") / 2 == @drill_axis(peg) { "A" } else { "B" }
-    note = if nearer > 0 { ", drawbore of {decimal(nearer)} included" } else { "" }
+    note = if nearer > 0 {
+      ", drawbore of {decimal(nearer)} included"
+    } else if not is_tenon and peg.blind_depth is some(depth) {
+      ", {decimal(depth)} deep from {name_on(sheet, @bored_from(peg))}"
+    } else {
+      ""
+    }
+
     expect lines[0]
       == "  Peg p{index}: {decimal(peg.radius * 2)} diameter, square to face {face}{note}"
     expect follow_hole(sheet, stock, lines[1]) == @center(peg, nearer)
@@ -631,4 +699,76 @@ test "crowded pegs either line up, or are named in their mistakes" {
   }
 
   expect outcomes.count(outcome => outcome.count("  Peg ") > 6) >= 50
+}
+
+test "a blind hole has its face and depth for every way to turn and mark its timber" {
+  peg = Peg {
+    tenon: 0,
+    radius: 3,
+    from_shoulder: 9,
+    from_edge: 7,
+    drawbore: 2,
+    is_described_from_high_end: false,
+    blind_depth: 71,
+  }
+
+  other = Peg { ..peg, from_edge: 17, blind_depth: 58, is_bored_from_high_side: true }
+  for hub_axis in 0..3 {
+    for arm in 0..4 {
+      tenon = Tenon { arm, offsets: [1, 0, 2], extras: [2, 2, 2], length: 3, described_from: 0 }
+      for hub_marking in 0..16 {
+        plan = Plan { hub_axis, hub_marking, arm_markings: [15 - hub_marking; 4], tenons: [tenon] }
+        expect check_pegs(plan, [peg, other]).count(" deep from ") == 2
+      }
+    }
+  }
+}
+
+// Its depth is within an eighth of a whole number, which is where faces and mortises' walls are.
+fn random_blind_peg(edit rng: random.Rng) -> Peg {
+  var peg = random_peg(edit rng)
+  peg.from_shoulder = 7 + rng.below(5)
+  peg.blind_depth = 8 * (3 + rng.below(7)) + rng.below(3) - 1
+  peg.is_bored_from_high_side = rng.below(2) == 0
+  peg
+}
+
+test "crowded blind pegs either line up, or are named in their mistakes" {
+  set_time_limit(120s)
+  var rng = random.new(2), outcomes = List<Text>(), twins_missed = 0, holes_met = 0
+  for _ in 0..10_000 {
+    var plan = crowded_plan(edit rng)
+    if rng.below(4) == 0 {
+      // This moves a mortise to the hub's east side, where it may be open.
+      plan.tenons[2].offsets[0] = 5
+      plan.tenons[2].extras[0] = 2
+    }
+
+    peg = random_blind_peg(edit rng)
+    other = match rng.below(3) {
+      0 => random_peg(edit rng)
+      1 => random_blind_peg(edit rng)
+      else => Peg {
+        ..random_blind_peg(edit rng),
+        tenon: peg.tenon,
+        is_bored_from_high_side: not peg.is_bored_from_high_side,
+      }
+    }
+
+    outcome = check_pegs(plan, [peg, other])
+    if outcome.contains("  Peg ")
+        and plan.tenons.any(tenon => plan.fits(peg, tenon) and not plan.holds(peg, tenon)) {
+      twins_missed += 1
+    }
+
+    if outcome.contains(": pegs ") and not plan.room(peg).meets(plan.room(other)) { holes_met += 1 }
+    outcomes.push(outcome)
+  }
+
+  // Each outcome comes up, including sheets on which a peg stops short of a twin tenon, and pegs
+  // that collide only by their holes in a tenon.
+  expect twins_missed >= 10 and holes_met >= 10
+  for words in [" deep from ", "break out", "into the tenon", "its cheek", "runs into", ": pegs "] {
+    expect outcomes.count(outcome => outcome.contains(words)) >= 10
+  }
 }

@@ -1,6 +1,6 @@
 #!/bin/sh
 # Runs $PROGRAM on a frame far larger than any real one: a row of 5,001 posts, 5,000 beams,
-# 10,000 joints and, at the end, 10,000 pegs.
+# 10,000 joints and, at the end, 10,000 pegs, right through or blind.
 set -eu
 
 awk 'BEGIN {
@@ -41,6 +41,11 @@ awk 'BEGIN {
 "$PROGRAM" pegged.frame > out
 test "$(grep -c '^  Peg ' out)" = 20000
 test "$(grep -c 'drawbore of 3 included' out)" = 5000
+
+sed '/^peg /s/$/ blind 130 from north/' pegged.frame > blind.frame
+"$PROGRAM" blind.frame > blind.out
+test "$(grep -c ', 130 deep from the face opposite A$' blind.out)" = 10000
+sed 's/, 130 deep from the face opposite A$//' blind.out | cmp - out
 
 echo 'peg last in W0 diameter 25 from shoulder 40 from top 75' >> pegged.frame
 code=0
