@@ -180,6 +180,10 @@ pub fn place(request: PegRequest, joint: Joint) -> Peg {
     box = mortised.body.in_half_ticks().place(box, hole.face, Span { low: 0, high: 2 * hole.depth })
   }
 
+  prove every peg: Peg {
+    if peg.through_box == through_box and peg.blind == blind { peg.box == box }
+  }
+
   in_line = tenoned.body.place_point(mortised.body.corner(), side, from_side)
   mortise_center = tenoned.body.place_point(in_line, joint.end, -from_shoulder)
   tenon_center = tenoned.body.place_point(in_line, joint.end, drawbore - from_shoulder)
@@ -246,6 +250,10 @@ fn check_blind(request: PegRequest, blind: Blind, joint: Joint, axis: Axis) {
 
 // Returns the smallest box that holds both holes, right through the mortised timber, in half ticks.
 fn box_for(request: PegRequest, joint: Joint) -> Block {
+  claim every peg: Peg {
+    if follows(peg, request) and peg.joint == joint { result == peg.through_box }
+  }
+
   PegRequest { from_shoulder, side, from_side, drawbore, .. } = request
   radius = request.diameter  // It has as many half ticks as the diameter has whole ones.
   across = Span { low: 2 * from_side - radius, high: 2 * from_side + radius }
