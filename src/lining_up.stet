@@ -182,6 +182,47 @@ proof fn pair_draws_tight(
   prove joint.end == peg.joint.end
 }
 
+// Each of a mortise's holes has the face and the depth that its peg was given, if any. Measured on
+// the sheet's own stock, a blind one gets into that mortise, and never out of the opposite face.
+pub proof fn blind_holes_stop_inside(
+  frame: Frame,
+  sheets: [Sheet],
+  joint: Joint,
+  sheet: Sheet,
+  mortise: Cut,
+) {
+  require are_sheets_for(sheets, frame.timbers, frame.joints, frame.pegs), frame.joints.has(joint)
+  require sheets.has(sheet), sheet.mortises.has(mortise), mortise.joint == joint.name
+
+  claim every hole in mortise.holes {
+    any peg in frame.pegs { peg.name == hole.peg and peg.blind == hole.blind }
+  }
+
+  claim every hole in mortise.holes { stops_inside(joint, sheet, hole) }
+
+  each_joint_is_on_two_sheets(frame, sheets, joint)
+  prove sheet.timber == joint.mortised and shows_mortise(sheet.stock, mortise, joint, frame.pegs)
+  prove is_stock_of(sheet.stock, sheet.timber, frame.joints)
+  holding = frame.pegs.filter(peg => is_held_by(joint, peg))
+  prove every index, hole in mortise.holes { stops_inside(joint, sheet, hole) } by {
+    hole_stops_inside(frame.joints, joint, holding[index], sheet, hole)
+  }
+}
+
+spec fn stops_inside(joint: Joint, sheet: Sheet, hole: Hole) -> Bool {
+  Blind { depth, face } = hole.blind else return true
+  face.axis == hole.square_to.axis
+    and level(sheet.stock, face) == level(joint.mortised.body, face)
+    and (level(joint.mortise, face) - level(sheet.stock, face)).abs() < depth
+    and depth < thickness(sheet.stock, face)
+}
+
+proof fn hole_stops_inside(joints: [Joint], joint: Joint, peg: Peg, sheet: Sheet, hole: Hole) {
+  require sheet.timber == joint.mortised, is_stock_of(sheet.stock, sheet.timber, joints)
+  require is_held_by(joint, peg), hole.blind == peg.blind, hole.square_to.axis == peg.axis
+  claim stops_inside(joint, sheet, hole)
+}
+
 proof fn has_just_its_tenons(sheet: Sheet, joints: [Joint], pegs: [Peg]) {
   require is_complete(sheet, joints, pegs)
   claim every joint in joints {

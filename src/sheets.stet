@@ -4,7 +4,9 @@ part lining_up
 import ./frames { Frame }
 import ./joints { Joint }
 import ./pegs { Blind, Peg, beyond_shoulder, is_held_by }
-import ./space { Block, Point, Side, Span, coordinate, depth_below, is_in, opposite, thickness }
+import ./space {
+  Block, Point, Side, Span, coordinate, depth_below, is_in, level, opposite, thickness,
+}
 import ./stocks { is_long_enough, is_stock_of, stock_for }
 import ./timbers { Marks, Timber }
 
