@@ -134,9 +134,13 @@ fn pegs_hit(peg: Peg, earlier: [Peg], joints: [Joint]) -> List<Mistake> {
     }
   }
 
+  // Most pegs are in no other's path, which saves a search of the joints.
+  if not earlier.any(other => paths_meet(other, peg)) { return [] }
+
+  held = joints.filter(joint => peg.holds(joint))
   var mistakes = List<Mistake>()
   for other in earlier {
-    if not collide(other, peg, joints) { continue }
+    if not collide(other, peg, held) { continue }
     mistakes.push(Mistake {
       line: peg.line,
       message: "pegs {other.name} (line {other.line}) and {peg.name} collide inside "
@@ -151,8 +155,13 @@ fn pegs_hit(peg: Peg, earlier: [Peg], joints: [Joint]) -> List<Mistake> {
 fn collide(first: Peg, second: Peg, joints: [Joint]) -> Bool {
   claim result == run_together(first, second, joints)
 
-  first.through_box.touches(second.through_box)
-    and first.joint.mortised.name == second.joint.mortised.name
+  paths_meet(first, second)
     and (first.box.touches(second.box)
       or joints.any(joint => first.holds(joint) and second.holds(joint)))
+}
+
+// Returns true if the pegs would collide, were they both bored right through.
+fn paths_meet(first: Peg, second: Peg) -> Bool {
+  first.through_box.touches(second.through_box)
+    and first.joint.mortised.name == second.joint.mortised.name
 }
