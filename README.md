@@ -67,20 +67,21 @@ tenons, or touch another mortise.
 
 ### Pegs
 
-    peg NAME in JOINT diameter DIAMETER from shoulder DISTANCE from SIDE DISTANCE [drawbore DRAWBORE]
+    peg NAME in JOINT diameter DIAMETER from shoulder DISTANCE from SIDE DISTANCE [drawbore DRAWBORE] [blind DEPTH from SIDE]
 
 | Part | Meaning |
 |-|-|
-| `in` | Its joint, which may have several. A peg runs at right angles to both timbers, right through the mortised one. |
+| `in` | Its joint, which may have several. A peg runs at right angles to both timbers, right through the mortised one unless it's blind. |
 | `diameter` | More than 0. |
 | `from shoulder` | How far its center is beyond the tenon's shoulder. |
 | `from SIDE` | How far its center is in from a face of the tenon's **own** timber. SIDE must point along the mortised timber: `top` or `bottom` for a beam into a post. |
 | `drawbore` | How much nearer the shoulder the tenon's hole is than the mortise's, to pull the joint tight. It's 0 if you leave it out, and must be at least 0 and less than half the diameter. |
+| `blind` | The **mortised** timber's hole is bored in from its face SIDE, and stops at DEPTH. SIDE must be one of the two faces that the peg is square to. DEPTH must be more than 0, and less than the timber's thickness from that face. |
 
 For every check, a peg takes up the smallest box that holds both of its holes, right through the
-mortised timber. It *fits* a tenon if, looking along the peg, that box is inside the tenon and
-touches neither its shoulder, its tip nor its edges. A peg must fit its own joint's tenon, and that
-mortise needs at least one cheek to peg through.
+mortised timber, or as far as a blind hole goes. It *fits* a tenon if, looking along the peg, that
+box is inside the tenon and touches neither its shoulder, its tip nor its edges. A peg must fit its
+own joint's tenon, and that mortise needs at least one cheek to peg through.
 
 Twin tenons share pegs: a peg *holds* its own joint, and every other joint between the same two
 timbers whose tenon it fits. Within one timber, it may not overlap or touch another peg, or the
@@ -88,6 +89,15 @@ mortise of a joint that it doesn't hold:
 
     peg t of joint T runs into the mortise of joint G (line 6) inside post left
     pegs t (line 7) and g collide inside post left
+
+A blind peg is clear of whatever lies beyond its depth, so two that would cross in a corner post can
+stop short of each other. Touching is still a collision. The tenon's hole is always bored right
+through, and a peg has to pull its joint tight, so:
+- A blind hole must reach into its own tenon. From a mortise's open side, it must reach into the
+  cheek as well. Any way in is enough.
+- A blind peg holds a twin tenon only if it reaches into it. One that's beyond it gets no hole.
+- Two pegs that hold the same tenon collide if they overlap or touch when you look along them, even
+  if they come from opposite sides and stop short of each other.
 
 ## Reading a sheet
 
@@ -124,6 +134,10 @@ An entry ends with two lines for each peg that holds its joint, in the order of 
 Hold the drill square to the face that's named, and bore at the center as it's given. The tenon's
 center has already been moved by the drawbore. A peg through twin tenons is listed under both.
 
+In a mortise's entry, a blind hole also has its depth, and the face to bore it from:
+
+      Peg b: 25 diameter, square to face A, 185 deep from the face opposite A
+
 ## Limits
 
 - Names that only look alike are different. An invisible character, or another encoding of an
@@ -133,7 +147,8 @@ center has already been moved by the drawbore. A peg through twin tenons is list
 - The order of raising isn't judged, and nor is a frame's strength. Four beams that are each tenoned
   into the next get sheets, though no one of them can go in last.
 - A peg's strength isn't judged, so any wood around it is enough, however thin. Nor is whether
-  there's room to drive it: another timber may stand right over its hole.
+  there's room to drive it: another timber may stand right over its hole. A blind peg that barely
+  enters its tenon gets sheets too.
 
 ## What's proved, and what's tested
 
@@ -150,12 +165,14 @@ Proved, when sheets are printed:
 - **Each joint is the one that was asked for.** Its mortise has its tenon's cross-section, is at
   least as deep, lies within its timber and doesn't cut right across it. With that mortise chopped
   out, the timber is still one piece.
-- **Each peg is the one that was asked for.** It's at right angles to both timbers, goes through a
-  cheek, and fits its tenon. Its drawbore is at least 0, and less than half its diameter.
+- **Each peg is the one that was asked for.** It's at right angles to both timbers, fits its tenon,
+  and reaches into both that and a cheek. Its drawbore is at least 0, and less than half its
+  diameter.
 - **The frame is sound.** No two timbers, joints or pegs share a name, no timbers overlap, no two
   mortises in a timber overlap or touch, no mortise cuts under a tenon, and no timber is wider than
   it's long with its tenons.
-- **Within a timber, no peg overlaps or touches another peg,** or a mortise that it doesn't hold.
+- **Within a timber, no peg overlaps or touches another peg,** or a mortise that it doesn't hold. Nor
+  do two pegs' holes through one tenon.
 - **Each timber has one sheet,** with all of its tenons and mortises and no others. Its stock has
   the timber's own faces, and ends at the tip of the longest tenon on each end, or else where the
   timber does. Its overall length is no less than either of its widths.
@@ -164,6 +181,9 @@ Proved, when sheets are printed:
 - **A peg's holes line up.** Both halves of a joint have a hole for each peg that holds it, and for
   no other. Measured on their sheets' stock, the two are drilled the same way and differ only by the
   drawbore, which puts the tenon's nearer its shoulder, however the timbers are turned and marked.
+- **A blind hole starts in the face that was named, and is as deep as was asked.** Measured on its
+  sheet's stock, it gets into each mortise that it's listed under, and stops short of the opposite
+  face, however the timber is turned and marked. No other hole is given a depth.
 - **The text is those sheets,** one page each. A page has its stock's length, widths and marks, the
   true hand of face B, and one entry for each cut. An entry names its joint, its side and its mate,
   and its table is made from the cut's three pairs of distances. It ends with the two lines for each
@@ -193,7 +213,8 @@ Only tested:
 - The rest of a sheet: the length without tenons, a tenon's shoulder, the words "long", "wide" and
   "deep", where a mortise breaks out, the order of the sheets, the cuts and the pegs, when inches
   are written as fractions, and that nothing else is on the page.
-- That a file without pegs gets the same sheets as it did before there were pegs.
+- That a file without pegs gets the same sheets as it did before there were pegs, and likewise for
+  blind pegs.
 - That every undercut, repeated name, overlap, impossible joint and misplaced peg is listed when
   there are several, which of a peg's faults is named, that a wide timber or a peg's collision is
   listed just once, and the wording and amounts in messages.
@@ -202,7 +223,8 @@ A separate model follows the printed sheets as a carpenter would, and checks the
 words, for all 3,072 ways to turn and mark two joined timbers, and for random crowded joints. It
 also works out which timbers of random lengths are too wide, and their messages. It follows the peg
 holes for the same 3,072 ways, and works out the holes or the mistakes of 3,000 sets of crowded
-pegs.
+pegs. It follows blind holes for the 192 ways to turn a joint and mark its mortised timber, and for
+10,000 crowded pairs of pegs.
 
 Overflow and indexes are checked at run time, and the proofs are about runs that don't stop at such
 a check. Tests on damaged files and the largest lengths find none that does.
