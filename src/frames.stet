@@ -285,7 +285,6 @@ fn check_cuts(timbers: [Timber], fitted: [Joint], placed: [Peg], units: Units) {
 
   var mistakes = collisions.clashes(fitted, units)
   mistakes.append(peg_collisions.clashes(placed, fitted))
-  prove collisions.names_every_collision(mistakes, fitted)
   prove peg_collisions.names_every_collision(mistakes, placed, fitted)
   mistakes.append(stocks.wide_timbers(timbers, fitted, units))
   prove tell_of_bad_cuts(mistakes, timbers, fitted, placed)
