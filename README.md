@@ -171,8 +171,8 @@ Proved, when sheets are printed:
 - **The frame is sound.** No two timbers, joints or pegs share a name, no timbers overlap, no two
   mortises in a timber overlap or touch, no mortise cuts under a tenon, and no timber is wider than
   it's long with its tenons.
-- **Within a timber, no peg overlaps or touches another peg,** or a mortise that it doesn't hold. Nor
-  do two pegs' holes through one tenon.
+- **Within a timber, no peg overlaps or touches another peg,** or a mortise that it doesn't hold. No
+  two holes through one joint's tenon meet, either. Pegs in different timbers aren't compared.
 - **Each timber has one sheet,** with all of its tenons and mortises and no others. Its stock has
   the timber's own faces, and ends at the tip of the longest tenon on each end, or else where the
   timber does. Its overall length is no less than either of its widths.
@@ -181,35 +181,37 @@ Proved, when sheets are printed:
 - **A peg's holes line up.** Both halves of a joint have a hole for each peg that holds it, and for
   no other. Measured on their sheets' stock, the two are drilled the same way and differ only by the
   drawbore, which puts the tenon's nearer its shoulder, however the timbers are turned and marked.
-- **A blind hole starts in the face that was named, and is as deep as was asked.** Measured on its
-  sheet's stock, it gets into each mortise that it's listed under, and stops short of the opposite
-  face, however the timber is turned and marked. No other hole is given a depth.
+- **A blind hole starts in the face that was named, and is as deep as was asked.** It gets into each
+  mortise that it's listed under, and stops short of the opposite face, however the timber is turned
+  and marked. That's with the depth measured from the uncut face, even where a mortise takes that
+  face away. No other hole is given a depth.
 - **The text is those sheets,** one page each. A page has its stock's length, widths and marks, the
   true hand of face B, and one entry for each cut. An entry names its joint, its side and its mate,
-  and its table is made from the cut's three pairs of distances. It ends with the two lines for each
-  of its holes.
+  and ends with the two lines for each of its holes. Its three pairs of distances are proved right
+  up to the last step, which sets them in columns.
 - **Every sheet names the units that the file gave:** millimeters for `mm`, and inches for `in`.
-- They're written once, in one piece, and the exit code is 0 just when that succeeded.
+- The sheets are written once, all together, and the exit code is 0 just when that succeeded.
 
 Proved, about rejections:
 - Every line that isn't a statement, in either mm or inches, is reported by its number.
-- Once the lines have been parsed, **every sound frame is accepted.**
-- If names are repeated, timbers overlap, a joint can't be made or a peg can't be placed, at least
-  one line is blamed, and only lines that have such a fault. A peg isn't blamed for a joint that
-  can't be made.
-- Otherwise **every pair of mortises that collide is reported, with both joints' names.** So is
-  every peg that runs into another or into a mortise that it doesn't hold, with both names, and
-  every timber that's wider than it's long, by its name and line. No collision, undercut or wide
-  timber is reported that isn't there. So these are named only after the file's other mistakes are
-  mended.
-- Every mistake is printed with its line, the exit code is 1, and there are no sheets.
+- Once its lines have been read without a mistake, **a frame that keeps all the rules above is
+  accepted.** Those include the rules for joints and pegs under "Describing a frame".
+- If the lines are read, but names are repeated, timbers overlap, a joint can't be made or a peg
+  can't be placed, at least one line is blamed, and only lines that have such a fault. A peg isn't
+  blamed for a joint that can't be made.
+- Once all of those mistakes are mended, **every pair of mortises that collide is reported, with
+  both joints' names.** So is every peg that runs into another or into a mortise that it doesn't
+  hold, with both names, and every timber that's wider than it's long, by its name and line. No
+  collision, undercut or wide timber is reported that isn't there.
+- Each mistake that's found is printed with its line, the exit code is 1, and there are no sheets.
+  Mending those may bring others to light.
 
 Only tested:
 - That a well-written line or length is accepted. The proofs would let the parser refuse too much.
 - That a line is reported if it has a stray character, hides a line break in its comment, uses feet
   in a file of mm, or gives the units out of turn.
 - Reading the command line, opening the file and splitting it into lines.
-- Lining up an entry's table in columns, which a library does.
+- That setting an entry's distances in columns, which a library does, loses or changes none.
 - The rest of a sheet: the length without tenons, a tenon's shoulder, the words "long", "wide" and
   "deep", where a mortise breaks out, the order of the sheets, the cuts and the pegs, when inches
   are written as fractions, and that nothing else is on the page.
@@ -229,9 +231,9 @@ pegs. It follows blind holes for the 192 ways to turn a joint and mark its morti
 Overflow and indexes are checked at run time, and the proofs are about runs that don't stop at such
 a check. Tests on damaged files and the largest lengths find none that does.
 
-The proof that a timber stays in one piece takes one mortise at a time. Mortises that don't touch
-can't part it between them either, but that step isn't proved. Nor is it proved that peg holes
-can't, though each has wood all round it.
+A timber is proved to stay in one piece for only one mortise at a time. That it does with all of its
+mortises and peg holes cut is neither proved nor tested. It should, since mortises don't touch and
+each hole has wood all round it.
 
 The time that it takes grows with the square of the frame's size, and is a second or two for 10,000
 timbers and 10,000 joints, or about five with 10,000 pegs as well. Each pair that collides gets a
