@@ -43,3 +43,56 @@ joint. All get sheets with no warning. P, B and J are from README.md's first fou
 The limits that were settled earlier are as README.md and NOTES.md give them: a file that's cut
 short, names that look alike, a frame that can't be raised, and a wall of 0.001 mm between mortises
 all get sheets. A file that's cut off just before `blind` now gets a hole right through.
+
+## 2027-01-06, a second look (9e38e9e)
+**No bug found.** The code is the same as in the review above, so I looked where that one didn't.
+
+### What I tried
+- 20,000 random frames of up to 15 timbers, in which a timber can have both tenons and mortises.
+  Each was written three ways: turned or mirrored, moved, marked afresh, and with its lines shuffled.
+  The three always got the same verdict. The 5,400 that passed were read back from their sheets, and
+  gave the frame that I began with. That included what README.md calls only tested: shoulders, where
+  a mortise breaks out, and the order of cuts and pegs. In refusals, I checked the names, the lines
+  and the amounts of overlap.
+- Rules 14 and 16 of NOTES.md, against the older programs themselves. 6,665 of those frames had no
+  pegs, and got the same bytes from a build of 386e3b2. 13,190 had no blind pegs, and got the same
+  from a build of a03a391.
+- Closed, full and non-blocking streams, a named pipe, a terminal that hangs up, signals while it
+  reads and writes, a limit on file size, and odd file names. Input that failed or was interrupted
+  never gave sheets, and output that was cut short never gave exit code 0.
+- Input that comes a byte at a time, CR LF on either side of 4 to 128 KB, NULs, Ctrl-Z, no-break
+  spaces, direction marks, and a length with two million zeros.
+- A hall of 1,600 posts with 12,480 blind pegs (4 s), 300 twin tenons that share 300 pegs (0.1 s),
+  and a million bad lines (1.3 s).
+
+### For the owner to decide
+These add to the six above. Each follows the rules as they're written, and gets sheets with no
+warning. P, B, J and `peg a …` are as above.
+
+7. **A blind hole can go right through the finished joint.** Change J to `from south 0 to 80`, and
+   add `peg a … blind 150 from north`. The post's sheet says "150 deep from the face opposite A",
+   but there's only 120 of wood before the open mortise. The tenon's hole is always bored right
+   through, so the hole shows on the south side. That's so for every blind peg whose mortise is open
+   at the back. The ticket says that a blind hole "never breaks out of the opposite face", which
+   holds here only because that face is already gone. Should such a peg be refused?
+8. **A drawbore can have nothing to pull against.** Change J to
+   `from south 0 to 150 from top 0 to 200 depth 110`, and add `peg a … drawbore 3`. The tenon is the
+   whole beam, so it has no shoulder, and there's 10 of room beyond its tip. The peg draws the beam
+   3 too far into the post, and tightens nothing. Rule 12 says that a drawbore "always pulls the
+   joint tight", but only its direction is checked. Should it need a shoulder?
+9. **A tenon can stand on next to nothing.** Make P 2200.001 high, and add these lines. All of K
+   stands on the 0.001 mm that's left above J's mortise, so it would snap off. At 2200 it's refused
+   as an undercut. README.md says that strength isn't judged. Should a tenon need some least
+   thickness under it?
+
+       beam T at 0 0 2200.001 size 3000 200 200 end west faces top south
+       joint K tenon P into T length 100 from south 45 to 75 from east 0 to 90
+
+10. **Zeros that begin in a comment hide the statements that they replaced.** A crash can leave a
+    file like that. Put `# joints` before J's line, and overwrite everything after the `# ` with
+    NULs. Both timbers get sheets that say "No joints." Outside a comment, a NUL is refused. This is
+    close to the settled limit on files that are cut short, but this damage could be seen. Should a
+    comment refuse NULs too?
+
+A mortise that takes off a whole reference face is as it was settled: the timber's other cuts are
+still measured from the face that's gone.
