@@ -745,6 +745,127 @@ test "a blind hole that can't be bored gets no sheets" with scenarios {
   })
 }
 
+test "a blind hole from a mortise's open side has its depth once that's cut, too" with scenarios {
+  input = """
+    units mm
+    post P at 0 0 0 size 200 200 3000 end bottom faces south west
+    beam B at 200 0 2000 size 3000 150 200 end west faces top south
+    joint J tenon B into P length 100 from south 0 to 80 from top 0 to 200
+    peg a in J diameter 25 from shoulder 40 from top 50 blind 150 from south
+    """
+
+  stdout = """
+    ========================================================================
+    post P (sheet 1 of 2, in millimeters)
+    ========================================================================
+    Length      3000 overall
+    Marked end  bottom
+    Face A      south, 200 wide
+    Face B      west, 200 wide
+    Look along it from the marked end with face A up: face B is on the left.
+
+    J: mortise in the face opposite B, for the tenon of B
+      from marked end  2000  to  2200    200  long
+      from face A         0  to    80     80  wide
+      from face B       100  to   200    100  deep
+      It is open at face A.
+      Peg a: 25 diameter, square to face A, 150 deep from face A (70 deep once mortise J is cut)
+        center 2150 from marked end, 160 from face B
+
+    ========================================================================
+    beam B (sheet 2 of 2, in millimeters)
+    ========================================================================
+    Length      3100 overall, 3000 without tenons
+    Marked end  west
+    Face A      top, 150 wide
+    Face B      south, 200 wide
+    Look along it from the marked end with face A up: face B is on the right.
+
+    J: tenon on the marked end, into P
+      from marked end  0  to  100    100  long, shoulder at 100
+      from face A      0  to  200    200  across
+      from face B      0  to   80     80  across
+      Peg a: 25 diameter, square to face B
+        center 60 from marked end, 50 from face A
+
+    """
+
+  with_tool(() => {
+    expect run_command("-", input: input) == CommandResult { stdout }
+  })
+}
+
+test "that depth names the twin that's open, under every mortise that lists the peg"
+    with scenarios {
+  input = """
+    units in
+    post left at 0 0 0 size 8 8 9' end top faces east south
+    beam tie at 8 0 7' size 128 8 10 end west faces top north
+    joint inner tenon tie into left length 4 from north 3-1/2 to 5 from top 0 to 10
+    joint outer tenon tie into left length 4 from north 0 to 1-1/2 from top 0 to 10
+    peg t in inner diameter 1 from shoulder 1-1/2 from bottom 2 drawbore 1/8 blind 6-3/4 from north
+    peg u in inner diameter 1 from shoulder 1-1/2 from top 2 blind 5-1/2 from south
+    """
+
+  stdout = """
+    ========================================================================
+    post left (sheet 1 of 2, in inches)
+    ========================================================================
+    Length      108 overall
+    Marked end  top
+    Face A      east, 8 wide
+    Face B      south, 8 wide
+    Look along it from the marked end with face A up: face B is on the right.
+
+    inner: mortise in face A, for the tenon of tie
+      from marked end  14  to     24       10  long
+      from face A       0  to      4        4  deep
+      from face B       3  to  4-1/2    1-1/2  wide
+      Peg t: 1 diameter, square to face B, 6-3/4 deep from the face opposite B (5-1/4 deep once mortise outer is cut)
+        center 22 from marked end, 1-1/2 from face A
+      Peg u: 1 diameter, square to face B, 5-1/2 deep from face B
+        center 16 from marked end, 1-1/2 from face A
+
+    outer: mortise in face A, for the tenon of tie
+      from marked end     14  to  24       10  long
+      from face A          0  to   4        4  deep
+      from face B      6-1/2  to   8    1-1/2  wide
+      It is open at the face opposite B.
+      Peg t: 1 diameter, square to face B, 6-3/4 deep from the face opposite B (5-1/4 deep once mortise outer is cut)
+        center 22 from marked end, 1-1/2 from face A
+
+    ========================================================================
+    beam tie (sheet 2 of 2, in inches)
+    ========================================================================
+    Length      132 overall, 128 without tenons
+    Marked end  west
+    Face A      top, 8 wide
+    Face B      north, 10 wide
+    Look along it from the marked end with face A up: face B is on the left.
+
+    inner: tenon on the marked end, into left
+      from marked end      0  to   4        4  long, shoulder at 4
+      from face A          0  to  10       10  across
+      from face B      3-1/2  to   5    1-1/2  across
+      Peg t: 1 diameter, square to face B, drawbore of 1/8 included
+        center 2-5/8 from marked end, 8 from face A
+      Peg u: 1 diameter, square to face B
+        center 2-1/2 from marked end, 2 from face A
+
+    outer: tenon on the marked end, into left
+      from marked end  0  to      4        4  long, shoulder at 4
+      from face A      0  to     10       10  across
+      from face B      0  to  1-1/2    1-1/2  across
+      Peg t: 1 diameter, square to face B, drawbore of 1/8 included
+        center 2-5/8 from marked end, 8 from face A
+
+    """
+
+  with_tool(() => {
+    expect run_command("-", input: input) == CommandResult { stdout }
+  })
+}
+
 test "a file that can't be read, and a wrong command line" with scenarios {
   with_tool(() => {
     expect run_command("x")
