@@ -35,6 +35,7 @@ it would break rules 8 and 12 on these inputs, so the rules were kept. Are these
 15. A blind hole bored as its sheet says starts in the face that I named, is as deep as I asked, and
     never breaks out of the opposite face, however the timber is turned and marked.
 16. A file without blind pegs gets the same sheets as it did before there were blind pegs.
+17. A blind hole bored as its sheet says ends where I asked, whether I bore or chop first.
 
 ## Other rules that a user would notice
 - Names are case-sensitive. No two timbers may share one, and nor may two joints or two pegs, but
@@ -56,7 +57,6 @@ it would break rules 8 and 12 on these inputs, so the rules were kept. Are these
   blind hole starts in a face that it isn't square to, is as deep as the timber is thick, stops short
   of the tenon, or stops short of the only cheek. It gets none if its joint exists but can't be made.
 - A blind hole's depth of 0 or less is a mistake in the line by itself.
-- A blind hole's depth is from the timber's face, even where a mortise has taken that face away.
 - A peg's distance of 0 or less isn't a mistake in the line by itself. That peg doesn't fit.
 - A peg's collisions are reported on its own line, or the later peg's, once for each pair. On one
   line, the mortises that it runs into come before the pegs.

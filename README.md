@@ -138,6 +138,13 @@ In a mortise's entry, a blind hole also has its depth, and the face to bore it f
 
       Peg b: 25 diameter, square to face A, 185 deep from the face opposite A
 
+That's from the uncut face. If a mortise that the peg holds is open there, the entry also names that
+mortise, and gives the depth that's left to bore if you chop it first:
+
+      Peg a: 25 diameter, square to face A, 150 deep from face A (70 deep once mortise J is cut)
+
+It reads the same under every mortise that lists the peg.
+
 ## Limits
 
 - Names that only look alike are different. An invisible character, or another encoding of an
@@ -183,8 +190,10 @@ Proved, when sheets are printed:
   drawbore, which puts the tenon's nearer its shoulder, however the timbers are turned and marked.
 - **A blind hole starts in the face that was named, and is as deep as was asked.** It gets into each
   mortise that it's listed under, and stops short of the opposite face, however the timber is turned
-  and marked. That's with the depth measured from the uncut face, even where a mortise takes that
-  face away. No other hole is given a depth.
+  and marked. That's with the depth measured from the uncut face. No other hole is given a depth.
+- **A blind hole ends in the same place whether you bore or chop first.** Just when a mortise takes
+  away the spot where the drill starts, the hole names that mortise and has a second depth. Measured
+  from that mortise's far wall, it ends where the first depth does.
 - **The text is those sheets,** one page each. A page has its stock's length, widths and marks, the
   true hand of face B, and one entry for each cut. An entry names its joint, its side and its mate,
   and ends with the two lines for each of its holes. Its three pairs of distances are proved right

@@ -4,7 +4,7 @@ part printing
 import unicode
 import ./lengths { Units, spells }
 import ./pegs { Blind }
-import ./sheets { Cut, Hole, Position, Sheet }
+import ./sheets { Cut, Hole, OnceCut, Position, Sheet }
 import ./space { Side, Span, opposite, thickness }
 import ./timbers { Marks }
 
@@ -114,7 +114,8 @@ fn write_drill(marks: Marks, hole: Hole, units: Units) -> Text {
   face = side_name(marks, hole.square_to)
   drawbore = write_drawbore(hole.drawbore, units)
   depth = write_depth(marks, hole.blind, units)
-  "  Peg {hole.peg}: {diameter} diameter, square to {face}{drawbore}{depth}\n"
+  once_cut = write_once_cut(hole.once_cut, units)
+  "  Peg {hole.peg}: {diameter} diameter, square to {face}{drawbore}{depth}{once_cut}\n"
 }
 
 fn write_drawbore(drawbore: Int, units: Units) -> Text {
@@ -128,6 +129,13 @@ fn write_depth(marks: Marks, blind: Blind?, units: Units) -> Text {
 
   hole = blind else return ""
   ", {units.write(hole.depth)} deep from {side_name(marks, hole.face)}"
+}
+
+fn write_once_cut(once_cut: OnceCut?, units: Units) -> Text {
+  claim gives_once_cut(result, once_cut)
+
+  OnceCut { mortise, depth } = once_cut else return ""
+  " ({units.write(depth)} deep once mortise {mortise} is cut)"
 }
 
 fn write_center(marks: Marks, hole: Hole, units: Units) -> Text {

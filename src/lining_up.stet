@@ -24,7 +24,8 @@ pub proof fn each_joint_is_on_two_sheets(frame: Frame, sheets: [Sheet], joint: J
   claim every sheet in sheets {
     every cut in sheet.mortises {
       if cut.joint == joint.name {
-        sheet.timber == joint.mortised and shows_mortise(sheet.stock, cut, joint, frame.pegs)
+        sheet.timber == joint.mortised
+          and shows_mortise(sheet.stock, cut, joint, frame.joints, frame.pegs)
       }
     }
   }
@@ -49,7 +50,8 @@ pub proof fn each_joint_is_on_two_sheets(frame: Frame, sheets: [Sheet], joint: J
     })
       and every cut in sheet.mortises {
         if cut.joint == joint.name {
-          sheet.timber == joint.mortised and shows_mortise(sheet.stock, cut, joint, frame.pegs)
+          sheet.timber == joint.mortised
+            and shows_mortise(sheet.stock, cut, joint, frame.joints, frame.pegs)
         }
       }
   } by {
@@ -85,7 +87,7 @@ pub proof fn namesakes_line_up(
 
   if frame.joints.first_where(joint => joint.name == tenon.joint) is some(joint) {
     each_joint_is_on_two_sheets(frame, sheets, joint)
-    halves_line_up(joint, frame.pegs, first, tenon, second, mortise)
+    halves_line_up(joint, frame.joints, frame.pegs, first, tenon, second, mortise)
   }
 }
 
@@ -93,6 +95,7 @@ pub proof fn namesakes_line_up(
 // assumed about either timber's marks.
 pub proof fn halves_line_up(
   joint: Joint,
+  joints: [Joint],
   pegs: [Peg],
   first: Sheet,
   tenon: Cut,
@@ -100,7 +103,7 @@ pub proof fn halves_line_up(
   mortise: Cut,
 ) {
   require shows_tenon(first.stock, tenon, joint, pegs),
-    shows_mortise(second.stock, mortise, joint, pegs)
+    shows_mortise(second.stock, mortise, joint, joints, pegs)
 
   claim every point: Point {
     if lays_out(first.stock, joint.tenoned.marks, tenon.position, point) {
@@ -132,7 +135,8 @@ pub proof fn holes_line_up(
 
   each_joint_is_on_two_sheets(frame, sheets, joint)
   prove first.timber == joint.tenoned and shows_tenon(first.stock, tenon, joint, frame.pegs)
-  prove second.timber == joint.mortised and shows_mortise(second.stock, mortise, joint, frame.pegs)
+  prove second.timber == joint.mortised
+    and shows_mortise(second.stock, mortise, joint, frame.joints, frame.pegs)
   holding = frame.pegs.filter(peg => is_held_by(joint, peg))
   prove every index, hole in tenon.holes {
     draw_tight(joint, first, hole, second, mortise.holes[index])
@@ -201,7 +205,8 @@ pub proof fn blind_holes_stop_inside(
   claim every hole in mortise.holes { stops_inside(joint, sheet, hole) }
 
   each_joint_is_on_two_sheets(frame, sheets, joint)
-  prove sheet.timber == joint.mortised and shows_mortise(sheet.stock, mortise, joint, frame.pegs)
+  prove sheet.timber == joint.mortised
+    and shows_mortise(sheet.stock, mortise, joint, frame.joints, frame.pegs)
   prove is_stock_of(sheet.stock, sheet.timber, frame.joints)
   holding = frame.pegs.filter(peg => is_held_by(joint, peg))
   prove every index, hole in mortise.holes { stops_inside(joint, sheet, hole) } by {
@@ -221,6 +226,124 @@ proof fn hole_stops_inside(joints: [Joint], joint: Joint, peg: Peg, sheet: Sheet
   require sheet.timber == joint.mortised, is_stock_of(sheet.stock, sheet.timber, joints)
   require is_held_by(joint, peg), hole.blind == peg.blind, hole.square_to.axis == peg.axis
   claim stops_inside(joint, sheet, hole)
+}
+
+// A carpenter who chops first starts the drill on the far wall of any mortise that has taken the
+// face away there. The hole then names that mortise, and its second depth ends where its first
+// does.
+pub proof fn blind_holes_end_where_asked(
+  frame: Frame,
+  sheets: [Sheet],
+  joint: Joint,
+  sheet: Sheet,
+  mortise: Cut,
+) {
+  require are_sheets_for(sheets, frame.timbers, frame.joints, frame.pegs), frame.joints.has(joint)
+  require sheets.has(sheet), sheet.mortises.has(mortise), mortise.joint == joint.name
+
+  claim every hole in mortise.holes { ends_alike(frame.joints, sheet, hole) }
+
+  each_joint_is_on_two_sheets(frame, sheets, joint)
+  prove sheet.timber == joint.mortised
+    and shows_mortise(sheet.stock, mortise, joint, frame.joints, frame.pegs)
+  prove is_stock_of(sheet.stock, sheet.timber, frame.joints)
+  holding = frame.pegs.filter(peg => is_held_by(joint, peg))
+  prove every index, hole in mortise.holes { ends_alike(frame.joints, sheet, hole) } by {
+    hole_ends_alike(frame, holding[index], sheet, hole)
+  }
+}
+
+spec fn ends_alike(joints: [Joint], sheet: Sheet, hole: Hole) -> Bool {
+  every entry: Point {
+    if is_entry(entry, sheet, hole) {
+      (hole.once_cut is none or any joint in joints { takes_away(joint, sheet, entry) })
+        and every joint in joints {
+          if takes_away(joint, sheet, entry) { allows_for(hole, joint, entry) }
+        }
+    }
+  }
+}
+
+// The point is where a blind hole's center line meets the uncut face that it's bored from.
+spec fn is_entry(point: Point, sheet: Sheet, hole: Hole) -> Bool {
+  hole.blind is some(blind)
+    and is_centered(sheet.stock, sheet.timber.marks, hole, point)
+    and depth_below(sheet.stock, blind.face, point) == 0
+}
+
+spec fn allows_for(hole: Hole, joint: Joint, entry: Point) -> Bool {
+  hole.blind is some(blind)
+    and hole.once_cut is some(once_cut)
+    and once_cut.mortise == joint.name
+    and depth_below(joint.mortise, opposite(blind.face), entry) + once_cut.depth == blind.depth
+}
+
+spec fn takes_away(joint: Joint, sheet: Sheet, point: Point) -> Bool {
+  joint.mortised == sheet.timber and is_in(point, joint.mortise)
+}
+
+proof fn hole_ends_alike(frame: Frame, peg: Peg, sheet: Sheet, hole: Hole) {
+  require frame.pegs.has(peg), sheet.timber == peg.joint.mortised
+  require is_stock_of(sheet.stock, sheet.timber, frame.joints)
+  require shows_hole(sheet.stock, sheet.timber.marks, hole, peg, peg.mortise_center)
+  require hole.blind == peg.blind, is_once_cut(hole.once_cut, peg, frame.joints)
+  claim ends_alike(frame.joints, sheet, hole)
+
+  prove every entry: Point {
+    if is_entry(entry, sheet, hole) { is_mouth_of(entry, peg) }
+  }
+
+  prove every entry: Point {
+    every joint in frame.joints {
+      if is_mouth_of(entry, peg) { takes_away(joint, sheet, entry) == starts_in(peg, joint) }
+    }
+  } by {
+    if is_mouth_of(entry, peg) { mouth_is_in_held_mortise(frame, peg, joint, entry) }
+  }
+
+  prove every entry: Point {
+    every joint in frame.joints {
+      if is_mouth_of(entry, peg) and takes_away(joint, sheet, entry) {
+        allows_for(hole, joint, entry)
+      }
+    }
+  } by {
+    if is_mouth_of(entry, peg) and takes_away(joint, sheet, entry) {
+      hole_allows_for(frame, peg, joint, hole, entry)
+    }
+  }
+}
+
+spec fn is_mouth_of(point: Point, peg: Peg) -> Bool {
+  peg.blind is some(blind)
+    and depth_below(peg.joint.mortised.body, blind.face, point) == 0
+    and every axis: Axis {
+      axis == peg.axis or coordinate(point, axis) == coordinate(peg.mortise_center, axis)
+    }
+}
+
+// Any other mortise there would have been a collision.
+proof fn mouth_is_in_held_mortise(frame: Frame, peg: Peg, joint: Joint, mouth: Point) {
+  require frame.pegs.has(peg), frame.joints.has(joint), is_mouth_of(mouth, peg)
+  claim (joint.mortised == peg.joint.mortised and is_in(mouth, joint.mortise))
+    == starts_in(peg, joint)
+}
+
+// Mortises don't touch, so only one of them can have the hole's mouth.
+proof fn hole_allows_for(frame: Frame, peg: Peg, joint: Joint, hole: Hole, mouth: Point) {
+  require frame.pegs.has(peg),
+    frame.joints.has(joint),
+    is_mouth_of(mouth, peg),
+    starts_in(peg, joint)
+  require hole.blind == peg.blind, is_once_cut(hole.once_cut, peg, frame.joints)
+  claim allows_for(hole, joint, mouth)
+
+  mouth_is_in_held_mortise(frame, peg, joint, mouth)
+  prove every other in frame.joints {
+    if starts_in(peg, other) { other == joint }
+  } by {
+    mouth_is_in_held_mortise(frame, peg, other, mouth)
+  }
 }
 
 proof fn has_just_its_tenons(sheet: Sheet, joints: [Joint], pegs: [Peg]) {
@@ -248,7 +371,7 @@ proof fn has_just_its_mortises(sheet: Sheet, joints: [Joint], pegs: [Peg]) {
 
   claim every cut in sheet.mortises {
     any joint in joints {
-      joint.mortised == sheet.timber and shows_mortise(sheet.stock, cut, joint, pegs)
+      joint.mortised == sheet.timber and shows_mortise(sheet.stock, cut, joint, joints, pegs)
     }
   }
 }

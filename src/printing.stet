@@ -115,10 +115,14 @@ spec fn gives_drill(line: [u8], marks: Marks, hole: Hole) -> Bool {
   any diameter: Text {
     any drawbore: Text {
       any depth: Text {
-        spells(diameter, hole.diameter)
-          and gives_drawbore(drawbore, hole.drawbore)
-          and gives_depth(depth, marks, hole.blind)
-          and line == "  Peg {hole.peg}: {diameter} diameter, square to {face}{drawbore}{depth}\n"
+        any once_cut: Text {
+          spells(diameter, hole.diameter)
+            and gives_drawbore(drawbore, hole.drawbore)
+            and gives_depth(depth, marks, hole.blind)
+            and gives_once_cut(once_cut, hole.once_cut)
+            and line
+              == "  Peg {hole.peg}: {diameter} diameter, square to {face}{drawbore}{depth}{once_cut}\n"
+        }
       }
     }
   }
@@ -135,6 +139,14 @@ spec fn gives_depth(note: [u8], marks: Marks, blind: Blind?) -> Bool {
   hole = blind else return note.is_empty()
   any depth: Text {
     spells(depth, hole.depth) and note == ", {depth} deep from {side_name(marks, hole.face)}"
+  }
+}
+
+spec fn gives_once_cut(note: [u8], given: OnceCut?) -> Bool {
+  once_cut = given else return note.is_empty()
+  any depth: Text {
+    spells(depth, once_cut.depth)
+      and note == " ({depth} deep once mortise {once_cut.mortise} is cut)"
   }
 }
 

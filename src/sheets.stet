@@ -5,13 +5,17 @@ import ./frames { Frame }
 import ./joints { Joint }
 import ./pegs { Blind, Peg, beyond_shoulder, is_held_by }
 import ./space {
-  Block, Point, Side, Span, coordinate, depth_below, is_in, level, opposite, thickness,
+  Axis, Block, Point, Side, Span, axis_square_to, coordinate, depth_below, is_in, level, opposite,
+  thickness,
 }
 import ./stocks { is_long_enough, is_stock_of, stock_for }
 import ./timbers { Marks, Timber }
 
 // Where a tenon or a mortise is, as distances from a timber's marked end and reference faces.
 pub data Position { from_end: Span, from_a: Span, from_b: Span }
+
+// A blind hole's depth once this mortise has taken away the face that it's bored from.
+pub data OnceCut { mortise: Text, depth: Int }
 
 // A peg's hole. The drill is square to one reference face, and `face` is the other one. The center
 // is `from_end` and `from_face` in from the marks, and has already been moved by `drawbore`. Only a
@@ -21,6 +25,7 @@ pub data Hole {
   diameter: Int,
   drawbore: Int,
   blind: Blind?,
+  once_cut: OnceCut?,
   square_to: Side,
   from_end: Int,
   face: Side,
@@ -69,15 +74,40 @@ spec fn are_tenon_holes(stock: Block, holes: [Hole], joint: Joint, pegs: [Peg]) 
     shows_hole(stock, joint.tenoned.marks, holes[index], peg, peg.tenon_center)
       and holes[index].drawbore == peg.drawbore
       and holes[index].blind is none
+      and holes[index].once_cut is none
   }
 }
 
-spec fn are_mortise_holes(stock: Block, holes: [Hole], joint: Joint, pegs: [Peg]) -> Bool {
+spec fn are_mortise_holes(
+  stock: Block,
+  holes: [Hole],
+  joint: Joint,
+  joints: [Joint],
+  pegs: [Peg],
+) -> Bool {
   holding = pegs.filter(peg => is_held_by(joint, peg))
   holes.size == holding.size and every index, peg in holding {
     shows_hole(stock, joint.mortised.marks, holes[index], peg, peg.mortise_center)
       and holes[index].drawbore == 0
       and holes[index].blind == peg.blind
+      and is_once_cut(holes[index].once_cut, peg, joints)
+  }
+}
+
+// The peg holds this joint, whose mortise is open at the face that its blind hole is bored from.
+spec fn starts_in(peg: Peg, joint: Joint) -> Bool {
+  Blind { face, .. } = peg.blind else return false
+  is_held_by(joint, peg) and level(joint.mortise, face) == level(joint.mortised.body, face)
+}
+
+// A hole has a second depth just when it starts in a mortise, and it's less by that one's width.
+spec fn is_once_cut(given: OnceCut?, peg: Peg, joints: [Joint]) -> Bool {
+  once_cut = given else return every joint in joints { not starts_in(peg, joint) }
+  Blind { depth, face } = peg.blind else return false
+  any joint in joints {
+    starts_in(peg, joint)
+      and once_cut.mortise == joint.name
+      and once_cut.depth == depth - thickness(joint.mortise, face)
   }
 }
 
@@ -89,13 +119,19 @@ pub spec fn shows_tenon(stock: Block, cut: Cut, joint: Joint, pegs: [Peg]) -> Bo
     and are_tenon_holes(stock, cut.holes, joint, pegs)
 }
 
-pub spec fn shows_mortise(stock: Block, cut: Cut, joint: Joint, pegs: [Peg]) -> Bool {
+pub spec fn shows_mortise(
+  stock: Block,
+  cut: Cut,
+  joint: Joint,
+  joints: [Joint],
+  pegs: [Peg],
+) -> Bool {
   cut.joint == joint.name
     and cut.mate == joint.tenoned.name
     and cut.side.axis == joint.end.axis
     and cut.side != joint.end
     and locates(stock, joint.mortised.marks, cut.position, joint.mortise)
-    and are_mortise_holes(stock, cut.holes, joint, pegs)
+    and are_mortise_holes(stock, cut.holes, joint, joints, pegs)
 }
 
 // The sheet has a cut for each of its timber's tenons and mortises, and no others.
@@ -106,7 +142,7 @@ pub spec fn is_complete(sheet: Sheet, joints: [Joint], pegs: [Peg]) -> Bool {
     and sheet.mortises.size == mortised.size
     and (every index, cut in sheet.tenons { shows_tenon(sheet.stock, cut, tenoned[index], pegs) })
     and (every index, cut in sheet.mortises {
-      shows_mortise(sheet.stock, cut, mortised[index], pegs)
+      shows_mortise(sheet.stock, cut, mortised[index], joints, pegs)
     })
 }
 
@@ -138,12 +174,37 @@ fn for_timber(timber: Timber, joints: [Joint], pegs: [Peg]) -> Sheet {
   tenoned = joints.filter(joint => joint.tenoned == timber)
   mortised = joints.filter(joint => joint.mortised == timber)
   stock = stock_for(timber, tenoned)
+  open = open_at_a_side(mortised)
+  prove every peg: Peg {
+    every given: OnceCut? {
+      if peg.joint.mortised == timber and is_once_cut(given, peg, open) {
+        is_once_cut(given, peg, joints)
+      }
+    }
+  }
+
   Sheet {
     timber,
     stock,
     tenons: tenoned.map(joint => tenon_cut(stock, joint, pegs)),
-    mortises: mortised.map(joint => mortise_cut(stock, joint, pegs)),
+    mortises: mortised.map(joint => mortise_cut(stock, joint, open, pegs)),
   }
+}
+
+// Returns the joints that a blind hole can start in. There are few, which saves a search of the
+// rest for each hole.
+fn open_at_a_side(joints: [Joint]) -> List<Joint> {
+  claim every joint in result { joints.has(joint) }
+  claim every joint in joints {
+    every peg: Peg {
+      if starts_in(peg, joint) { result.has(joint) }
+    }
+  }
+
+  joints.filter(joint => {
+    axis = axis_square_to(joint.tenoned.axis(), joint.mortised.axis())
+    not joint.mortised.body.span(axis).has_room_around(joint.mortise.span(axis))
+  })
 }
 
 fn tenon_cut(stock: Block, joint: Joint, pegs: [Peg]) -> Cut {
@@ -157,15 +218,29 @@ fn tenon_cut(stock: Block, joint: Joint, pegs: [Peg]) -> Cut {
   Cut { joint: joint.name, mate: joint.mortised.name, side: joint.end, position, holes }
 }
 
-fn mortise_cut(stock: Block, joint: Joint, pegs: [Peg]) -> Cut {
-  claim shows_mortise(stock, result, joint, pegs)
+fn mortise_cut(stock: Block, joint: Joint, joints: [Joint], pegs: [Peg]) -> Cut {
+  claim shows_mortise(stock, result, joint, joints, pegs)
 
   marks = joint.mortised.marks
   position = position_of(joint.mortise, stock, marks)
-  holes = pegs
-    .filter(peg => peg.holds(joint))
-    .map(peg => Hole { ..hole_for(peg, peg.mortise_center, 0, stock, marks), blind: peg.blind })
+  holes = pegs.filter(peg => peg.holds(joint)).map(peg => Hole {
+    ..hole_for(peg, peg.mortise_center, 0, stock, marks),
+    blind: peg.blind,
+    once_cut: once_cut_for(peg, joints),
+  })
+
   Cut { joint: joint.name, mate: joint.tenoned.name, side: opposite(joint.end), position, holes }
+}
+
+fn once_cut_for(peg: Peg, joints: [Joint]) -> OnceCut? {
+  claim is_once_cut(result, peg, joints)
+
+  Blind { depth, face } = try peg.blind
+  body = peg.joint.mortised.body
+  open =
+    try joints.first_where(joint => body.measure(joint.mortise, face).low == 0 and peg.holds(joint))
+
+  OnceCut { mortise: open.name, depth: depth - open.mortise.span(face.axis).size() }
 }
 
 fn position_of(part: Block, stock: Block, marks: Marks) -> Position {
@@ -181,7 +256,7 @@ fn position_of(part: Block, stock: Block, marks: Marks) -> Position {
 // Returns a hole that goes right through.
 fn hole_for(peg: Peg, center: Point, drawbore: Int, stock: Block, marks: Marks) -> Hole {
   claim if peg.axis != marks.end.axis { shows_hole(stock, marks, result, peg, center) }
-  claim result.drawbore == drawbore and result.blind is none
+  claim result.drawbore == drawbore and result.blind is none and result.once_cut is none
 
   Marks { end, face_a, face_b } = marks
   (square_to, face) = if face_a.axis == peg.axis { (face_a, face_b) } else { (face_b, face_a) }
@@ -190,6 +265,7 @@ fn hole_for(peg: Peg, center: Point, drawbore: Int, stock: Block, marks: Marks) 
     diameter: peg.diameter,
     drawbore,
     blind: none,
+    once_cut: none,
     square_to,
     from_end: stock.measure_point(center, end),
     face,

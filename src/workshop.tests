@@ -583,6 +583,19 @@ fn follow_hole(sheet: Str, stock: Solid, line: Str) -> Triple {
   center
 }
 
+// Returns what follows a blind hole's depth, if a mortise that the peg holds takes its face away.
+fn Plan.once_cut(self, peg: Peg, depth: Int) -> Text {
+  face = @bored_from(peg)
+  for joint, tenon in @tenons {
+    mortise = @mortise(tenon)
+    if not @holds(peg, tenon) or mortise.level(face) != hub.level(face) { continue }
+    width = mortise.high[face / 2] - mortise.low[face / 2]
+    return " ({decimal(depth - width * 8)} deep once mortise J{joint} is cut)"
+  }
+
+  ""
+}
+
 // Checks that one half of a joint ends with a hole for each peg that holds it, and has no others.
 fn Plan.check_holes(self, pegs: [Peg], joint: Int, sheet: Str, stock: Solid, is_tenon: Bool) {
   entry = entry_lines(sheet, "J{joint}")
@@ -594,7 +607,7 @@ fn Plan.check_holes(self, pegs: [Peg], joint: Int, sheet: Str, stock: Solid, is_
     note = if nearer > 0 {
       ", drawbore of {decimal(nearer)} included"
     } else if not is_tenon and peg.blind_depth is some(depth) {
-      ", {decimal(depth)} deep from {name_on(sheet, @bored_from(peg))}"
+      ", {decimal(depth)} deep from {name_on(sheet, @bored_from(peg))}{@once_cut(peg, depth)}"
     } else {
       ""
     }
@@ -720,6 +733,28 @@ test "a blind hole has its face and depth for every way to turn and mark its tim
         plan = Plan { hub_axis, hub_marking, arm_markings: [15 - hub_marking; 4], tenons: [tenon] }
         expect check_pegs(plan, [peg, other]).count(" deep from ") == 2
       }
+    }
+  }
+}
+
+// Only the hub's east side can be open, and these are the arms whose pegs run toward it.
+test "a blind hole from a mortise's open side has both depths, however its timber is marked" {
+  peg = Peg {
+    tenon: 0,
+    radius: 3,
+    from_shoulder: 9,
+    from_edge: 7,
+    drawbore: 2,
+    is_described_from_high_end: false,
+    blind_depth: 58,
+    is_bored_from_high_side: true,
+  }
+
+  for (hub_axis, arm) in [(1, 0), (1, 1), (2, 2), (2, 3)] {
+    tenon = Tenon { arm, offsets: [5, 0, 2], extras: [2, 2, 2], length: 3, described_from: 0 }
+    for hub_marking in 0..16 {
+      plan = Plan { hub_axis, hub_marking, arm_markings: [15 - hub_marking; 4], tenons: [tenon] }
+      expect check_pegs(plan, [peg]).contains(" (4.25 deep once mortise J0 is cut)\n")
     }
   }
 }
