@@ -866,6 +866,57 @@ test "that depth names the twin that's open, under every mortise that lists the 
   })
 }
 
+const post_and_beam = """
+  units mm
+  post P at 0 0 0 size 200 200 3000 end bottom faces south west
+  beam B at 200 0 2000 size 3000 150 200 end west faces top south
+  """
+
+fn expect_refusal(input: Str, mistake: Str) {
+  with_tool(() => {
+    expect run_command("-", input: input)
+      == CommandResult { exit_code: 1, stderr: "<stdin>:{mistake}\n" }
+  })
+}
+
+test "a blind peg that doesn't get past its tenon gets no sheets" with scenarios {
+  input = post_and_beam + "\n" + """
+    joint J tenon B into P length 100 from south 40 to 80 from top 0 to 200
+    peg pin7 in J diameter 25 from shoulder 40 from top 50 blind {each("40.001", "80")} from south
+    """
+
+  expect_refusal(
+    input,
+    "5: peg pin7: its blind hole doesn't get past the tenon of joint J, into wood beyond",
+  )
+}
+
+test "a blind peg whose mortise is open at the far side gets no sheets" with scenarios {
+  input = post_and_beam + "\n" + """
+    joint J tenon B into P length 100 from south 0 to 80 from top 0 to 200
+    peg pin7 in J diameter 25 from shoulder 40 from top 50 blind 150 from north
+    """
+
+  expect_refusal(
+    input,
+    "5: peg pin7: the mortise of joint J is open at the south, "
+      + "so a blind hole from the north has no wood to end in",
+  )
+}
+
+test "a blind peg that doesn't get past a twin tenon runs into its mortise" with scenarios {
+  input = post_and_beam + "\n" + """
+    joint J tenon B into P length 100 from south 40 to 80 from top 0 to 200
+    joint K tenon B into P length 100 from south 110 to 140 from top 0 to 200
+    peg a in J diameter 25 from shoulder 40 from top 50 blind 140 from south
+    """
+
+  expect_refusal(
+    input,
+    "6: peg a of joint J runs into the mortise of joint K (line 5) inside post P",
+  )
+}
+
 test "a file that can't be read, and a wrong command line" with scenarios {
   with_tool(() => {
     expect run_command("x")
