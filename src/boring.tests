@@ -137,3 +137,19 @@ test "a blind hole ends where it was asked to, whichever mortises are chopped fi
 
   expect from_open_side >= 1000
 }
+
+test "a blind peg gets sheets just when it ends in wood beyond its tenon, and holds all it passes" {
+  set_time_limit(120s)
+  for boring in every_boring() {
+    Boring { mortises, own, depth, .. } = boring
+    ends_in_wood = depth < slices * slice_size
+      and not mortises.any(mortise => mortise.near <= depth <= mortise.far)
+    passed = mortises.filter(mortise => mortise.far < depth)
+    sheet = boring.sheet()
+    expect (sheet is not none) == (ends_in_wood and passed.has(mortises[own]))
+    if sheet is some(text) {
+      pegged = text.split_text("\n\n").filter(entry => entry.contains("  Peg a: "))
+      expect pegged.map(entry => "{entry.cut(':').0}") == passed.map(mortise => mortise.name)
+    }
+  }
+}

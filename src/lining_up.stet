@@ -187,7 +187,8 @@ proof fn pair_draws_tight(
 }
 
 // Each of a mortise's holes has the face and the depth that its peg was given, if any. Measured on
-// the sheet's own stock, a blind one gets into that mortise, and never out of the opposite face.
+// the sheet's own stock, a blind one gets past that joint's tenon, and ends in wood: short of the
+// opposite face, and clear of every mortise.
 pub proof fn blind_holes_stop_inside(
   frame: Frame,
   sheets: [Sheet],
@@ -203,6 +204,7 @@ pub proof fn blind_holes_stop_inside(
   }
 
   claim every hole in mortise.holes { stops_inside(joint, sheet, hole) }
+  claim every hole in mortise.holes { misses_every_mortise(frame.joints, sheet, hole) }
 
   each_joint_is_on_two_sheets(frame, sheets, joint)
   prove sheet.timber == joint.mortised
@@ -212,6 +214,10 @@ pub proof fn blind_holes_stop_inside(
   prove every index, hole in mortise.holes { stops_inside(joint, sheet, hole) } by {
     hole_stops_inside(frame.joints, joint, holding[index], sheet, hole)
   }
+
+  prove every index, hole in mortise.holes { misses_every_mortise(frame.joints, sheet, hole) } by {
+    floor_is_in_wood(frame, holding[index], sheet, hole)
+  }
 }
 
 spec fn stops_inside(joint: Joint, sheet: Sheet, hole: Hole) -> Bool {
@@ -219,6 +225,7 @@ spec fn stops_inside(joint: Joint, sheet: Sheet, hole: Hole) -> Bool {
   face.axis == hole.square_to.axis
     and level(sheet.stock, face) == level(joint.mortised.body, face)
     and (level(joint.mortise, face) - level(sheet.stock, face)).abs() < depth
+    and (level(joint.tenon, opposite(face)) - level(sheet.stock, face)).abs() < depth
     and depth < thickness(sheet.stock, face)
 }
 
@@ -226,6 +233,24 @@ proof fn hole_stops_inside(joints: [Joint], joint: Joint, peg: Peg, sheet: Sheet
   require sheet.timber == joint.mortised, is_stock_of(sheet.stock, sheet.timber, joints)
   require is_held_by(joint, peg), hole.blind == peg.blind, hole.square_to.axis == peg.axis
   claim stops_inside(joint, sheet, hole)
+}
+
+// The center of a blind hole's floor isn't in any mortise, or even on its wall.
+spec fn misses_every_mortise(joints: [Joint], sheet: Sheet, hole: Hole) -> Bool {
+  Blind { depth, face } = hole.blind else return true
+  every floor: Point {
+    if is_centered(sheet.stock, sheet.timber.marks, hole, floor)
+        and depth_below(sheet.stock, face, floor) == depth {
+      every joint in joints { not takes_away(joint, sheet, floor) }
+    }
+  }
+}
+
+proof fn floor_is_in_wood(frame: Frame, peg: Peg, sheet: Sheet, hole: Hole) {
+  require frame.pegs.has(peg), sheet.timber == peg.joint.mortised, hole.blind == peg.blind
+  require is_stock_of(sheet.stock, sheet.timber, frame.joints)
+  require shows_hole(sheet.stock, sheet.timber.marks, hole, peg, peg.mortise_center)
+  claim misses_every_mortise(frame.joints, sheet, hole)
 }
 
 // A carpenter who chops first starts the drill on the far wall of any mortise that has taken the
