@@ -1,16 +1,7 @@
 # Notes
 
 ## Open questions about the spec
-The ticket for blind pegs doesn't say what happens when a hole is too shallow. Taken to the letter,
-it would break rules 8 and 12 on these inputs, so the rules were kept. Are these the right answers?
-- **A hole that doesn't reach into its own tenon is refused,** and so is one that's bored from a
-  mortise's open side and doesn't reach into the cheek. Neither peg could pull its joint tight. Any
-  way in is enough, however short. Should a peg have to go right through its tenon?
-- **A peg doesn't hold a twin tenon that it doesn't reach into,** so that twin gets no hole, which
-  would line up with nothing. A peg that just touches the twin's mortise runs into it.
-- **Two pegs that enter one tenon from opposite sides collide if they overlap or touch when you look
-  along them,** even if they stop short of each other. The tenon's holes go right through it, so
-  they'd run together. That can leave a drawbore nothing to pull on, or cut a piece out.
+None.
 
 ## Rules that must always hold
 1. If I cut both halves of a joint as their sheets say, they line up, however either timber is
@@ -31,11 +22,13 @@ it would break rules 8 and 12 on these inputs, so the rules were kept. Are these
     pulls the joint tight, however either timber is turned and marked.
 13. I never get sheets with a peg that runs into another peg, or into a mortise that it doesn't
     hold.
-14. A file without pegs gets the same sheets as it did before there were pegs.
+14. A file without pegs that gets sheets gets the same ones as it did before there were pegs.
 15. A blind hole bored as its sheet says starts in the face that I named, is as deep as I asked, and
     never breaks out of the opposite face, however the timber is turned and marked.
-16. A file without blind pegs gets the same sheets as it did before there were blind pegs.
+16. A file without blind pegs that gets sheets gets the same ones as it did before there were blind
+    pegs.
 17. A blind hole bored as its sheet says ends where I asked, whether I bore or chop first.
+18. A blind peg passes right through every tenon that it holds, into wood beyond.
 
 ## Other rules that a user would notice
 - Names are case-sensitive. No two timbers may share one, and nor may two joints or two pegs, but
@@ -54,8 +47,9 @@ it would break rules 8 and 12 on these inputs, so the rules were kept. Are these
   Any wall between them is enough, however thin.
 - A peg that can't be placed gets one message, for the first of these: its joint doesn't exist, its
   SIDE points the wrong way, its mortise is open on both sides, it doesn't fit its tenon, or its
-  blind hole starts in a face that it isn't square to, is as deep as the timber is thick, stops short
-  of the tenon, or stops short of the only cheek. It gets none if its joint exists but can't be made.
+  blind hole starts in a face that it isn't square to, is as deep as the timber is thick, has a
+  mortise that's open at the far side, or doesn't get past the tenon. It gets none if its joint
+  exists but can't be made.
 - A blind hole's depth of 0 or less is a mistake in the line by itself.
 - A peg's distance of 0 or less isn't a mistake in the line by itself. That peg doesn't fit.
 - A peg's collisions are reported on its own line, or the later peg's, once for each pair. On one

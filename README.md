@@ -92,12 +92,11 @@ mortise of a joint that it doesn't hold:
 
 A blind peg is clear of whatever lies beyond its depth, so two that would cross in a corner post can
 stop short of each other. Touching is still a collision. The tenon's hole is always bored right
-through, and a peg has to pull its joint tight, so:
-- A blind hole must reach into its own tenon. From a mortise's open side, it must reach into the
-  cheek as well. Any way in is enough.
-- A blind peg holds a twin tenon only if it reaches into it. One that's beyond it gets no hole.
-- Two pegs that hold the same tenon collide if they overlap or touch when you look along them, even
-  if they come from opposite sides and stop short of each other.
+through, and a blind peg has to pass right through every tenon that it holds:
+- A blind hole must get past its own tenon, into wood beyond. Any way past is enough. So a peg can't
+  be blind if its own mortise is open at the far side.
+- A blind peg holds a twin tenon only if it gets past that too. If it reaches the twin's mortise and
+  doesn't, it runs into it. A twin that it doesn't reach gets no hole.
 
 ## Reading a sheet
 
@@ -155,7 +154,7 @@ It reads the same under every mortise that lists the peg.
   into the next get sheets, though no one of them can go in last.
 - A peg's strength isn't judged, so any wood around it is enough, however thin. Nor is whether
   there's room to drive it: another timber may stand right over its hole. A blind peg that barely
-  enters its tenon gets sheets too.
+  gets past its tenon gets sheets too.
 
 ## What's proved, and what's tested
 
@@ -173,7 +172,7 @@ Proved, when sheets are printed:
   least as deep, lies within its timber and doesn't cut right across it. With that mortise chopped
   out, the timber is still one piece.
 - **Each peg is the one that was asked for.** It's at right angles to both timbers, fits its tenon,
-  and reaches into both that and a cheek. Its drawbore is at least 0, and less than half its
+  and goes right through that and into a cheek. Its drawbore is at least 0, and less than half its
   diameter.
 - **The frame is sound.** No two timbers, joints or pegs share a name, no timbers overlap, no two
   mortises in a timber overlap or touch, no mortise cuts under a tenon, and no timber is wider than
@@ -188,9 +187,11 @@ Proved, when sheets are printed:
 - **A peg's holes line up.** Both halves of a joint have a hole for each peg that holds it, and for
   no other. Measured on their sheets' stock, the two are drilled the same way and differ only by the
   drawbore, which puts the tenon's nearer its shoulder, however the timbers are turned and marked.
-- **A blind hole starts in the face that was named, and is as deep as was asked.** It gets into each
-  mortise that it's listed under, and stops short of the opposite face, however the timber is turned
-  and marked. That's with the depth measured from the uncut face. No other hole is given a depth.
+- **A blind hole starts in the face that was named, and is as deep as was asked,** from the uncut
+  face. No other hole is given a depth.
+- **A blind hole gets past the tenon of each joint that it's listed under, into wood beyond.** The
+  center of its floor is clear of every mortise, and short of the opposite face, however the timber
+  is turned and marked.
 - **A blind hole ends in the same place whether you bore or chop first.** Just when a mortise takes
   away the spot where the drill starts, the hole names that mortise and has a second depth. Measured
   from that mortise's far wall, it ends where the first depth does.
@@ -235,7 +236,8 @@ words, for all 3,072 ways to turn and mark two joined timbers, and for random cr
 also works out which timbers of random lengths are too wide, and their messages. It follows the peg
 holes for the same 3,072 ways, and works out the holes or the mistakes of 3,000 sets of crowded
 pegs. It follows blind holes for the 192 ways to turn a joint and mark its mortised timber, and for
-10,000 crowded pairs of pegs.
+10,000 crowded pairs of pegs. Another model bores every depth through every row of mortises across
+a small timber, both before and after they're chopped.
 
 Overflow and indexes are checked at run time, and the proofs are about runs that don't stop at such
 a check. Tests on damaged files and the largest lengths find none that does.

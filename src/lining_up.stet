@@ -251,6 +251,47 @@ proof fn floor_is_in_wood(frame: Frame, peg: Peg, sheet: Sheet, hole: Hole) {
   require is_stock_of(sheet.stock, sheet.timber, frame.joints)
   require shows_hole(sheet.stock, sheet.timber.marks, hole, peg, peg.mortise_center)
   claim misses_every_mortise(frame.joints, sheet, hole)
+
+  Blind { depth, face } = hole.blind else return
+  prove every floor: Point {
+    if is_centered(sheet.stock, sheet.timber.marks, hole, floor)
+        and depth_below(sheet.stock, face, floor) == depth {
+      is_on_center_line(floor, peg) and depth_below(sheet.timber.body, face, floor) == depth
+    }
+  }
+
+  prove every floor: Point {
+    every joint in frame.joints {
+      if is_on_center_line(floor, peg) and depth_below(sheet.timber.body, face, floor) == depth {
+        not takes_away(joint, sheet, floor)
+      }
+    }
+  } by {
+    if is_on_center_line(floor, peg)
+        and depth_below(sheet.timber.body, face, floor) == depth
+        and takes_away(joint, sheet, floor) {
+      bored_mortise_is_held(frame, peg, joint, floor)
+    }
+  }
+}
+
+spec fn is_on_center_line(point: Point, peg: Peg) -> Bool {
+  every axis: Axis {
+    axis == peg.axis or coordinate(point, axis) == coordinate(peg.mortise_center, axis)
+  }
+}
+
+// A blind hole goes into no mortise that its peg doesn't hold, since that would be a collision.
+proof fn bored_mortise_is_held(frame: Frame, peg: Peg, joint: Joint, point: Point) {
+  require frame.pegs.has(peg), frame.joints.has(joint), joint.mortised == peg.joint.mortised
+  require is_on_center_line(point, peg), is_in(point, joint.mortise)
+  require peg.blind is some(blind)
+    and depth_below(joint.mortised.body, blind.face, point) <= blind.depth
+  claim is_held_by(joint, peg)
+
+  prove every axis: Axis {
+    peg.box.span(axis).low <= 2 * coordinate(point, axis) <= peg.box.span(axis).high
+  }
 }
 
 // A carpenter who chops first starts the drill on the far wall of any mortise that has taken the
@@ -300,6 +341,7 @@ spec fn allows_for(hole: Hole, joint: Joint, entry: Point) -> Bool {
   hole.blind is some(blind)
     and hole.once_cut is some(once_cut)
     and once_cut.mortise == joint.name
+    and once_cut.depth > 0
     and depth_below(joint.mortise, opposite(blind.face), entry) + once_cut.depth == blind.depth
 }
 
@@ -342,16 +384,17 @@ proof fn hole_ends_alike(frame: Frame, peg: Peg, sheet: Sheet, hole: Hole) {
 spec fn is_mouth_of(point: Point, peg: Peg) -> Bool {
   peg.blind is some(blind)
     and depth_below(peg.joint.mortised.body, blind.face, point) == 0
-    and every axis: Axis {
-      axis == peg.axis or coordinate(point, axis) == coordinate(peg.mortise_center, axis)
-    }
+    and is_on_center_line(point, peg)
 }
 
-// Any other mortise there would have been a collision.
 proof fn mouth_is_in_held_mortise(frame: Frame, peg: Peg, joint: Joint, mouth: Point) {
   require frame.pegs.has(peg), frame.joints.has(joint), is_mouth_of(mouth, peg)
   claim (joint.mortised == peg.joint.mortised and is_in(mouth, joint.mortise))
     == starts_in(peg, joint)
+
+  if joint.mortised == peg.joint.mortised and is_in(mouth, joint.mortise) {
+    bored_mortise_is_held(frame, peg, joint, mouth)
+  }
 }
 
 // Mortises don't touch, so only one of them can have the hole's mouth.

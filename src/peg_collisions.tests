@@ -130,18 +130,26 @@ test "a blind peg is clear of a mortise beyond it, unless they touch" {
 }
 
 // Tenon J is 170 to 210 from the north.
-test "a blind peg holds a twin tenon only if it reaches into it, and may not just touch it" {
-  (depth, is_held) = each(("169.999875", false), ("170.000125", true), ("230", true))
+test "a blind peg holds a twin tenon only if it gets past it, and may not stop at it or in it" {
+  (depth, is_held) = each(("169.999875", false), ("210.000125", true), ("230", true))
   frame = frames.assemble(description.parse(lines_of("{twins} blind {depth} from north")))
   expect frame.joints.map(joint => frame.pegs[0].holds(joint)) == [is_held, true]
-  expect mistakes_in("{twins} blind 170 from north")
+  expect mistakes_in("{twins} blind {each("170", "170.000125", "210")} from north")
     == ["6: peg a of joint K runs into the mortise of joint J (line 4) inside beam sill"]
 }
 
-// Tenon K is 40 to 80 from the north, so these pegs stop 20 apart inside it.
+test "a blind peg can't hold a twin whose mortise is open at the far side" {
+  open = twins.replace("south 40 to 80", "south 0 to 80")
+  expect mistakes_in("{open} blind 169.999875 from north") == []
+  expect mistakes_in("{open} blind 249.999875 from north")
+    == ["6: peg a of joint K runs into the mortise of joint J (line 4) inside beam sill"]
+}
+
+// Tenon K is 40 to 80 from the north, and each of these pegs only just gets past it.
 test "blind pegs from opposite sides collide if their holes through one tenon do" {
-  pair = "{twins} blind 50 from north\n"
-    + "peg b in {each("J", "K")} diameter 20 from shoulder 50 from west SPOT blind 180 from south"
+  pair = "{twins} blind 80.000125 from north\n"
+    + "peg b in {each("J", "K")} diameter 20 from shoulder 50 from west SPOT "
+    + "blind 210.000125 from south"
   expect mistakes_in(pair.replace("SPOT", "80.000125")) == []
   expect mistakes_in(pair.replace("SPOT", each("60", "70", "80")))
     == ["7: pegs a (line 6) and b collide inside beam sill"]

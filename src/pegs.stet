@@ -82,7 +82,7 @@ pub type Peg {
   }
 
   // The peg is in the wood of both timbers.
-  claim fits(@box, @joint) and reaches_into(@box, @joint)
+  claim fits(@box, @joint) and gets_past(@blind, @joint)
   claim @box.span(@axis).low < 2 * @joint.mortise.span(@axis).low
     or @box.span(@axis).high > 2 * @joint.mortise.span(@axis).high
 
@@ -108,12 +108,10 @@ spec fn fits(box: Block, joint: Joint) -> Bool {
   }
 }
 
-// Some of the box is inside the tenon, and doesn't just touch it.
-spec fn reaches_into(box: Block, joint: Joint) -> Bool {
-  every axis: Axis {
-    box.span(axis).low < 2 * joint.tenon.span(axis).high
-      and 2 * joint.tenon.span(axis).low < box.span(axis).high
-  }
+// The hole goes right through the timber, or else stops beyond the far side of this tenon.
+spec fn gets_past(blind: Blind?, joint: Joint) -> Bool {
+  Blind { depth, face } = blind else return true
+  depth > (level(joint.tenon, opposite(face)) - level(joint.mortised.body, face)).abs()
 }
 
 pub spec fn is_held_by(joint: Joint, peg: Peg) -> Bool {
@@ -121,7 +119,7 @@ pub spec fn is_held_by(joint: Joint, peg: Peg) -> Bool {
     or joint.tenoned == peg.joint.tenoned
       and joint.mortised == peg.joint.mortised
       and fits(peg.box, joint)
-      and reaches_into(peg.box, joint)
+      and gets_past(peg.blind, joint)
 }
 
 // The peg is the one that was asked for.
@@ -203,14 +201,21 @@ pub fn place(request: PegRequest, joint: Joint) -> Peg {
 }
 
 // Returns true for the peg's own joint, and for any twin of it whose tenon the peg fits and
-// reaches into.
+// passes right through.
 pub fn Peg.holds(self, joint: Joint) -> Bool {
   claim result == is_held_by(joint, self)
 
   fits_tenon(@box, joint)
-    and @box.overlaps(joint.tenon.in_half_ticks())
     and joint.tenoned == @joint.tenoned
     and joint.mortised == @joint.mortised
+    and is_past(@blind, joint)
+}
+
+fn is_past(blind: Blind?, joint: Joint) -> Bool {
+  claim result == gets_past(blind, joint)
+
+  Blind { depth, face } = blind else return true
+  depth > joint.mortised.body.measure(joint.tenon, face).high
 }
 
 pub fn PegRequest.mistake(self, message: Str) -> Mistake {
@@ -234,16 +239,16 @@ fn check_blind(request: PegRequest, blind: Blind, joint: Joint, axis: Axis) {
     )
   }
 
-  // A peg can't pull the joint tight unless it's in the wood of both timbers.
-  mortise = timber.body.measure(joint.mortise, face)
-  if depth <= mortise.low {
-    fail request.mistake("its blind hole doesn't reach into the tenon of joint {joint.name}")
+  if timber.body.measure(joint.mortise, opposite(face)).low == 0 {
+    fail request.mistake(
+      "the mortise of joint {joint.name} is open at the {opposite(face).name}, "
+        + "so a blind hole from the {face.name} has no wood to end in"
+    )
   }
 
-  if mortise.low == 0 and depth <= mortise.high {
+  if not is_past(blind, joint) {
     fail request.mistake(
-      "the mortise of joint {joint.name} is open at the {face.name}, "
-        + "and the blind hole doesn't reach into its cheek"
+      "its blind hole doesn't get past the tenon of joint {joint.name}, into wood beyond"
     )
   }
 }

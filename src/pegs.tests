@@ -103,20 +103,30 @@ test "a blind hole's faults come after the peg's others" {
   expect mistakes_with("diameter 25 from shoulder 400 from top 50 blind {hole}") == no_wood
 }
 
-test "a blind hole has to reach into its tenon, and any way in is enough" {
-  (face, cheek) = each(("south", 40), ("north", 70))
-  expect mistakes_with("{blind_peg} {cheek}.000125 from {face}") == []
-  expect mistakes_with("{blind_peg} {each(1, cheek)} from {face}")
-    == ["5: peg a: its blind hole doesn't reach into the tenon of joint J"]
+const too_shallow: List<Text> = [
+  "5: peg a: its blind hole doesn't get past the tenon of joint J, into wood beyond",
+]
+
+test "a blind hole has to get past its tenon, and any way past is enough" {
+  (face, near, far) = each(("south", 40, 80), ("north", 70, 110))
+  expect mistakes_with("{blind_peg} {far}.000125 from {face}") == []
+  expect mistakes_with("{blind_peg} {each(1, near, near + 1, far)} from {face}") == too_shallow
 }
 
 test "a blind hole from a mortise's open side has to reach into the cheek" {
-  (face, far) = each(("south", "north"), ("north", "south"))
+  face = each("south", "north")
   open = corner.replace("south 40 to 80", "{face} 0 to 80")
   expect mistakes_with("{blind_peg} 80.000125 from {face}", open) == []
-  expect mistakes_with("{blind_peg} 80 from {far}", open) == []
-  expect mistakes_with("{blind_peg} {each(1, 80)} from {face}", open) == [
-    "5: peg a: the mortise of joint J is open at the {face}, "
-      + "and the blind hole doesn't reach into its cheek",
+  expect mistakes_with("{blind_peg} {each(1, 80)} from {face}", open) == too_shallow
+}
+
+test "a peg can't be blind if its mortise is open at the far side" {
+  (face, far) = each(("south", "north"), ("north", "south"))
+  open = corner.replace("south 40 to 80", "{far} 0 to 80")
+  expect mistakes_with("{blind_peg} {each("1", "80", "149.999875")} from {face}", open) == [
+    "5: peg a: the mortise of joint J is open at the {far}, "
+      + "so a blind hole from the {face} has no wood to end in",
   ]
+  expect mistakes_with("{blind_peg} 150 from {face}", open)
+    == ["5: peg a: a blind hole that deep would break out of the {far} face of post P"]
 }

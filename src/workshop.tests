@@ -473,20 +473,14 @@ fn Plan.room(self, peg: Peg) -> Solid {
   room
 }
 
-// Returns how far the drill travels inside a tenon's mortise.
-fn Plan.travel_in(self, peg: Peg, tenon: Tenon) -> Int {
-  (room, mortise, axis) = (@room(peg), @mortise(tenon).in_eighths(), @drill_axis(peg))
-  var travel = 0
-  for step in room.low[axis]..room.high[axis] {
-    if mortise.low[axis] <= step < mortise.high[axis] { travel += 1 }
-  }
-
-  travel
+// The drill comes out of the far side of the tenon, and goes on if its hole is blind.
+fn Plan.gets_past(self, peg: Peg, tenon: Tenon) -> Bool {
+  depth = peg.blind_depth else return true
+  face = @bored_from(peg)
+  depth > (@mortise(tenon).level(face ^ 1) - hub.level(face)).abs() * 8
 }
 
-fn Plan.holds(self, peg: Peg, tenon: Tenon) -> Bool {
-  @fits(peg, tenon) and @travel_in(peg, tenon) > 0
-}
+fn Plan.holds(self, peg: Peg, tenon: Tenon) -> Bool { @fits(peg, tenon) and @gets_past(peg, tenon) }
 
 // A tenon is always bored right through.
 fn Plan.meet_in_a_tenon(self, first: Peg, second: Peg) -> Bool {
@@ -520,15 +514,15 @@ fn Plan.describe_peg(self, index: Int, peg: Peg) -> Text {
 // Returns the first thing that's wrong with a peg's blind hole.
 fn Plan.blind_fault(self, peg: Peg) -> Text? {
   depth = try peg.blind_depth
-  (face, travel) = (@bored_from(peg), @travel_in(peg, @tenons[peg.tenon]))
+  (face, tenon) = (@bored_from(peg), @tenons[peg.tenon])
   if depth >= (hub.level(face) - hub.level(face ^ 1)).abs() * 8 {
     "a blind hole that deep would break out of the {side_names[face ^ 1]} face "
       + "of {kind_along(@hub_axis)} hub"
-  } else if travel == 0 {
-    "its blind hole doesn't reach into the tenon of joint J{peg.tenon}"
-  } else if travel == depth {
-    "the mortise of joint J{peg.tenon} is open at the {side_names[face]}, "
-      + "and the blind hole doesn't reach into its cheek"
+  } else if @mortise(tenon).level(face ^ 1) == hub.level(face ^ 1) {
+    "the mortise of joint J{peg.tenon} is open at the {side_names[face ^ 1]}, "
+      + "so a blind hole from the {side_names[face]} has no wood to end in"
+  } else if not @gets_past(peg, tenon) {
+    "its blind hole doesn't get past the tenon of joint J{peg.tenon}, into wood beyond"
   } else {
     none
   }
@@ -728,7 +722,7 @@ test "a blind hole has its face and depth for every way to turn and mark its tim
   other = Peg { ..peg, from_edge: 17, blind_depth: 58, is_bored_from_high_side: true }
   for hub_axis in 0..3 {
     for arm in 0..4 {
-      tenon = Tenon { arm, offsets: [1, 0, 2], extras: [2, 2, 2], length: 3, described_from: 0 }
+      tenon = Tenon { arm, offsets: [1, 2, 3], extras: [2, 2, 2], length: 3, described_from: 0 }
       for hub_marking in 0..16 {
         plan = Plan { hub_axis, hub_marking, arm_markings: [15 - hub_marking; 4], tenons: [tenon] }
         expect check_pegs(plan, [peg, other]).count(" deep from ") == 2
@@ -770,7 +764,7 @@ fn random_blind_peg(edit rng: random.Rng) -> Peg {
 
 test "crowded blind pegs either line up, or are named in their mistakes" {
   set_time_limit(120s)
-  var rng = random.new(2), outcomes = List<Text>(), twins_missed = 0, holes_met = 0
+  var rng = random.new(2), outcomes = List<Text>(), twins_missed = 0
   for _ in 0..10_000 {
     var plan = crowded_plan(edit rng)
     if rng.below(4) == 0 {
@@ -796,14 +790,12 @@ test "crowded blind pegs either line up, or are named in their mistakes" {
       twins_missed += 1
     }
 
-    if outcome.contains(": pegs ") and not plan.room(peg).meets(plan.room(other)) { holes_met += 1 }
     outcomes.push(outcome)
   }
 
-  // Each outcome comes up, including sheets on which a peg stops short of a twin tenon, and pegs
-  // that collide only by their holes in a tenon.
-  expect twins_missed >= 10 and holes_met >= 10
-  for words in [" deep from ", "break out", "into the tenon", "its cheek", "runs into", ": pegs "] {
+  // Each outcome comes up, including sheets on which a peg stops short of a twin tenon.
+  expect twins_missed >= 10
+  for words in [" deep from ", "break out", "get past", "to end in", "runs into", ": pegs "] {
     expect outcomes.count(outcome => outcome.contains(words)) >= 10
   }
 }
