@@ -8,12 +8,21 @@ import ./space { Axis, Block, Point, is_in }
 spec fn run_together(first: Peg, second: Peg, joints: [Joint]) -> Bool {
   first.joint.mortised.name == second.joint.mortised.name
     and (share_point(first.box, second.box)
-      or share_point(first.through_box, second.through_box)
+      or are_in_line(first, second)
         and any joint in joints { is_held_by(joint, first) and is_held_by(joint, second) })
 }
 
 spec fn share_point(first: Block, second: Block) -> Bool {
   any point: Point { is_in(point, first) and is_in(point, second) }
+}
+
+// Looking along the first peg, their boxes overlap or touch.
+spec fn are_in_line(first: Peg, second: Peg) -> Bool {
+  every axis: Axis {
+    axis == first.axis
+      or first.box.span(axis).low <= second.box.span(axis).high
+        and second.box.span(axis).low <= first.box.span(axis).high
+  }
 }
 
 // The peg's box overlaps or touches a mortise in its timber, and the peg doesn't hold that joint.
@@ -134,13 +143,9 @@ fn pegs_hit(peg: Peg, earlier: [Peg], joints: [Joint]) -> List<Mistake> {
     }
   }
 
-  // Most pegs are in no other's path, which saves a search of the joints.
-  if not earlier.any(other => paths_meet(other, peg)) { return [] }
-
-  held = joints.filter(joint => peg.holds(joint))
   var mistakes = List<Mistake>()
   for other in earlier {
-    if not collide(other, peg, held) { continue }
+    if not collide(other, peg) { continue }
     mistakes.push(Mistake {
       line: peg.line,
       message: "pegs {other.name} (line {other.line}) and {peg.name} collide inside "
@@ -151,17 +156,9 @@ fn pegs_hit(peg: Peg, earlier: [Peg], joints: [Joint]) -> List<Mistake> {
   mistakes
 }
 
-// A tenon's holes go right through it, so blind pegs that share one can't stop short of each other.
-fn collide(first: Peg, second: Peg, joints: [Joint]) -> Bool {
-  claim result == run_together(first, second, joints)
+// Pegs that hold one tenon both pass right through it, so if their holes there meet, so do they.
+fn collide(first: Peg, second: Peg) -> Bool {
+  claim every joints: List<Joint> { result == run_together(first, second, joints) }
 
-  paths_meet(first, second)
-    and (first.box.touches(second.box)
-      or joints.any(joint => first.holds(joint) and second.holds(joint)))
-}
-
-// Returns true if the pegs would collide, were they both bored right through.
-fn paths_meet(first: Peg, second: Peg) -> Bool {
-  first.through_box.touches(second.through_box)
-    and first.joint.mortised.name == second.joint.mortised.name
+  first.box.touches(second.box) and first.joint.mortised.name == second.joint.mortised.name
 }

@@ -36,7 +36,6 @@ pub type Peg {
 
   // The room that it takes up. This is in half ticks, since a radius may not be a whole tick.
   pub readonly box: Block,
-  pub readonly through_box: Block,  // This is what `box` would be if the peg weren't blind.
 }
   // It runs at right angles to both timbers, and its mortise has at least one cheek.
   claim @axis != @joint.tenoned.marks.end.axis and @axis != @joint.mortised.marks.end.axis
@@ -53,27 +52,28 @@ pub type Peg {
     axis == @joint.end.axis or coordinate(@tenon_center, axis) == coordinate(@mortise_center, axis)
   }
 
-  // This box goes right through the mortised timber, and ends a radius beyond the holes' centers.
-  claim @through_box.span(@axis).low == 2 * @joint.mortised.body.span(@axis).low
-  claim @through_box.span(@axis).high == 2 * @joint.mortised.body.span(@axis).high
+  // Looking along the peg, its box ends a radius beyond the holes' centers.
   claim every axis: Axis {
     axis == @axis
       or just_holds(
-        @through_box.span(axis),
+        @box.span(axis),
         coordinate(@tenon_center, axis),
         coordinate(@mortise_center, axis),
         @diameter,
       )
   }
 
-  // The peg's own box differs only where a blind hole stops.
+  // The box goes right through the mortised timber, except where a blind hole stops.
   claim every side: Side {
-    level(@box, side)
-      == if @blind is some(hole) and side == opposite(hole.face) {
-        level(@through_box, hole.face) + if side.is_high { 2 * hole.depth } else { -2 * hole.depth }
-      } else {
-        level(@through_box, side)
-      }
+    side.axis != @axis
+      or level(@box, side)
+        == 2
+          * if @blind is some(hole) and side == opposite(hole.face) {
+            level(@joint.mortised.body, hole.face)
+              + if side.is_high { hole.depth } else { -hole.depth }
+          } else {
+            level(@joint.mortised.body, side)
+          }
   }
 
   // A blind hole starts in a face that the peg is square to, and stops short of the opposite one.
@@ -164,40 +164,27 @@ pub fn place(request: PegRequest, joint: Joint) -> Peg {
     )
   }
 
-  through_box = box_for(request, joint)
-  if not fits_tenon(through_box, joint) {
+  var box = box_for(request, joint)
+  if not fits_tenon(box, joint) {
     fail Mistake {
       line,
       message: "peg {name} needs wood all round it in the tenon of joint {joint.name}",
     }
   }
 
-  var box = through_box
   if blind is some(hole) {
     check_blind(request, hole, joint, axis)
     box = mortised.body.in_half_ticks().place(box, hole.face, Span { low: 0, high: 2 * hole.depth })
   }
 
   prove every peg: Peg {
-    if peg.through_box == through_box and peg.blind == blind { peg.box == box }
+    if follows(peg, request) and peg.joint == joint { peg.box == box }
   }
 
   in_line = tenoned.body.place_point(mortised.body.corner(), side, from_side)
   mortise_center = tenoned.body.place_point(in_line, joint.end, -from_shoulder)
   tenon_center = tenoned.body.place_point(in_line, joint.end, drawbore - from_shoulder)
-  Peg {
-    name,
-    line,
-    joint,
-    diameter,
-    drawbore,
-    blind,
-    axis,
-    mortise_center,
-    tenon_center,
-    box,
-    through_box,
-  }
+  Peg { name, line, joint, diameter, drawbore, blind, axis, mortise_center, tenon_center, box }
 }
 
 // Returns true for the peg's own joint, and for any twin of it whose tenon the peg fits and
@@ -256,7 +243,11 @@ fn check_blind(request: PegRequest, blind: Blind, joint: Joint, axis: Axis) {
 // Returns the smallest box that holds both holes, right through the mortised timber, in half ticks.
 fn box_for(request: PegRequest, joint: Joint) -> Block {
   claim every peg: Peg {
-    if follows(peg, request) and peg.joint == joint { result == peg.through_box }
+    if follows(peg, request) and peg.joint == joint {
+      result.span(peg.axis).low == 2 * joint.mortised.body.span(peg.axis).low
+        and result.span(peg.axis).high == 2 * joint.mortised.body.span(peg.axis).high
+        and every axis: Axis { axis == peg.axis or result.span(axis) == peg.box.span(axis) }
+    }
   }
 
   PegRequest { from_shoulder, side, from_side, drawbore, .. } = request
