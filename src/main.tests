@@ -917,6 +917,13 @@ test "a blind peg that doesn't get past a twin tenon runs into its mortise" with
   )
 }
 
+test "a file whose joints were overwritten by NULs gets no sheets" with scenarios {
+  expect_refusal(
+    "{post_and_beam}\n# {"\u{0}".repeat(20)}",
+    "4: the comment has a NUL in it, so the file may be damaged",
+  )
+}
+
 test "a file that can't be read, and a wrong command line" with scenarios {
   with_tool(() => {
     expect run_command("x")
