@@ -30,10 +30,12 @@ pub fn parse(lines: [List<u8>]) -> Description {
     grammar.describe(lines, result.units, result.timbers, result.joints, result.pegs)
   }
 
-  // Every line that makes no sense is reported by its number.
+  claim if succeeds { every line in lines { not line.has(0) } }
+
+  // Every line that makes no sense, or has a NUL, is reported by its number.
   claim if fails Rejected(rejected) {
     not rejected.mistakes.is_empty() and every index, line in lines {
-      grammar.is_statement(words_of(line))
+      grammar.is_statement(words_of(line)) and not line.has(0)
         or any mistake in rejected.mistakes { mistake.line == index + 1 }
     }
   }
@@ -42,7 +44,7 @@ pub fn parse(lines: [List<u8>]) -> Description {
   for index, line in lines {
     invariant if mistakes.is_empty() { parser.has_read(lines[..index]) }
     invariant every at in 0..index {
-      grammar.is_statement(words_of(lines[at]))
+      grammar.is_statement(words_of(lines[at])) and not lines[at].has(0)
         or any mistake in mistakes { mistake.line == at + 1 }
     }
 

@@ -58,6 +58,11 @@ spec fn is_schedule_for(text: [u8], lines: [List<u8>]) -> Bool {
 fn convert(lines: [List<u8>]) -> Text {
   claim if succeeds { is_schedule_for(result, lines) }
 
+  // A crash can leave NULs in place of statements, so no line may have one anywhere.
+  claim if succeeds {
+    every line in lines { not line.has(0) }
+  }
+
   // It's refused only for the mistakes that were found in it.
   claim if description.parse(lines) fails Rejected(found) {
     fails Rejected(rejected) and rejected == found

@@ -1,5 +1,6 @@
 // These tests run the real main on a simulated machine.
 import server/scenarios { CommandResult, run_command, start_command }
+import ./samples { mistakes_of }
 
 const bent: Str = embed "../examples/bent.frame"
 const bent_sheets: Str = embed "../examples/bent.sheets"
@@ -980,6 +981,16 @@ test "any one word can be wrong" {
     for damage in Damage.all {
       check_outcome((words[..index] + [damage.word] + words[index + 1..]).join(" "))
     }
+  }
+}
+
+test "a NUL in place of any one byte is a mistake on its line" {
+  for position in 0..pegged.size {
+    var input = copy pegged.bytes
+    input[position] = 0
+    line = input[..position].count(byte => byte == '\n') + 1
+    mistakes = mistakes_of(() => { _ = convert(input.split('\n').map(each => copy each)) })
+    expect mistakes.any(mistake => mistake.starts_with("{line}: "))
   }
 }
 
