@@ -29,6 +29,7 @@ None.
     pegs.
 17. A blind hole bored as its sheet says ends where I asked, whether I bore or chop first.
 18. A blind peg passes right through every tenon that it holds, into wood beyond.
+19. I never get sheets for a file with a NUL in it.
 
 ## Other rules that a user would notice
 - Names are case-sensitive. No two timbers may share one, and nor may two joints or two pegs, but

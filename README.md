@@ -25,6 +25,7 @@ line or a file that can't be read, and 3 if the sheets couldn't be written.
 Each line has one statement, with its words in the order shown. `#` starts a comment. `units mm` or
 `units in` comes first, and the other lines may come in any order. A NAME is any one word. A SIDE
 is `north`, `south`, `east`, `west`, `top` or `bottom`, as the timber stands in the building.
+A NUL, which a crash can leave in a file, is a mistake even in a comment.
 
 Lengths look like `40`, `-12.5`, `3/4` or `1-1/2`. In inches, `6"`, `8'` and `8'6-1/2"` work too.
 They can have three decimal places or go down to 1/64, and can be up to 1,000,000,000. Inches that
@@ -165,6 +166,7 @@ Proved, when sheets are printed:
 - **The file is read as it's written.** Every line is blank, a comment, the units, or one of the
   frame's timbers, joints or pegs, with the names, sides and lengths that its words give. Nothing is
   added.
+- **No line has a NUL in it,** even in a comment.
 - **Nothing is rounded.** A length that's accepted is read exactly, in any notation, and one that's
   written is spelled exactly.
 - **No length has 12 or more inches after its feet.**
@@ -203,7 +205,7 @@ Proved, when sheets are printed:
 - The sheets are written once, all together, and the exit code is 0 just when that succeeded.
 
 Proved, about rejections:
-- Every line that isn't a statement, in either mm or inches, is reported by its number.
+- Every line that has a NUL, or isn't a statement in either mm or inches, is reported by its number.
 - Once its lines have been read without a mistake, **a frame that keeps all the rules above is
   accepted.** Those include the rules for joints and pegs under "Describing a frame".
 - If the lines are read, but names are repeated, timbers overlap, a joint can't be made or a peg
@@ -218,8 +220,8 @@ Proved, about rejections:
 
 Only tested:
 - That a well-written line or length is accepted. The proofs would let the parser refuse too much.
-- That a line is reported if it has a stray character, hides a line break in its comment, uses feet
-  in a file of mm, or gives the units out of turn.
+- That a line is reported if it has another stray character, hides a line break in its comment, uses
+  feet in a file of mm, or gives the units out of turn.
 - Reading the command line, opening the file and splitting it into lines.
 - That setting an entry's distances in columns, which a library does, loses or changes none.
 - The rest of a sheet: the length without tenons, a tenon's shoulder, the words "long", "wide" and

@@ -30,7 +30,9 @@ pub fn parse(lines: [List<u8>]) -> Description {
     grammar.describe(lines, result.units, result.timbers, result.joints, result.pegs)
   }
 
-  claim if succeeds { every line in lines { not line.has(0) } }
+  claim if succeeds {
+    every line in lines { not line.has(0) }
+  }
 
   // Every line that makes no sense, or has a NUL, is reported by its number.
   claim if fails Rejected(rejected) {

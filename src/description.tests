@@ -79,7 +79,8 @@ test "every line with a mistake is reported" {
 }
 
 test "what isn't plain text is refused" {
-  expect mistakes_after(post, "P", "P\u{1b}[2J") == ["2: the line has a control character in it"]
+  expect mistakes_after(post, "P", each("P\u{1b}[2J", "P\u{0}", "P \u{0} # \u{0}"))
+    == ["2: the line has a control character in it"]
   expect mistakes_after(post, "west", "west # note\rbeam")
     == ["2: lines must end with LF or CR LF, and not CR alone"]
   expect mistakes_of(() => { _ = parse([[0xff]]) }) == ["1: the line isn't UTF-8 text"]
@@ -93,7 +94,7 @@ test "a joint after a line separator isn't lost in the comment before it" {
 // These are the mandatory breaks of Unicode's UAX 14: its classes BK, CR, LF and NL.
 fn shows_as_line_break(char: Char) -> Bool { Int(char) is 0x0a..=0x0d | 0x85 | 0x2028 | 0x2029 }
 
-test "a comment may have any character in it, except one that shows as a line break" {
+test "a comment may have any character in it, except a NUL or one that shows as a line break" {
   set_time_limit(120s)
   var misread = List<Text>()
   for code in 0..=0x10ffff {
@@ -102,6 +103,8 @@ test "a comment may have any character in it, except one that shows as a line br
     mistakes = mistakes_in("units mm\n{post} # a{char}b")
     is_right = if shows_as_line_break(char) {
       mistakes.size == 1 and mistakes[0].starts_with("2: lines must end with LF or CR LF")
+    } else if code == 0 {
+      mistakes == ["2: the comment has a NUL in it, so the file may be damaged"]
     } else {
       mistakes.is_empty()
     }

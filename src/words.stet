@@ -27,6 +27,7 @@ pub spec fn Words.has_advanced(self, from: Words, count: Int) -> Bool {
 // Splits a line into words, and leaves out its comment.
 pub fn Words.new(line: Int, bytes: [u8]) -> Words {
   claim if succeeds { result.line == line and result.unread() == words_of(bytes) }
+  claim if succeeds { not bytes.has(0) }
   claim if fails Mistake(mistake) { mistake.line == line }
 
   var words = Words { line, rest: Deque() }
@@ -52,6 +53,11 @@ pub fn Words.new(line: Int, bytes: [u8]) -> Words {
     }
 
     words.rest.push_back(word)
+  }
+
+  // A crash can leave NULs in place of whole lines. Outside a comment, they've been refused above.
+  if bytes.has(0) {
+    fail words.mistake("the comment has a NUL in it, so the file may be damaged")
   }
 
   words
