@@ -925,6 +925,94 @@ test "a file whose joints were overwritten by NULs gets no sheets" with scenario
   )
 }
 
+test "a drawbore with nothing to pull against gets no sheets" with scenarios {
+  input = post_and_beam + "\n" + """
+    joint J tenon B into P length 100 from south 0 to 150 from top 0 to 200 depth 110
+    peg pin7 in J diameter 25 from shoulder 40 from top 50 drawbore 3
+    """
+
+  expect_refusal(
+    input,
+    "5: peg pin7: its drawbore has nothing to pull against, "
+      + "since the tenon of joint J has no shoulder on post P, and its tip doesn't bear",
+  )
+}
+
+test "a hole just past its tenon, and a drawbore on a tip that bears, get sheets" with scenarios {
+  input = """
+    units mm
+    post P at 0 0 0 size 200 200 3000 end bottom faces south west
+    beam B at 200 0 2000 size 3000 150 200 end west faces top south
+    joint J tenon B into P length 100 from south 40 to 80 from top 0 to 200
+    peg a in J diameter 25 from shoulder 40 from top 50 blind 80.001 from south
+    beam C at 200 25 1000 size 3000 150 200 end west faces top south
+    joint K tenon C into P length 100 from south 0 to 150 from top 0 to 200
+    peg c in K diameter 25 from shoulder 40 from top 50 drawbore 3
+    """
+
+  stdout = """
+    ========================================================================
+    post P (sheet 1 of 3, in millimeters)
+    ========================================================================
+    Length      3000 overall
+    Marked end  bottom
+    Face A      south, 200 wide
+    Face B      west, 200 wide
+    Look along it from the marked end with face A up: face B is on the left.
+
+    K: mortise in the face opposite B, for the tenon of C
+      from marked end  1000  to  1200    200  long
+      from face A        25  to   175    150  wide
+      from face B       100  to   200    100  deep
+      Peg c: 25 diameter, square to face A
+        center 1150 from marked end, 160 from face B
+
+    J: mortise in the face opposite B, for the tenon of B
+      from marked end  2000  to  2200    200  long
+      from face A        40  to    80     40  wide
+      from face B       100  to   200    100  deep
+      Peg a: 25 diameter, square to face A, 80.001 deep from face A
+        center 2150 from marked end, 160 from face B
+
+    ========================================================================
+    beam B (sheet 2 of 3, in millimeters)
+    ========================================================================
+    Length      3100 overall, 3000 without tenons
+    Marked end  west
+    Face A      top, 150 wide
+    Face B      south, 200 wide
+    Look along it from the marked end with face A up: face B is on the right.
+
+    J: tenon on the marked end, into P
+      from marked end   0  to  100    100  long, shoulder at 100
+      from face A       0  to  200    200  across
+      from face B      40  to   80     40  across
+      Peg a: 25 diameter, square to face B
+        center 60 from marked end, 50 from face A
+
+    ========================================================================
+    beam C (sheet 3 of 3, in millimeters)
+    ========================================================================
+    Length      3100 overall, 3000 without tenons
+    Marked end  west
+    Face A      top, 150 wide
+    Face B      south, 200 wide
+    Look along it from the marked end with face A up: face B is on the right.
+
+    K: tenon on the marked end, into P
+      from marked end  0  to  100    100  long, shoulder at 100
+      from face A      0  to  200    200  across
+      from face B      0  to  150    150  across
+      Peg c: 25 diameter, square to face B, drawbore of 3 included
+        center 63 from marked end, 50 from face A
+
+    """
+
+  with_tool(() => {
+    expect run_command("-", input: input) == CommandResult { stdout }
+  })
+}
+
 test "a file that can't be read, and a wrong command line" with scenarios {
   with_tool(() => {
     expect run_command("x")
