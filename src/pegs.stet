@@ -86,6 +86,11 @@ pub type Peg {
   claim @box.span(@axis).low < 2 * @joint.mortise.span(@axis).low
     or @box.span(@axis).high > 2 * @joint.mortise.span(@axis).high
 
+  // A drawbore has something to pull against, so it can't drag the tenon's timber too far in.
+  claim @drawbore == 0
+    or is_stopped(@joint.tenoned.body, @joint)
+    or is_stopped(@joint.tenon, @joint)
+
 pub spec fn beyond_shoulder(joint: Joint, point: Point) -> Int {
   -depth_below(joint.tenoned.body, joint.end, point)
 }
@@ -106,6 +111,25 @@ spec fn fits(box: Block, joint: Joint) -> Bool {
       }
     }
   }
+}
+
+// If this part of the tenon's timber went one tick farther in, some of it would be inside the
+// mortised timber, and outside the mortise.
+spec fn is_stopped(part: Block, joint: Joint) -> Bool {
+  (every axis: Axis {
+    pushed_in(part, joint, axis).0 < pushed_in(part, joint, axis).1
+  })
+    and any axis: Axis {
+      (low, high) = pushed_in(part, joint, axis)
+      low < joint.mortise.span(axis).low or high > joint.mortise.span(axis).high
+    }
+}
+
+// Where the part would then begin and end within the mortised timber.
+spec fn pushed_in(part: Block, joint: Joint, axis: Axis) -> (Int, Int) {
+  step = if axis != joint.end.axis { 0 } else if joint.end.is_high { 1 } else { -1 }
+  timber = joint.mortised.body.span(axis)
+  (max(part.span(axis).low + step, timber.low), min(part.span(axis).high + step, timber.high))
 }
 
 // The hole goes right through the timber, or else stops beyond the far side of this tenon.
