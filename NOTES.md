@@ -47,10 +47,10 @@ None.
 - Mortises that touch collide, in beams as in posts, even if it's only along an edge or at a corner.
   Any wall between them is enough, however thin.
 - A peg that can't be placed gets one message, for the first of these: its joint doesn't exist, its
-  SIDE points the wrong way, its mortise is open on both sides, it doesn't fit its tenon, or its
+  SIDE points the wrong way, its mortise is open on both sides, it doesn't fit its tenon, its
   blind hole starts in a face that it isn't square to, is as deep as the timber is thick, has a
-  mortise that's open at the far side, or doesn't get past the tenon. It gets none if its joint
-  exists but can't be made.
+  mortise that's open at the far side, or doesn't get past the tenon, or its drawbore has nothing to
+  pull against. It gets none if its joint exists but can't be made.
 - A blind hole's depth of 0 or less is a mistake in the line by itself.
 - A peg's distance of 0 or less isn't a mistake in the line by itself. That peg doesn't fit.
 - A peg's collisions are reported on its own line, or the later peg's, once for each pair. On one

@@ -84,6 +84,10 @@ mortised timber, or as far as a blind hole goes. It *fits* a tenon if, looking a
 box is inside the tenon and touches neither its shoulder, its tip nor its edges. A peg must fit its
 own joint's tenon, and that mortise needs at least one cheek to peg through.
 
+A drawbore needs something to pull against, so one above 0 is refused when both of these are so:
+- Its own joint's tenon fills the whole area where the two timbers touch, and leaves no shoulder.
+- The tip doesn't bear either, since the mortise is deeper than the tenon, or goes through.
+
 Twin tenons share pegs: a peg *holds* its own joint, and every other joint between the same two
 timbers whose tenon it fits. Within one timber, it may not overlap or touch another peg, or the
 mortise of a joint that it doesn't hold:
@@ -176,6 +180,8 @@ Proved, when sheets are printed:
 - **Each peg is the one that was asked for.** It's at right angles to both timbers, fits its tenon,
   and goes right through that and into a cheek. Its drawbore is at least 0, and less than half its
   diameter.
+- **A drawbore has something to pull against.** With its own joint's mortise cut, there's wood that
+  stops the tenon's timber from going any farther in. Other joints' mortises aren't counted.
 - **The frame is sound.** No two timbers, joints or pegs share a name, no timbers overlap, no two
   mortises in a timber overlap or touch, no mortise cuts under a tenon, and no timber is wider than
   it's long with its tenons.

@@ -201,6 +201,13 @@ pub fn place(request: PegRequest, joint: Joint) -> Peg {
     box = mortised.body.in_half_ticks().place(box, hole.face, Span { low: 0, high: 2 * hole.depth })
   }
 
+  if drawbore > 0 and not has_shoulder(joint) and not tip_bears(joint) {
+    fail request.mistake(
+      "its drawbore has nothing to pull against, since the tenon of joint {joint.name} "
+        + "has no shoulder on {mortised.title()}, and its tip doesn't bear"
+    )
+  }
+
   prove every peg: Peg {
     if follows(peg, request) and peg.joint == joint { peg.box == box }
   }
@@ -262,6 +269,24 @@ fn check_blind(request: PegRequest, blind: Blind, joint: Joint, axis: Axis) {
       "its blind hole doesn't get past the tenon of joint {joint.name}, into wood beyond"
     )
   }
+}
+
+// Returns true unless the tenon fills the whole area where its two timbers touch.
+fn has_shoulder(joint: Joint) -> Bool {
+  claim result == is_stopped(joint.tenoned.body, joint)
+
+  Joint { tenoned, mortised, end, tenon, .. } = joint
+  Axis.all.any(axis => {
+    touching = tenoned.body.span(axis).shared_with(mortised.body.span(axis))
+    axis != end.axis and tenon.span(axis).size() < touching
+  })
+}
+
+// Returns true unless the mortise is deeper than the tenon, or goes through.
+fn tip_bears(joint: Joint) -> Bool {
+  claim result == is_stopped(joint.tenon, joint)
+
+  joint.mortise == joint.tenon and joint.mortised.body.measure(joint.mortise, joint.end).low > 0
 }
 
 // Returns the smallest box that holds both holes, right through the mortised timber, in half ticks.

@@ -130,3 +130,54 @@ test "a peg can't be blind if its mortise is open at the far side" {
   expect mistakes_with("{blind_peg} 150 from {face}", open)
     == ["5: peg a: a blind hole that deep would break out of the {far} face of post P"]
 }
+
+// The beam overhangs the post's south side and its top, so they touch over 130 by 150.
+const overhung = """
+  units mm
+  post P at 0 0 0 size 200 150 2150 end bottom faces south west
+  beam B at 200 -20 2000 size 3000 150 200 end east faces top south
+  joint J tenon B into P length 100 from south 20 to 150 from bottom 0 to 150 depth 105
+  """
+
+const drawn_peg = "diameter 25 from shoulder 40 from bottom 50 drawbore 0.000125"
+
+const no_bearing: List<Text> = [
+  "5: peg a: its drawbore has nothing to pull against, "
+    + "since the tenon of joint J has no shoulder on post P, and its tip doesn't bear",
+]
+
+test "wood that overhangs the mortised timber is no shoulder, but a sliver on any side is" {
+  expect mistakes_with(drawn_peg, overhung) == no_bearing
+  (full, less) = each(
+    ("20 to 150", "20.000125 to 150"),
+    ("20 to 150", "20 to 149.999875"),
+    ("0 to 150 depth", "0.000125 to 150 depth"),
+    ("0 to 150 depth", "0 to 149.999875 depth"),
+  )
+
+  expect mistakes_with(drawn_peg, overhung.replace(full, less)) == []
+}
+
+test "a tip bears unless its mortise is deeper, or goes through" {
+  (length, depth, bears) = each(
+    ("100", "100", true),
+    ("199.999875", "199.999875", true),
+    ("100", "100.000125", false),
+    ("100", "200", false),
+    ("200", "200", false),
+  )
+
+  frame = overhung.replace("length 100", "length {length}").replace("depth 105", "depth {depth}")
+  expect mistakes_with(drawn_peg, frame) == if bears { [] } else { no_bearing }
+}
+
+test "a peg without drawbore needs nothing to pull against" {
+  expect mistakes_with(drawn_peg.replace("drawbore 0.000125", each("", "drawbore 0")), overhung)
+    == []
+}
+
+test "having nothing to pull against is a peg's last fault" {
+  expect mistakes_with(drawn_peg.replace("40", "400"), overhung) == no_wood
+  expect mistakes_with("{drawn_peg} blind 130 from south", overhung) == too_shallow
+  expect mistakes_with("{drawn_peg} blind 131 from south", overhung) == no_bearing
+}
