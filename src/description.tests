@@ -127,6 +127,16 @@ test "a first line that can't be read doesn't put the blame on the next one" {
     == ["1: lines must end with LF or CR LF, and not CR alone"]
 }
 
+test "a title above the units is the only mistake" {
+  expect mistakes_in("Barn frame\nunits mm\n{post}")
+    == ["1: expected `units mm` or `units in` first, but found `Barn`"]
+}
+
+test "a first comment that hides the units is the only mistake" {
+  expect mistakes_in("# Barn\u{2028}units mm\n{post}")
+    == ["1: lines must end with LF or CR LF, and not a Unicode line separator"]
+}
+
 test "a joint is read" {
   request = Request {
     name: "J",
