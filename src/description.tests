@@ -137,6 +137,49 @@ test "a first comment that hides the units is the only mistake" {
     == ["1: lines must end with LF or CR LF, and not a Unicode line separator"]
 }
 
+const feet_post = "post P at 0 0 0 size 8 8 9' end top faces south west"
+
+// `is_wrong` is for a line that's a mistake wherever it stands.
+table Line      | words: Str               | is_wrong: Bool {
+  comment       | "# A barn"               | false
+  hidden_units  | "# Barn\u{2028}units mm" | true
+  nul_comment   | " # \u{0}"               | true
+  title         | "Barn frame"             | true
+  millimeters   | "units mm"               | false
+  inches        | "units in"               | false
+  centimeters   | "units cm"               | true
+  damaged_units | "units mm # \u{0}"       | true
+  plain_post    | post                     | false
+  post_in_feet  | feet_post                | false
+}
+
+fn is_to_blame(line: Line, above: [Line]) -> Bool {
+  units = above.first_where(each => each is :millimeters | :inches | :centimeters | :damaged_units)
+  is_first = above.all(each => each is :comment)
+  line.is_wrong or match line {
+    :millimeters | :inches => units is not none
+    :plain_post => is_first
+    :post_in_feet => is_first or units is some(:millimeters | :damaged_units)
+    else => false
+  }
+}
+
+test "just the lines that are at fault are blamed, however a file begins" {
+  set_time_limit(120s)
+  kinds = Line.all.size
+  for choice in 0..kinds.pow(4) {
+    lines = [0, 1, 2, 3].map(place => Line.all[choice / kinds.pow(place) % kinds]) + [:plain_post]
+    var at_fault = List<Text>()
+    for index, line in lines {
+      if is_to_blame(line, lines[..index]) { at_fault.push("{index + 1}") }
+    }
+
+    mistakes = mistakes_in(lines.map(line => line.words).join("\n"))
+    blamed = mistakes.map(mistake => "{mistake.cut(':').0}")
+    expect "{lines}: {blamed}" == "{lines}: {at_fault}"
+  }
+}
+
 test "a joint is read" {
   request = Request {
     name: "J",
