@@ -40,8 +40,11 @@ None.
   collision is named only once the earlier rounds find nothing.
 - A timber that's wider than it's long is reported once, on its own line, and never keeps a
   collision from being named.
-- A first statement that's wrong or can't be read is taken to be the units line, so the next one
-  isn't blamed for the missing units.
+- A first statement that's wrong or can't be read may have been the units, so the next one isn't
+  blamed for the missing units. A refused line with only a comment counts as such a statement.
+- A file's first `units` line is never blamed for its place, and later lines are read in its units,
+  even if its comment is refused. Any other `units` line is a mistake. Where the units aren't known,
+  a length may be written in any way that inches allow.
 - A collision is reported on the later joint's line, once for each pair. A timber that overlaps
   several earlier ones is reported with the first of them.
 - Mortises that touch collide, in beams as in posts, even if it's only along an edge or at a corner.

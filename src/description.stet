@@ -18,6 +18,7 @@ pub data Description {
 type Parser {
   units: Units? = none,
   has_begun: Bool = false,
+  has_units_line: Bool = false,  // Even a wrong one counts, though it may leave `units` unknown.
   timbers: List<Timber> = [],
   joints: List<Request> = [],
   pegs: List<PegRequest> = [],
@@ -52,9 +53,7 @@ pub fn parse(lines: [List<u8>]) -> Description {
 
     parser.read_statement(Words(index + 1, line)) catch mistake {
       mistakes.push(mistake)
-
-      // A statement that can't be read may have been the units, so the next needn't give them.
-      if not line.cut('#').0.trim().is_empty() { parser.has_begun = true }
+      parser.pass_over(line)
     }
   }
 
@@ -74,7 +73,7 @@ pub fn parse(lines: [List<u8>]) -> Description {
 
 spec fn Parser.has_read(self, lines: [List<u8>]) -> Bool {
   if @units is some(units) {
-    @has_begun and grammar.describe(lines, units, @timbers, @joints, @pegs)
+    @has_begun and @has_units_line and grammar.describe(lines, units, @timbers, @joints, @pegs)
   } else {
     self == Parser {} and every line in lines { words_of(line).is_empty() }
   }
@@ -83,10 +82,11 @@ spec fn Parser.has_read(self, lines: [List<u8>]) -> Bool {
 // The parser is as it was `before`, with what one more line states.
 spec fn Parser.has_added(self, before: Parser, words: [[u8]], line: Int) -> Bool {
   if words.is_empty() { return self == before }
-  if not before.has_begun {
-    return @units is some(units)
+  if not before.has_begun or words[0] == "units" {
+    return not before.has_units_line
+      and @units is some(units)
       and grammar.states_units(words, units)
-      and self == Parser { ..before, units, has_begun: true }
+      and self == Parser { ..before, units, has_begun: true, has_units_line: true }
   }
 
   units = before.units else :inches
@@ -117,12 +117,17 @@ fn Parser.read_statement(edit self, take words: Words) {
   claim if fails Mistake(mistake) { mistake.line == old words.line }
 
   if words.is_finished() { return }
-  if not replace(edit @has_begun, true) {
-    if not words.accept("units") { fail words.expected("`units mm` or `units in` first") }
+  is_first = not replace(edit @has_begun, true)
+
+  // If the first units line comes late, a line above it has been blamed already.
+  if not @has_units_line and words.accept("units") {
+    @has_units_line = true
     @units = words.units()
     words.finish()
     return
   }
+
+  if is_first { fail words.expected("`units mm` or `units in` first") }
 
   // Missing units have been reported. Inches allow every way to write a length, so the other lines
   // can still be checked.
@@ -142,6 +147,18 @@ fn Parser.read_statement(edit self, take words: Words) {
   }
 
   words.finish()
+}
+
+// Notes what a refused line means for the rest of the file, even if it couldn't be read as words.
+fn Parser.pass_over(edit self, line: [u8]) {
+  // It may have been the units, or hidden them in its comment, so the next line needn't give them.
+  if not line.trim().is_empty() { @has_begun = true }
+
+  words = line.cut('#').0.words().list()
+  if not @has_units_line and words.first() is some(first) and first == "units" {
+    @has_units_line = true
+    @units = Units.all.first_where(units => words.get(1) is some(word) and word == units.word)
+  }
 }
 
 // NAME at EAST NORTH UP size EAST NORTH UP end SIDE faces SIDE SIDE
