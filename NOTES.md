@@ -1,7 +1,10 @@
 # Notes
 
 ## Open questions about the spec
-None.
+- **Should a drawbore be refused if another joint's mortise chops its shoulder away?** Say that a
+  post's top tenon takes one half of its section, and a beam's mortise, open at that end, takes the
+  other. The post has no shoulder left, and only the beam's tenon is there to bear. It gets sheets,
+  since "where the two timbers touch" is judged from their sizes, before other mortises are cut.
 
 ## Rules that must always hold
 1. If I cut both halves of a joint as their sheets say, they line up, however either timber is
@@ -49,11 +52,13 @@ None.
   several earlier ones is reported with the first of them.
 - Mortises that touch collide, in beams as in posts, even if it's only along an edge or at a corner.
   Any wall between them is enough, however thin.
-- A peg that can't be placed gets one message, for the first of these: its joint doesn't exist, its
-  SIDE points the wrong way, its mortise is open on both sides, it doesn't fit its tenon, its
-  blind hole starts in a face that it isn't square to, is as deep as the timber is thick, has a
-  mortise that's open at the far side, or doesn't get past the tenon, or its drawbore has nothing to
-  pull against. It gets none if its joint exists but can't be made.
+- A peg that can't be placed gets one message, for the first of these. It gets none if its joint
+  exists but can't be made.
+  1. Its joint doesn't exist, its SIDE points the wrong way, its mortise is open on both sides, or
+     it doesn't fit its tenon.
+  2. Its blind hole starts in a face that it isn't square to, is as deep as the timber is thick, has
+     a mortise that's open at the far side, or doesn't get past the tenon.
+  3. Its drawbore has nothing to pull against.
 - A blind hole's depth of 0 or less is a mistake in the line by itself.
 - A peg's distance of 0 or less isn't a mistake in the line by itself. That peg doesn't fit.
 - A peg's collisions are reported on its own line, or the later peg's, once for each pair. On one

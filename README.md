@@ -225,7 +225,8 @@ Proved, about rejections:
   Mending those may bring others to light.
 
 Only tested:
-- That a well-written line or length is accepted. The proofs would let the parser refuse too much.
+- That a well-written line or length is accepted, and isn't blamed for a wrong line above it. The
+  proofs would let the parser refuse too much.
 - That a line is reported if it has another stray character, hides a line break in its comment, uses
   feet in a file of mm, or gives the units out of turn.
 - Reading the command line, opening the file and splitting it into lines.
@@ -233,7 +234,7 @@ Only tested:
 - The rest of a sheet: the length without tenons, a tenon's shoulder, the words "long", "wide" and
   "deep", where a mortise breaks out, the order of the sheets, the cuts and the pegs, when inches
   are written as fractions, and that nothing else is on the page.
-- That a file without pegs gets the same sheets as it did before there were pegs, and likewise for
+- That the sheets of a file without pegs are the same as before there were pegs, and likewise for
   blind pegs.
 - That every undercut, repeated name, overlap, impossible joint and misplaced peg is listed when
   there are several, which of a peg's faults is named, that a wide timber or a peg's collision is
