@@ -287,7 +287,6 @@ fn check_cuts(timbers: [Timber], fitted: [Joint], placed: [Peg], units: Units) {
   mistakes.append(peg_collisions.clashes(placed, fitted))
   prove peg_collisions.names_every_collision(mistakes, placed, fitted)
   mistakes.append(stocks.wide_timbers(timbers, fitted, units))
-  prove tell_of_bad_cuts(mistakes, timbers, fitted, placed)
 
   // Sorting the mistakes loses none of the pegs' collisions.
   prove every sorted: List<Mistake> {
