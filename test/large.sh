@@ -42,14 +42,14 @@ awk 'BEGIN {
 test "$(grep -c '^  Peg ' out)" = 20000
 test "$(grep -c 'drawbore of 3 included' out)" = 5000
 
-sed '/^peg /s/$/ blind 130 from north/' pegged.frame > blind.frame
+sed '/^peg /s/$/ blind 170 from north/' pegged.frame > blind.frame
 "$PROGRAM" blind.frame > blind.out
-test "$(grep -c ', 130 deep from the face opposite A$' blind.out)" = 10000
-sed 's/, 130 deep from the face opposite A$//' blind.out | cmp - out
+test "$(grep -c ', 170 deep from the face opposite A$' blind.out)" = 10000
+sed 's/, 170 deep from the face opposite A$//' blind.out | cmp - out
 
 sed 's/south 40 to 80/south 0 to 80/; s/from north$/from south/' blind.frame > open.frame
 "$PROGRAM" open.frame > open.out
-test "$(grep -c ', 130 deep from face A (50 deep once mortise [WE][0-9]* is cut)$' open.out)" = 10000
+test "$(grep -c ', 170 deep from face A (90 deep once mortise [WE][0-9]* is cut)$' open.out)" = 10000
 
 echo 'peg last in W0 diameter 25 from shoulder 40 from top 75' >> pegged.frame
 code=0
