@@ -1,11 +1,5 @@
 # Notes
 
-## Open questions about the spec
-- **Should a drawbore be refused if another joint's mortise chops its shoulder away?** Say that a
-  post's top tenon takes one half of its section, and a beam's mortise, open at that end, takes the
-  other. The post has no shoulder left, and only the beam's tenon is there to bear. It gets sheets,
-  since "where the two timbers touch" is judged from their sizes, before other mortises are cut.
-
 ## Rules that must always hold
 1. If I cut both halves of a joint as their sheets say, they line up, however either timber is
    turned and whichever end and faces I marked.
@@ -13,26 +7,22 @@
    mortise. A sheet's stock has my timber's cross-section, and is just long enough for its tenons.
 3. I never get sheets for a frame in which two mortises run into each other, and I'm told both
    joints' names. Mortises with wood between them aren't called a collision.
-4. A mistake in my file is reported with its line, and then I get no sheets at all.
+4. A mistake in my file is reported with its line, and then I get no sheets at all. A NUL anywhere
+   is such a mistake, and so is a length with 12 or more inches after its feet.
 5. No measurement is ever rounded.
 6. A sheet can't be followed correctly and give me the mirror image of the timber.
 7. A frame with nothing wrong in it gets its sheets.
 8. A timber that's cut as its sheet says is still one piece.
 9. I never get a sheet whose overall length is less than either of its widths.
-10. I never get a sheet for a file with 12 or more inches after feet in a length.
-11. Every sheet names the units that my file gave.
-12. Holes bored as the sheets say line up when assembled, apart from the drawbore, which always
+10. Every sheet names the units that my file gave.
+11. Holes bored as the sheets say line up when assembled, apart from the drawbore, which always
     pulls the joint tight, however either timber is turned and marked.
-13. I never get sheets with a peg that runs into another peg, or into a mortise that it doesn't
+12. I never get sheets with a peg that runs into another peg, or into a mortise that it doesn't
     hold.
-14. A file without pegs that gets sheets gets the same ones as it did before there were pegs.
-15. A blind hole bored as its sheet says starts in the face that I named, is as deep as I asked, and
-    never breaks out of the opposite face, however the timber is turned and marked.
-16. A file without blind pegs that gets sheets gets the same ones as it did before there were blind
-    pegs.
-17. A blind hole bored as its sheet says ends where I asked, whether I bore or chop first.
-18. A blind peg passes right through every tenon that it holds, into wood beyond.
-19. I never get sheets for a file with a NUL in it.
+13. A blind hole bored as its sheet says starts in the face that I named, ends at the depth that I
+    asked for, and never breaks out of the opposite face. That's so however the timber is turned and
+    marked, and whether I bore or chop first.
+14. A blind peg passes right through every tenon that it holds, into wood beyond.
 
 ## Other rules that a user would notice
 - Names are case-sensitive. No two timbers may share one, and nor may two joints or two pegs, but
