@@ -41,7 +41,6 @@
 - A collision is reported on the later joint's line, once for each pair. A timber that overlaps
   several earlier ones is reported with the first of them.
 - Mortises that touch collide, in beams as in posts, even if it's only along an edge or at a corner.
-  Any wall between them is enough, however thin.
 - A peg that can't be placed gets one message, for the first of these. It gets none if its joint
   exists but can't be made.
   1. Its joint doesn't exist, its SIDE points the wrong way, its mortise is open on both sides, or
@@ -53,12 +52,9 @@
 - A peg's distance of 0 or less isn't a mistake in the line by itself. That peg doesn't fit.
 - A peg's collisions are reported on its own line, or the later peg's, once for each pair. On one
   line, the mortises that it runs into come before the pegs.
-- A peg stops at the faces of its mortised timber, so it never collides with a peg or a mortise in
-  the timber next to it.
 - Half a peg's diameter is exact, even where that's finer than a length can be written.
 - Distances along a timber are from its tenon's tip, and not the shoulder. A tenon may end flush
   with the far side of its mate, but doesn't stick out of it.
-- A mortise may take off a whole face, even a reference face, if one piece is left.
 - A length is accepted if it's a whole number of 8000ths of a unit, and refused if it isn't.
 - A fraction must be less than 1, since `11/2` is most likely a slip for `1-1/2`.
 - Inches after feet are compared with 12 only once they can be read, so `8'12-1/3` is "too fine".

@@ -151,15 +151,33 @@ It reads the same under every mortise that lists the peg.
 
 ## Limits
 
+All of these get sheets with no warning, so look out for them yourself.
+
+**Strength isn't judged.** Any wood is enough, even 0.001 mm:
+- A wall between two mortises, or the wood around a peg, can be that thin. A blind peg need only get
+  that far past its tenon.
+- A tenon can stand on a sliver that's left above another joint's mortise.
+
+**Raising the frame isn't judged.**
+- Four beams can each be tenoned into the next, though no one of them could go in last.
+- A peg may have no way in, since another timber can cover its hole, even a blind hole's only
+  opening.
+
+**Some cuts aren't checked against each other.**
+- A shoulder is judged from the two timbers' sizes, even if another joint's mortise chops it away. A
+  drawbore there may then have nothing to pull against.
+- A mortise may take off a whole face, if one piece of timber is left. If that's a reference face,
+  the timber's other cuts are still measured from the face that's gone, so lay them out first.
+- Pegs are compared only within one mortised timber, and stop at its faces. If a beam has two tenons
+  that touch, and go into two posts that stand side by side, their peg holes can overlap.
+
+**Some slips in the file can't be seen.**
+- A blind peg that stops short of a twin tenon's mortise leaves that tenon with no hole, even if its
+  depth was a slip.
+- A file needn't say where it ends. One that's cut short gets sheets if what's left makes sense,
+  even if its last `200` has become `20`, or its last peg has lost its `blind`.
 - Names that only look alike are different. An invisible character, or another encoding of an
   accent, can give two sheets with what looks like one name.
-- A file needn't say where it ends. One that's cut short gets sheets if what's left makes sense,
-  even if its last `200` has become `20`.
-- The order of raising isn't judged, and nor is a frame's strength. Four beams that are each tenoned
-  into the next get sheets, though no one of them can go in last.
-- A peg's strength isn't judged, so any wood around it is enough, however thin. Nor is whether
-  there's room to drive it: another timber may stand right over its hole. A blind peg that barely
-  gets past its tenon gets sheets too.
 
 ## What's proved, and what's tested
 
