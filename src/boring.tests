@@ -1,12 +1,8 @@
 // Follows a blind peg's drill through a timber that's seven slices thick. Each slice is wood, or
 // part of a mortise, so this tries every row of single, twin and open mortises that there's room
 // for. It uses none of the program's geometry.
-import ./description
-import ./frames
-import ./layout
 import ./mistakes { Rejected }
-import ./samples { lines_of }
-import ./sheets
+import ./samples { sheets_of }
 
 const slices = 7
 const slice_size = 2  // This lets a hole stop inside a slice, as well as between two.
@@ -87,11 +83,8 @@ fn Boring.describe(self) -> Text {
 
 // Returns the mortised timber's sheet, unless the frame is refused.
 fn Boring.sheet(self) -> Text? {
-  frame = frames.assemble(description.parse(lines_of(@describe()))) catch Rejected(_) {
-    return none
-  }
-
-  "{layout.write_sheets(sheets.for_frame(frame), frame.units).cut_text("(sheet 2 ").0}"
+  text = sheets_of(@describe()) catch Rejected(_) { return none }
+  "{text.cut_text("(sheet 2 ").0}"
 }
 
 // Returns how far the drill goes before it meets wood, once these mortises are chopped.

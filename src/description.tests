@@ -1,20 +1,19 @@
-import ./samples { lines_of, mistakes_of }
+import ./samples { description_of, mistakes_of }
 
 const post = "post P at -100 0 0.5 size 200 150 3000 end bottom faces south west"
 const joint = "joint J tenon B into P length 100 from south 40 to 80 from top 0 to 150"
 const peg = "peg a in J diameter 25 from shoulder 40 from top 50"
 
-fn mistakes_in(text: Str) -> List<Text> {
-  mistakes_of(() => { _ = parse(lines_of(text)) })
-}
+// These are only the mistakes that reading finds, so a test's lines needn't make a sound frame.
+fn line_mistakes(text: Str) -> List<Text> { mistakes_of(() => description_of(text)) }
 
 // The mistakes when one piece of a good line is replaced.
 fn mistakes_after(line: Str, good: Str, bad: Str) -> List<Text> {
-  mistakes_in("units mm\n{line.replace(good, bad)}")
+  line_mistakes("units mm\n{line.replace(good, bad)}")
 }
 
 test "a post is read, around comments and blank lines" {
-  description = parse(lines_of("# A shed\n\n  units\tmm\n{post}# the corner\n"))
+  description = description_of("# A shed\n\n  units\tmm\n{post}# the corner\n")
   body = Block {
     east: Span { low: -800_000, high: 800_000 },
     north: Span { low: 0, high: 1_200_000 },
@@ -27,16 +26,16 @@ test "a post is read, around comments and blank lines" {
 }
 
 test "the units come first, and just once" {
-  expect mistakes_in("{post}\n{post}")
+  expect line_mistakes("{post}\n{post}")
     == ["1: expected `units mm` or `units in` first, but found `post`"]
-  expect mistakes_in("units cm\n{post}") == ["1: expected `mm` or `in`, but found `cm`"]
-  expect mistakes_in("units mm in\n{post}") == ["1: expected the end of the line, but found `in`"]
-  expect mistakes_in("units mm\n{post}\nunits in")
+  expect line_mistakes("units cm\n{post}") == ["1: expected `mm` or `in`, but found `cm`"]
+  expect line_mistakes("units mm in\n{post}") == ["1: expected the end of the line, but found `in`"]
+  expect line_mistakes("units mm\n{post}\nunits in")
     == ["3: `units` must be given just once, before anything else"]
 }
 
 test "a description needs a timber" {
-  expect mistakes_in(each("", "# nothing", "units in")) == ["1: there are no posts or beams"]
+  expect line_mistakes(each("", "# nothing", "units in")) == ["1: there are no posts or beams"]
 }
 
 test "a timber's words are checked" {
@@ -52,9 +51,9 @@ test "a timber's words are checked" {
 }
 
 test "a slip in the inches after feet is a mistake on its line" {
-  expect mistakes_in("units in\npost P at 0 0 0 size 8 8 8'66 end bottom faces south west")
+  expect line_mistakes("units in\npost P at 0 0 0 size 8 8 8'66 end bottom faces south west")
     == ["2: expected the height, but `8'66` has 12 or more inches after its feet"]
-  expect mistakes_in("units in\npost P at -1'-12\" 0 0 size 8 8 9' end bottom faces south west")
+  expect line_mistakes("units in\npost P at -1'-12\" 0 0 size 8 8 9' end bottom faces south west")
     == ["2: expected the distance east, but `-1'-12\"` has 12 or more inches after its feet"]
 }
 
@@ -72,7 +71,7 @@ test "a timber's marks are checked" {
 }
 
 test "every line with a mistake is reported" {
-  expect mistakes_in("units mm\nbrace\n{post}\npost") == [
+  expect line_mistakes("units mm\nbrace\n{post}\npost") == [
     "2: expected `post`, `beam`, `joint` or `peg`, but found `brace`",
     "4: expected the post's name, but the line ends",
   ]
@@ -83,11 +82,11 @@ test "what isn't plain text is refused" {
     == ["2: the line has a control character in it"]
   expect mistakes_after(post, "west", "west # note\rbeam")
     == ["2: lines must end with LF or CR LF, and not CR alone"]
-  expect mistakes_of(() => { _ = parse([[0xff]]) }) == ["1: the line isn't UTF-8 text"]
+  expect mistakes_of(() => parse([[0xff]])) == ["1: the line isn't UTF-8 text"]
 }
 
 test "a joint after a line separator isn't lost in the comment before it" {
-  expect mistakes_in("units mm\n{post}\n# The tie\u{2028}{joint}")
+  expect line_mistakes("units mm\n{post}\n# The tie\u{2028}{joint}")
     == ["3: lines must end with LF or CR LF, and not a Unicode line separator"]
 }
 
@@ -100,7 +99,7 @@ test "a comment may have any character in it, except a NUL or one that shows as 
   for code in 0..=0x10ffff {
     char = Char.of(u32(code)) else continue
     if char == '\n' { continue }  // This one does end the comment.
-    mistakes = mistakes_in("units mm\n{post} # a{char}b")
+    mistakes = line_mistakes("units mm\n{post} # a{char}b")
     is_right = if shows_as_line_break(char) {
       mistakes.size == 1 and mistakes[0].starts_with("2: lines must end with LF or CR LF")
     } else if code == 0 {
@@ -122,18 +121,18 @@ test "a comment needn't be UTF-8" {
 }
 
 test "a first line that can't be read doesn't put the blame on the next one" {
-  expect mistakes_in("units mm\u{1b}\n{post}") == ["1: the line has a control character in it"]
-  expect mistakes_in(" # A\rshed\nunits mm\n{post}")
+  expect line_mistakes("units mm\u{1b}\n{post}") == ["1: the line has a control character in it"]
+  expect line_mistakes(" # A\rshed\nunits mm\n{post}")
     == ["1: lines must end with LF or CR LF, and not CR alone"]
 }
 
 test "a title above the units is the only mistake" {
-  expect mistakes_in("Barn frame\nunits mm\n{post}")
+  expect line_mistakes("Barn frame\nunits mm\n{post}")
     == ["1: expected `units mm` or `units in` first, but found `Barn`"]
 }
 
 test "a first comment that hides the units is the only mistake" {
-  expect mistakes_in("# Barn\u{2028}units mm\n{post}")
+  expect line_mistakes("# Barn\u{2028}units mm\n{post}")
     == ["1: lines must end with LF or CR LF, and not a Unicode line separator"]
 }
 
@@ -174,7 +173,7 @@ test "just the lines that are at fault are blamed, however a file begins" {
       if is_to_blame(line, lines[..index]) { at_fault.push("{index + 1}") }
     }
 
-    mistakes = mistakes_in(lines.map(line => line.words).join("\n"))
+    mistakes = line_mistakes(lines.map(line => line.words).join("\n"))
     blamed = mistakes.map(mistake => "{mistake.cut(':').0}")
     expect "{lines}: {blamed}" == "{lines}: {at_fault}"
   }
@@ -192,8 +191,8 @@ test "a joint is read" {
     mortise_depth: 800_000,
   }
 
-  expect parse(lines_of("units mm\n{post}\n{joint}")).joints == [request]
-  expect parse(lines_of("units mm\n{post}\n{joint} depth 105")).joints
+  expect description_of("units mm\n{post}\n{joint}").joints == [request]
+  expect description_of("units mm\n{post}\n{joint} depth 105").joints
     == [Request { ..request, mortise_depth: 840_000 }]
 }
 
@@ -221,13 +220,13 @@ test "a peg is read" {
     blind: none,
   }
 
-  expect parse(lines_of("units mm\n{peg}\n{post}")).pegs == [request]
-  expect parse(lines_of("units mm\n{peg} drawbore 3\n{post}")).pegs
+  expect description_of("units mm\n{peg}\n{post}").pegs == [request]
+  expect description_of("units mm\n{peg} drawbore 3\n{post}").pegs
     == [PegRequest { ..request, drawbore: 24_000 }]
 }
 
 test "a peg's words are checked" {
-  expect mistakes_in("{peg}\n{post}")
+  expect line_mistakes("{peg}\n{post}")
     == ["1: expected `units mm` or `units in` first, but found `peg`"]
   expect mistakes_after(peg, " in ", " into ") == ["2: expected `in`, but found `into`"]
   expect mistakes_after(peg, "shoulder", "tip") == ["2: expected `shoulder`, but found `tip`"]
@@ -241,15 +240,15 @@ test "a peg's words are checked" {
 // The finest length is 0.000125, so half of 25.000125 can't be written.
 test "drawbore is at least 0, and less than half the diameter" {
   frame = "units mm\n{peg} drawbore DRAWBORE\n{post}"
-  expect mistakes_in(frame.replace("DRAWBORE", each("0", "12.499875"))) == []
-  expect mistakes_in(frame.replace("25", "25.000125").replace("DRAWBORE", "12.5")) == []
-  expect mistakes_in(frame.replace("DRAWBORE", each("-0.000125", "12.5", "25")))
+  expect line_mistakes(frame.replace("DRAWBORE", each("0", "12.499875"))) == []
+  expect line_mistakes(frame.replace("25", "25.000125").replace("DRAWBORE", "12.5")) == []
+  expect line_mistakes(frame.replace("DRAWBORE", each("-0.000125", "12.5", "25")))
     == ["2: the drawbore must be at least 0, and less than half the peg's diameter"]
 }
 
 test "a blind hole is read, after any drawbore" {
   (words, drawbore) = each(("", 0), ("drawbore 3", 24_000))
-  request = parse(lines_of("units mm\n{peg} {words} blind 120 from south\n{post}")).pegs[0]
+  request = description_of("units mm\n{peg} {words} blind 120 from south\n{post}").pegs[0]
   expect request.drawbore == drawbore and request.blind == Blind { depth: 960_000, face: :south }
 }
 

@@ -1,8 +1,7 @@
-import ./description
-import ./samples { lines_of, mistakes_of }
+import ./samples { frame_of, mistakes_in }
 
 // Two beams meet a post from the east and the north, at the same height.
-const corner = """
+const two_beams = """
   units mm
   post P at 0 0 0 size 200 200 3000 end bottom faces south west
   beam E at 200 0 2000 size 3000 200 200 end west faces top south
@@ -11,45 +10,41 @@ const corner = """
   joint JN tenon N into P length 100 from west 40 to 80 from top 0 to 200
   """
 
-fn mistakes_in(text: Str) -> List<Text> {
-  mistakes_of(() => { _ = assemble(description.parse(lines_of(text))) })
-}
-
 test "a sound frame is assembled" {
-  frame = assemble(description.parse(lines_of(corner)))
+  frame = frame_of(two_beams)
   expect frame.timbers.map(timber => timber.name) == ["P", "E", "N"]
   expect frame.joints.map(joint => (joint.name, joint.end)) == [("JE", :west), ("JN", :south)]
 }
 
 test "a joint may come before its timbers" {
-  lines = corner.lines()
+  lines = two_beams.lines()
   expect mistakes_in("units mm\n" + lines[1..].reversed().join("\n")) == []
 }
 
 test "names are used once" {
-  expect mistakes_in(corner.replace("beam N", "beam P").replace("JN", "JE")) == [
+  expect mistakes_in(two_beams.replace("beam N", "beam P").replace("JN", "JE")) == [
     "4: there's already a timber named P, on line 2",
     "6: there's already a joint named JE, on line 5",
   ]
 }
 
 test "a joint names two timbers that exist" {
-  expect mistakes_in(corner.replace("tenon E", "tenon e").replace("N into P", "N into Q"))
+  expect mistakes_in(two_beams.replace("tenon E", "tenon e").replace("N into P", "N into Q"))
     == ["5: joint JE: there's no timber named e", "6: joint JN: there's no timber named Q"]
-  expect mistakes_in(corner.replace("tenon E", "tenon P"))
+  expect mistakes_in(two_beams.replace("tenon E", "tenon P"))
     == ["5: joint JE: a timber can't be joined to itself"]
 }
 
 test "timbers may touch, but not overlap" {
   prop = "post Q at 900 0 0 size 100 100 2000 end top faces north east"
-  expect mistakes_in("{corner}\n{prop}") == []
-  expect mistakes_in("{corner}\n{prop.replace("2000", "2000.001")}")
+  expect mistakes_in("{two_beams}\n{prop}") == []
+  expect mistakes_in("{two_beams}\n{prop.replace("2000", "2000.001")}")
     == ["7: post Q overlaps beam E (line 3); sizes are from shoulder to shoulder, without tenons"]
 }
 
 // JE's mortise is 100 to 200 east and 40 to 80 north. JN's is 100 to 200 north.
 test "mortises from adjacent faces collide, and both joints are named" {
-  deeper = corner.replace("length 100 from west 40 to 80", "length 130 from west 90 to 130")
+  deeper = two_beams.replace("length 100 from west 40 to 80", "length 130 from west 90 to 130")
   expect mistakes_in(deeper) == [
     "6: joints JE (line 5) and JN collide inside post P: "
       + "their mortises overlap by 30 east-west, 10 north-south, 200 vertically",
@@ -58,7 +53,7 @@ test "mortises from adjacent faces collide, and both joints are named" {
 }
 
 test "mortises need some wood between them" {
-  near = corner.replace("length 100 from west 40 to 80", "length LENGTH from west 90 to 130")
+  near = two_beams.replace("length 100 from west 40 to 80", "length LENGTH from west 90 to 130")
   expect mistakes_in(near.replace("LENGTH", "119.999")) == []
   expect mistakes_in(near.replace("LENGTH", "120")) == [
     "6: joints JE (line 5) and JN collide inside post P: "
@@ -67,13 +62,13 @@ test "mortises need some wood between them" {
 }
 
 test "it's the mortise that collides, even where the tenon is too short to" {
-  near = corner.replace("from west 40 to 80", "from west 90 to 130")
+  near = two_beams.replace("from west 40 to 80", "from west 90 to 130")
   expect mistakes_in(near) == []
   expect mistakes_in("{near} depth 125").size == 1
 }
 
 test "every pair that collides is reported" {
-  crowded = corner.replace("length 100", "length 180") + "\n" + """
+  crowded = two_beams.replace("length 100", "length 180") + "\n" + """
     beam W at -3000 0 2000 size 3000 200 200 end east faces top south
     joint JW tenon W into P length 100 from south 40 to 80 from top 0 to 200
     """
@@ -93,7 +88,7 @@ test "mortises collide inside a beam too" {
     joint JD tenon D into E length 110 from south 40 to 80 from west 0 to 100
     """
 
-  expect mistakes_in("{corner}\n{studs}") == [
+  expect mistakes_in("{two_beams}\n{studs}") == [
     "10: joints JU (line 9) and JD collide inside beam E: "
       + "their mortises overlap by 100 east-west, 40 north-south, 20 vertically",
   ]
@@ -101,7 +96,7 @@ test "mortises collide inside a beam too" {
 
 test "a mortise may not cut under a tenon on the same timber" {
   // The post's shoulder is level with the top of JE's mortise, and clear of JN's.
-  plated = corner.replace("200 200 3000 end", "200 200 2200 end") + "\n" + """
+  plated = two_beams.replace("200 200 3000 end", "200 200 2200 end") + "\n" + """
     beam T at -900 0 2200 size 2000 200 200 end west faces top south
     joint JT tenon P into T length 100 from south 40 to 80 from west 0 to 101
     """
@@ -126,7 +121,7 @@ test "a timber may be as wide as it's long, but no wider on either face" {
 
 test "only a timber's own longest tenon on an end adds to its length" {
   twin = "joint JF tenon E into P length 60 from south 120 to 160 from top 0 to 200 depth 110"
-  frame = "{corner.replace("length 100 from west", "length 115 from west")}\n{twin}"
+  frame = "{two_beams.replace("length 100 from west", "length 115 from west")}\n{twin}"
   expect mistakes_in(frame.replace("size 3000", "size 100")) == []
   expect mistakes_in(frame.replace("size 3000", "size 99"))
     == ["3: beam E is 199 long but 200 wide: check its end and size"]
@@ -154,25 +149,26 @@ test "wide timbers and collisions are named together, in the order of their line
 }
 
 test "a timber isn't called too wide while its tenon can't be made" {
-  expect mistakes_in(corner.replace("size 3000", "size 100").replace("E into P", "E into Q"))
+  expect mistakes_in(two_beams.replace("size 3000", "size 100").replace("E into P", "E into Q"))
     == ["5: joint JE: there's no timber named Q"]
 }
 
 const peg = "peg a in JE diameter 25 from shoulder 40 from top 50"
 
 test "a peg's name is used once, though a joint or a timber may have it too" {
-  expect mistakes_in("{corner}\n{peg.replace("peg a", each("peg JE", "peg P"))}") == []
-  expect mistakes_in("{corner}\n{peg}\n{peg.replace("JE", "nothing")}")
+  expect mistakes_in("{two_beams}\n{peg.replace("peg a", each("peg JE", "peg P"))}") == []
+  expect mistakes_in("{two_beams}\n{peg}\n{peg.replace("JE", "nothing")}")
     == ["8: there's already a peg named a, on line 7"]
 }
 
 test "a peg names a joint that exists, before it or after it" {
-  expect mistakes_in(corner.replace("units mm", "units mm\n{peg}")) == []
-  expect mistakes_in("{corner}\n{peg.replace("JE", "E")}") == ["7: peg a: there's no joint named E"]
+  expect mistakes_in(two_beams.replace("units mm", "units mm\n{peg}")) == []
+  expect mistakes_in("{two_beams}\n{peg.replace("JE", "E")}")
+    == ["7: peg a: there's no joint named E"]
 }
 
 test "a peg isn't blamed for a joint that can't be made, but those in other joints are checked" {
-  frame = corner.replace("E into P", "E into Q") + "\n" + """
+  frame = two_beams.replace("E into P", "E into Q") + "\n" + """
     peg a in JE diameter 25 from shoulder 400 from south 50
     peg b in JN diameter 25 from shoulder 400 from top 50
     peg c in JW diameter 25 from shoulder 40 from top 50

@@ -1,16 +1,14 @@
-import ./description
 import ./lengths { ticks_per_unit }
-import ./samples { lines_of }
+import ./samples { description_of, post_and_beam }
 
-const corner = """
-  units mm
-  post P at 0 0 0 size 200 200 3000 end bottom faces south west
-  beam B at 200 0 2000 size 3000 150 200 end east faces top south
+// The tenon is on the beam's far end, and is set in from all four of its faces.
+const inset_tenon: Text = """
+  {post_and_beam.replace("end west", "end east")}
   joint J tenon B into P length 100 from south 40 to 80 from top 20 to 170 depth 105
   """
 
 fn fit_after(good: Str, bad: Str) -> Joint {
-  parsed = description.parse(lines_of(corner.replace(good, bad)))
+  parsed = description_of(inset_tenon.replace(good, bad))
   fit(parsed.joints[0], parsed.timbers[1], parsed.timbers[0], parsed.units)
 }
 

@@ -1,22 +1,15 @@
-import ./description
-import ./frames
-import ./samples { lines_of }
-import ./sheets
+import ./samples { sheets_of }
 
-const corner = """
+// The beam is flush with the top of the post, and its mortise stops an inch short of that.
+const top_beam = """
   units in
   post P at 0 0 0 size 8 7 9' end bottom faces south west
   beam B at 8 0 8'4 size 10' 6 8 end east faces top south
   joint J tenon B into P length 4 from south 1-1/2 to 3 from top 1 to 8 depth 4-1/8
   """
 
-fn sheets_of(text: Str) -> Text {
-  frame = frames.assemble(description.parse(lines_of(text)))
-  write_sheets(sheets.for_frame(frame), frame.units)
-}
-
 test "the sheets for a post and a beam" {
-  expect sheets_of(corner) == """
+  expect sheets_of(top_beam) == """
     ========================================================================
     post P (sheet 1 of 2, in inches)
     ========================================================================
@@ -49,17 +42,17 @@ test "the sheets for a post and a beam" {
 }
 
 test "a tenon on the marked end has its shoulder beyond it" {
-  text = sheets_of(corner.replace("end east", "end west"))
+  text = sheets_of(top_beam.replace("end east", "end west"))
   expect text.contains("J: tenon on the marked end, into P\n")
   expect text.contains("4  long, shoulder at 4\n")
 }
 
 test "a mortise that breaks out of another side says so" {
-  expect sheets_of(corner.replace("4-1/8", "8"))
+  expect sheets_of(top_beam.replace("4-1/8", "8"))
     .contains("8  deep\n  It goes through to face B.\n\n")
-  expect sheets_of(corner.replace("top 1", "top 0"))
+  expect sheets_of(top_beam.replace("top 1", "top 0"))
     .contains("deep\n  It is open at the far end.\n\n")
-  expect sheets_of(corner.replace("1-1/2", "0")).contains("deep\n  It is open at face A.\n\n")
+  expect sheets_of(top_beam.replace("1-1/2", "0")).contains("deep\n  It is open at face A.\n\n")
 }
 
 test "cuts are listed in order from the marked end" {
@@ -68,19 +61,19 @@ test "cuts are listed in order from the marked end" {
     joint K tenon L into P length 4 from south 1 to 3 from top 1 to 8
     """
 
-  from_bottom = sheets_of("{corner}\n{lower}")
-  from_top = sheets_of("{corner.replace("end bottom", "end top")}\n{lower}")
+  from_bottom = sheets_of("{top_beam}\n{lower}")
+  from_top = sheets_of("{top_beam.replace("end bottom", "end top")}\n{lower}")
   expect from_bottom.cut_text("J: mortise").0.contains("K: mortise")
   expect from_top.cut_text("K: mortise").0.contains("J: mortise")
 }
 
 test "a timber with no joints still has a sheet" {
-  expect sheets_of(corner.lines()[..2].join("\n")).ends_with("left.\n\nNo joints.\n")
+  expect sheets_of(top_beam.lines()[..2].join("\n")).ends_with("left.\n\nNo joints.\n")
 }
 
 test "a mortise is open at a shoulder, though the stock goes on to a tenon's tip" {
   text = sheets_of(
-    corner.replace("top 1", "top 0") + "\n" + """
+    top_beam.replace("top 1", "top 0") + "\n" + """
       beam T at -20 0 9' size 40 7 8 end west faces top south
       joint K tenon P into T length 3 from south 4 to 6 from west 0 to 8
       """

@@ -1077,7 +1077,7 @@ test "a NUL in place of any one byte is a mistake on its line" {
     var input = copy pegged.bytes
     input[position] = 0
     line = input[..position].count(byte => byte == '\n') + 1
-    mistakes = mistakes_of(() => { _ = convert(input.split('\n').map(each => copy each)) })
+    mistakes = mistakes_of(() => convert(input.split('\n').map(each => copy each)))
     expect mistakes.any(mistake => mistake.starts_with("{line}: "))
   }
 }

@@ -1,46 +1,20 @@
-import ./description
-import ./frames
-import ./samples { lines_of, mistakes_of }
-
-// Two beams meet a post from the east and the north, at the same height.
-const corner = """
-  units in
-  post left at 0 0 0 size 8 8 9' end bottom faces south west
-  beam tie at 8 0 7' size 128 6 10 end west faces top south
-  beam girt at 0 8 7' size 6 10' 8 end north faces top west
-  joint T tenon tie into left length 4 from south 1-1/2 to 3 from top 0 to 10 depth 4-1/8
-  joint G tenon girt into left length 4 from west 1-1/2 to 3 from top 0 to 8 depth 4-1/8
-  peg t in T diameter 1 from shoulder 1-1/2 from bottom 2
-  """
-
-const twins = """
-  units mm
-  beam sill at 0 0 -200 size 4000 250 200 end east faces north top
-  post P at 1000 0 0 size 200 250 2400 end top faces east south
-  joint J tenon P into sill length 100 from south 40 to 80 from west 0 to 200
-  joint K tenon P into sill length 120 from north 40 to 80 from west 0 to 200
-  peg a in K diameter 20 from shoulder 50 from west 60 drawbore 2.5
-  """
-
-fn mistakes_in(text: Str) -> List<Text> {
-  mistakes_of(() => { _ = frames.assemble(description.parse(lines_of(text))) })
-}
+import ./samples { frame_of, mistakes_in, tie_and_girt, twins }
 
 test "pegs that cross inside a post collide, even if they only touch" {
-  crossed = "{corner}\npeg g in G diameter 1 from shoulder 1-1/2 from bottom HEIGHT"
+  crossed = "{tie_and_girt}\npeg g in G diameter 1 from shoulder 1-1/2 from bottom HEIGHT"
   expect mistakes_in(crossed.replace("HEIGHT", each("1", "2", "3")))
     == ["8: pegs t (line 7) and g collide inside post left"]
   expect mistakes_in(crossed.replace("HEIGHT", each("63/64", "3-1/64"))) == []
 }
 
 test "half a tick of wood between two pegs is enough" {
-  pair = "{corner}\npeg u in T diameter SIZE from shoulder 1-1/2 from bottom 3"
+  pair = "{tie_and_girt}\npeg u in T diameter SIZE from shoulder 1-1/2 from bottom 3"
   expect mistakes_in(pair.replace("SIZE", "0.999875")) == []
   expect mistakes_in(pair.replace("SIZE", "1.000125")).size == 1
 }
 
 test "a peg's room includes its drawbore" {
-  pair = "{corner}\npeg u in T diameter 1 from shoulder 2-3/4 from bottom 2 drawbore DRAWBORE"
+  pair = "{tie_and_girt}\npeg u in T diameter 1 from shoulder 2-3/4 from bottom 2 drawbore DRAWBORE"
   expect mistakes_in(pair.replace("DRAWBORE", "15/64")) == []
   expect mistakes_in(pair.replace("DRAWBORE", "1/4"))
     == ["8: pegs t (line 7) and u collide inside post left"]
@@ -48,8 +22,8 @@ test "a peg's room includes its drawbore" {
 
 // Peg t is 6 to 7 from the west.
 test "a peg may not touch the mortise of a joint that it doesn't hold" {
-  expect mistakes_in(corner.replace("west 1-1/2 to 3", "west 4-1/2 to 5-63/64")) == []
-  expect mistakes_in(corner.replace("west 1-1/2 to 3", "west 4-1/2 to 6"))
+  expect mistakes_in(tie_and_girt.replace("west 1-1/2 to 3", "west 4-1/2 to 5-63/64")) == []
+  expect mistakes_in(tie_and_girt.replace("west 1-1/2 to 3", "west 4-1/2 to 6"))
     == ["7: peg t of joint T runs into the mortise of joint G (line 6) inside post left"]
 }
 
@@ -104,7 +78,7 @@ test "every pair is named once, beside the round's other mistakes" {
 }
 
 test "collisions wait until every peg fits" {
-  frame = corner + "\n" + """
+  frame = tie_and_girt + "\n" + """
     peg g in G diameter 1 from shoulder 1-1/2 from bottom 2
     peg h in G diameter 1 from shoulder 4 from bottom 6
     """
@@ -114,7 +88,7 @@ test "collisions wait until every peg fits" {
 
 // Each peg is 6 to 7 from the face that the other is bored from.
 test "pegs that would cross are clear if either stops short of the other" {
-  crossed = "{corner}{each("", " blind 6 from south")}\n"
+  crossed = "{tie_and_girt}{each("", " blind 6 from south")}\n"
     + "peg g in G diameter 1 from shoulder 1-1/2 from bottom 2 blind DEPTH from west"
   expect mistakes_in(crossed.replace("DEPTH", "5.999875")) == []
   expect mistakes_in(crossed.replace("DEPTH", each("6", "7-1/2")))
@@ -123,7 +97,7 @@ test "pegs that would cross are clear if either stops short of the other" {
 
 // Mortise G begins 3-7/8 from the south.
 test "a blind peg is clear of a mortise beyond it, unless they touch" {
-  frame = corner.replace("west 1-1/2 to 3", "west 4-1/2 to 6")
+  frame = tie_and_girt.replace("west 1-1/2 to 3", "west 4-1/2 to 6")
   expect mistakes_in("{frame} blind 3.874875 from south") == []
   expect mistakes_in("{frame} blind {each("3-7/8 from south", "7 from north")}")
     == ["7: peg t of joint T runs into the mortise of joint G (line 6) inside post left"]
@@ -132,7 +106,7 @@ test "a blind peg is clear of a mortise beyond it, unless they touch" {
 // Tenon J is 170 to 210 from the north.
 test "a blind peg holds a twin tenon only if it gets past it, and may not stop at it or in it" {
   (depth, is_held) = each(("169.999875", false), ("210.000125", true), ("230", true))
-  frame = frames.assemble(description.parse(lines_of("{twins} blind {depth} from north")))
+  frame = frame_of("{twins} blind {depth} from north")
   expect frame.joints.map(joint => frame.pegs[0].holds(joint)) == [is_held, true]
   expect mistakes_in("{twins} blind {each("170", "170.000125", "210")} from north")
     == ["6: peg a of joint K runs into the mortise of joint J (line 4) inside beam sill"]

@@ -1,10 +1,9 @@
-import ./description
-import ./frames
 import ./lengths { ticks_per_unit }
-import ./samples { lines_of, mistakes_of }
+import ./samples { frame_of, mistakes_in }
 
-// The tenon is 100 to 200 east, 40 to 80 north, and 2030 to 2180 up.
-const corner = """
+// The beam is flush with both sides of the post. Its tenon is 100 to 200 east, 40 to 80 north, and
+// 2030 to 2180 up.
+const flush_beam = """
   units mm
   post P at 0 0 0 size 200 150 3000 end bottom faces south west
   beam B at 200 0 2000 size 3000 150 200 end east faces top south
@@ -13,18 +12,16 @@ const corner = """
 
 const no_wood: List<Text> = ["5: peg a needs wood all round it in the tenon of joint J"]
 
-fn mistakes_with(peg: Str, frame: Str = corner) -> List<Text> {
-  mistakes_of(() => {
-    _ = frames.assemble(description.parse(lines_of("{frame}\npeg a in J {peg}")))
-  })
+fn mistakes_with(peg: Str, frame: Str = flush_beam) -> List<Text> {
+  mistakes_in("{frame}\npeg a in J {peg}")
 }
 
 fn in_units(point: Point) -> [Int; 2] { [point.east / ticks_per_unit, point.up / ticks_per_unit] }
 
 test "a peg is measured from the tenon's own timber, and the tenon's hole is nearer its shoulder" {
   from_side = each("top 50", "bottom 150")
-  text = "{corner}\npeg a in J diameter 24 from shoulder 40 from {from_side} drawbore 3"
-  peg = frames.assemble(description.parse(lines_of(text))).pegs[0]
+  text = "{flush_beam}\npeg a in J diameter 24 from shoulder 40 from {from_side} drawbore 3"
+  peg = frame_of(text).pegs[0]
   expect peg.axis == :north
   expect in_units(peg.mortise_center) == [160, 2150] and in_units(peg.tenon_center) == [163, 2150]
 
@@ -44,13 +41,13 @@ test "a peg's side points along the mortised timber" {
 
 test "a peg needs a cheek to go through, and one is enough" {
   peg = "diameter 25 from shoulder 40 from top 50"
-  expect mistakes_with(peg, corner.replace("40 to 80", each("0 to 149", "1 to 150"))) == []
-  expect mistakes_with(peg, corner.replace("40 to 80", "0 to 150"))
+  expect mistakes_with(peg, flush_beam.replace("40 to 80", each("0 to 149", "1 to 150"))) == []
+  expect mistakes_with(peg, flush_beam.replace("40 to 80", "0 to 150"))
     == ["5: peg a: the mortise of joint J is open on both sides, so there's nothing to peg through"]
 }
 
 test "only a peg's first fault is named" {
-  open = corner.replace("40 to 80", "0 to 150")
+  open = flush_beam.replace("40 to 80", "0 to 150")
   expect mistakes_with("diameter 25 from shoulder 400 from south 50", open)
     == ["5: peg a: south doesn't point along post P, so measure from bottom or top"]
   expect mistakes_with("diameter 25 from shoulder 400 from top 50", open)
@@ -80,8 +77,8 @@ const blind_peg = "diameter 25 from shoulder 40 from top 50 blind"
 
 test "a blind peg's box starts at its face, and stops at its depth" {
   (face, low, high) = each(("south", 0, 120), ("north", 30, 150))
-  text = "{corner}\npeg a in J {blind_peg} 120 from {face}"
-  peg = frames.assemble(description.parse(lines_of(text))).pegs[0]
+  text = "{flush_beam}\npeg a in J {blind_peg} 120 from {face}"
+  peg = frame_of(text).pegs[0]
   expect peg.box.north == Span { low: 2 * low * ticks_per_unit, high: 2 * high * ticks_per_unit }
 }
 
@@ -115,14 +112,14 @@ test "a blind hole has to get past its tenon, and any way past is enough" {
 
 test "a blind hole from a mortise's open side has to reach into the cheek" {
   face = each("south", "north")
-  open = corner.replace("south 40 to 80", "{face} 0 to 80")
+  open = flush_beam.replace("south 40 to 80", "{face} 0 to 80")
   expect mistakes_with("{blind_peg} 80.000125 from {face}", open) == []
   expect mistakes_with("{blind_peg} {each(1, 80)} from {face}", open) == too_shallow
 }
 
 test "a peg can't be blind if its mortise is open at the far side" {
   (face, far) = each(("south", "north"), ("north", "south"))
-  open = corner.replace("south 40 to 80", "{far} 0 to 80")
+  open = flush_beam.replace("south 40 to 80", "{far} 0 to 80")
   expect mistakes_with("{blind_peg} {each("1", "80", "149.999875")} from {face}", open) == [
     "5: peg a: the mortise of joint J is open at the {far}, "
       + "so a blind hole from the {face} has no wood to end in",

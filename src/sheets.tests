@@ -1,7 +1,5 @@
-import ./description
-import ./frames
 import ./lengths { ticks_per_unit }
-import ./samples { lines_of }
+import ./samples { frame_of }
 
 // The post has a mortise for the beam, and a tenon of its own at its foot.
 fn sheets_with(post_marks: Str, beam_marks: Str) -> List<Sheet> {
@@ -14,7 +12,7 @@ fn sheets_with(post_marks: Str, beam_marks: Str) -> List<Sheet> {
     joint F tenon P into S length 60 from south 40 to 80 from west 0 to 200
     """
 
-  for_frame(frames.assemble(description.parse(lines_of(text))))
+  for_frame(frame_of(text))
 }
 
 fn in_units(position: Position) -> List<(Int, Int)> {
@@ -50,7 +48,7 @@ test "the stock has its timber's faces, and ends at the longest tenon on each en
     joint E2 tenon B into E length 70 from south 70 to 100 from top 0 to 200
     """
 
-  sheets = for_frame(frames.assemble(description.parse(lines_of(text))))
+  sheets = for_frame(frame_of(text))
   east = Span { low: 110 * ticks_per_unit, high: 1270 * ticks_per_unit }
   expect sheets[2].stock == Block { ..sheets[2].timber.body, east }
   expect sheets[..2].all(sheet => sheet.stock == sheet.timber.body)

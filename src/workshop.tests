@@ -4,12 +4,8 @@
 // It describes that to the program. Then it follows the sheets as a carpenter would, turns each
 // timber into place, and expects to have cut just those points.
 import random
-import ./description
-import ./frames
-import ./layout
 import ./mistakes { Rejected }
-import ./samples { lines_of }
-import ./sheets
+import ./samples { list_mistakes, sheets_of }
 
 // A side's axis is half its index, and the odd ones are on the high side.
 const side_names: List<Text> = ["west", "east", "south", "north", "bottom", "top"]
@@ -313,17 +309,24 @@ fn Plan.wide_timbers(self) -> List<Text> {
   found
 }
 
-fn check_plan(plan: Plan) {
-  mistakes = plan.wide_timbers() + plan.collisions()
-  frame = frames.assemble(description.parse(lines_of(plan.describe()))) catch Rejected(e) {
-    named = e.mistakes.map(mistake => "{mistake.line}: {mistake.message.cut_text(" collide").0}")
-    expect named == mistakes
-    return
+// Runs a description, and expects it to have just these mistakes. A collision is compared only as
+// far as its names. Returns the sheets, if it gets any.
+fn run_expecting(input: Str, mistakes: [Text]) -> Text? {
+  text = sheets_of(input) catch Rejected(rejected) {
+    expect list_mistakes(rejected).map(mistake => "{mistake.cut_text(" collide").0}") == mistakes
+    return none
   }
 
   expect mistakes == []
-  text = layout.write_sheets(sheets.for_frame(frame), frame.units)
-  pages = text.split_text("(sheet ").list()[1..]
+  text
+}
+
+// The hub's page is first, and the arms' follow it.
+fn pages_of(text: Str) -> List<Str> { copy text.split_text("(sheet ").list()[1..] }
+
+fn check_plan(plan: Plan) {
+  text = run_expecting(plan.describe(), plan.wide_timbers() + plan.collisions()) else return
+  pages = pages_of(text)
   expect pages.size == 5 and pages.all(page => is_in_tape_order(page))
   expect text.count(": tenon on") == plan.tenons.size
     and text.count(": mortise in") == plan.tenons.size
@@ -620,15 +623,8 @@ fn check_pegs(plan: Plan, pegs: [Peg]) -> Text {
   var input = plan.describe()
   for index, peg in pegs { input += plan.describe_peg(index, peg) }
   mistakes = plan.peg_mistakes(pegs)
-  frame = frames.assemble(description.parse(lines_of(input))) catch Rejected(e) {
-    named = e.mistakes.map(mistake => "{mistake.line}: {mistake.message.cut_text(" collide").0}")
-    expect named == mistakes
-    return named.join("\n")
-  }
-
-  expect mistakes == []
-  text = layout.write_sheets(sheets.for_frame(frame), frame.units)
-  pages = text.split_text("(sheet ").list()[1..]
+  text = run_expecting(input, mistakes) else return mistakes.join("\n")
+  pages = pages_of(text)
   for joint, tenon in plan.tenons {
     plan.check_holes(pegs, joint, pages[0], plan.whole_hub(), is_tenon: false)
     plan.check_holes(pegs, joint, pages[1 + tenon.arm], plan.arm_stock(tenon.arm), is_tenon: true)
