@@ -89,6 +89,32 @@ test "mistakes at the very end give no sheets" with scenarios {
   expect_refusal("{bent}joint\npeg\nnail", mistakes)
 }
 
+test "a title is blamed, and so is a second units line, but not the first" with scenarios {
+  mistakes = """
+    1: expected `units mm` or `units in` first, but found `Barn`
+    5: `units` must be given just once, before anything else
+    """
+
+  expect_refusal("Barn frame\n{post_and_beam}\nunits in\n", mistakes)
+}
+
+test "a units line that's refused for its comment still gives the units" with scenarios {
+  input = post_and_beam.replace("units mm", "units mm # \u{0}").replace("3000 end", "9' end")
+  mistakes = """
+    1: the comment has a NUL in it, so the file may be damaged
+    2: expected the height, but `9'` is in feet or inches, but the units are mm
+    """
+
+  expect_refusal(input, mistakes)
+}
+
+test "a NUL in a statement is named before one in its comment" with scenarios {
+  expect_refusal(
+    one_joint.replace("joint J", "joint J\u{0}") + " # \u{0}\n",
+    "4: the line has a control character in it",
+  )
+}
+
 test "a file whose joints were overwritten by NULs gets no sheets" with scenarios {
   expect_refusal(
     "{post_and_beam}\n# {"\u{0}".repeat(20)}",
@@ -132,6 +158,21 @@ test "a collision names both joints, and gives no sheets" with scenarios {
   with_tool(() => {
     expect run_command("collision") == CommandResult { exit_code: 1, stderr }
   })
+}
+
+test "mortises from opposite faces collide if they meet in the middle" with scenarios {
+  input = """
+    {post_and_beam}
+    beam C at -3000 0 2000 size 3000 150 200 end east faces top south
+    joint J tenon B into P length 100 from south 40 to 80 from top 0 to 200
+    joint K tenon C into P length 100 from south 40 to 80 from top 0 to 200
+    """
+
+  expect_refusal(
+    input,
+    "6: joints J (line 5) and K collide inside post P: "
+      + "their mortises meet with no wood between them",
+  )
 }
 
 // Pegs and drawbores
@@ -181,6 +222,24 @@ test "a drawbore with nothing to pull against gets no sheets" with scenarios {
     input,
     "5: peg pin7: its drawbore has nothing to pull against, "
       + "since the tenon of joint J has no shoulder on post P, and its tip doesn't bear",
+  )
+}
+
+test "another mortise may chop away a drawbored tenon's shoulder, but not its root" with scenarios {
+  input = """
+    units mm
+    post P at 0 0 0 size 200 200 2200 end bottom faces south west
+    beam B at 200 0 2000 size 3000 200 200 end west faces top south
+    beam T at -500 0 2200 size 3000 200 200 end west faces top south
+    joint J tenon B into P length 200 from south 0 to 100 from top 0 to 200
+    joint K tenon P into T length 100 from south 100 to 200 from west 0 to 200 depth 110
+    peg a in K diameter 25 from shoulder 40 from west 100 drawbore 3
+    """
+
+  expect_sheets(input, "shoulder-chopped-away.sheets", showing: ["drawbore of 3 included"])
+  expect_refusal(
+    input.replace("south 100 to", "south 99.999 to"),
+    "5: the mortise of joint J would cut under the tenon of joint K (line 6) on post P",
   )
 }
 
@@ -289,6 +348,13 @@ test "a blind peg whose mortise is open at the far side gets no sheets" with sce
   )
 }
 
+test "one that's too deep as well is refused for breaking out" with scenarios {
+  expect_refusal(
+    "{open_joint}\n{peg_a} blind 200 from north",
+    "5: peg a: a blind hole that deep would break out of the south face of post P",
+  )
+}
+
 test "a blind peg that doesn't get past its tenon gets no sheets" with scenarios {
   input = """
     {one_joint}
@@ -321,6 +387,19 @@ test "a blind peg that doesn't get past a twin tenon runs into its mortise" with
     "{twin_joints}\n{peg_a} blind 140 from south",
     "6: peg a of joint J runs into the mortise of joint K (line 5) inside post P",
   )
+}
+
+test "blind pegs in line may each hold one twin tenon, and all but meet" with scenarios {
+  input = """
+    {twin_joints}
+    {peg_a} drawbore 3 blind 95 from south
+    peg b in K diameter 25 from shoulder 40 from top 50 blind 104.999 from north
+    """
+
+  expect_sheets(input, "blind-in-line.sheets", showing: [
+    "Peg a: 25 diameter, square to face A, 95 deep from face A\n",
+    "Peg b: 25 diameter, square to face A, 104.999 deep from the face opposite A\n",
+  ])
 }
 
 test "a blind peg may stop just short of another joint's mortise" with scenarios {
