@@ -6,7 +6,7 @@ import ./mistakes { Mistake, Rejected, reject_if_any }
 import ./pegs { Blind, PegRequest }
 import ./space { Block, Span }
 import ./timbers { Kind, Marks, Timber, are_square }
-import ./words { Words, words_of }
+import ./words { Words, flaw_in, words_of }
 
 pub data Description {
   units: Units,
@@ -15,10 +15,15 @@ pub data Description {
   pegs: List<PegRequest>,
 }
 
+// What the lines so far have said about the units.
+type UnitsLine =
+  | due      // There's been no statement yet, so the next one has to give them.
+  | missed   // The first statement didn't, and has been blamed. A later one still may.
+  | unknown  // There's been a `units` line, but it said neither `mm` nor `in`.
+  | given(Units)
+
 type Parser {
-  units: Units? = none,
-  has_begun: Bool = false,
-  has_units_line: Bool = false,  // Even a wrong one counts, though it may leave `units` unknown.
+  units: UnitsLine = :due,
   timbers: List<Timber> = [],
   joints: List<Request> = [],
   pegs: List<PegRequest> = [],
@@ -51,10 +56,7 @@ pub fn parse(lines: [List<u8>]) -> Description {
         or any mistake in mistakes { mistake.line == at + 1 }
     }
 
-    parser.read_statement(Words(index + 1, line)) catch mistake {
-      mistakes.push(mistake)
-      parser.pass_over(line)
-    }
+    parser.read_line(index + 1, line) catch mistake { mistakes.push(mistake) }
   }
 
   if mistakes.is_empty() and parser.timbers.is_empty() {
@@ -62,7 +64,7 @@ pub fn parse(lines: [List<u8>]) -> Description {
   }
 
   reject_if_any(mistakes)
-  units = parser.units else panic("a first statement that gives no units is a mistake")
+  :given(units) = parser.units else panic("a first statement that gives no units is a mistake")
   Description {
     units,
     timbers: take parser.timbers,
@@ -72,8 +74,8 @@ pub fn parse(lines: [List<u8>]) -> Description {
 }
 
 spec fn Parser.has_read(self, lines: [List<u8>]) -> Bool {
-  if @units is some(units) {
-    @has_begun and @has_units_line and grammar.describe(lines, units, @timbers, @joints, @pegs)
+  if @units is :given(units) {
+    grammar.describe(lines, units, @timbers, @joints, @pegs)
   } else {
     self == Parser {} and every line in lines { words_of(line).is_empty() }
   }
@@ -82,14 +84,14 @@ spec fn Parser.has_read(self, lines: [List<u8>]) -> Bool {
 // The parser is as it was `before`, with what one more line states.
 spec fn Parser.has_added(self, before: Parser, words: [[u8]], line: Int) -> Bool {
   if words.is_empty() { return self == before }
-  if not before.has_begun or words[0] == "units" {
-    return not before.has_units_line
-      and @units is some(units)
+  if before.units is :due or words[0] == "units" {
+    return before.units is :due | :missed
+      and @units is :given(units)
       and grammar.states_units(words, units)
-      and self == Parser { ..before, units, has_begun: true, has_units_line: true }
+      and self == Parser { ..before, units: @units }
   }
 
-  units = before.units else :inches
+  units: Units = if before.units is :given(given) { given } else { :inches }
   if words[0] == "joint" {
     request = @joints.last() else return false
     request.line == line
@@ -111,27 +113,33 @@ spec fn Parser.has_added(self, before: Parser, words: [[u8]], line: Int) -> Bool
   }
 }
 
+fn Parser.read_line(edit self, number: Int, line: [u8]) {
+  claim if succeeds { @has_added(old self, words_of(line), number) }
+  claim if succeeds { grammar.is_statement(words_of(line)) and not line.has(0) }
+  claim if fails Mistake(mistake) { mistake.line == number }
+
+  flaw = flaw_in(line) else return @read_statement(Words(number, line))
+
+  // The flaw is this line's one mistake. But the line may still give the units, or hide them in its
+  // comment, and later lines aren't to be blamed for that.
+  if @units.is_awaited() and not line.trim().is_empty() {
+    var words = Words(number, line)
+    _ = @units.accept(edit words) catch _ {}
+  }
+
+  fail Mistake { line: number, message: flaw }
+}
+
 fn Parser.read_statement(edit self, take words: Words) {
   claim if succeeds { @has_added(old self, (old words).unread(), old words.line) }
   claim if succeeds { grammar.is_statement((old words).unread()) }
   claim if fails Mistake(mistake) { mistake.line == old words.line }
 
-  if words.is_finished() { return }
-  is_first = not replace(edit @has_begun, true)
-
-  // If the first units line comes late, a line above it has been blamed already.
-  if not @has_units_line and words.accept("units") {
-    @has_units_line = true
-    @units = words.units()
-    words.finish()
-    return
-  }
-
-  if is_first { fail words.expected("`units mm` or `units in` first") }
+  if words.is_finished() or @units.accept(edit words) { return }
 
   // Missing units have been reported. Inches allow every way to write a length, so the other lines
   // can still be checked.
-  units = @units else :inches
+  units: Units = if @units is :given(given) { given } else { :inches }
   if words.accept("post") {
     @timbers.push(read_timber(edit words, :post, units))
   } else if words.accept("beam") {
@@ -149,16 +157,24 @@ fn Parser.read_statement(edit self, take words: Words) {
   words.finish()
 }
 
-// Notes what a refused line means for the rest of the file, even if it couldn't be read as words.
-fn Parser.pass_over(edit self, line: [u8]) {
-  // It may have been the units, or hidden them in its comment, so the next line needn't give them.
-  if not line.trim().is_empty() { @has_begun = true }
+fn UnitsLine.is_awaited(self) -> Bool { self is :due | :missed }
 
-  words = line.cut('#').0.words().list()
-  if not @has_units_line and words.first() is some(first) and first == "units" {
-    @has_units_line = true
-    @units = Units.all.first_where(units => words.get(1) is some(word) and word == units.word)
+// Reads the words and returns true if they're the file's first `units` line. Fails if that line is
+// wrong, or if the units are due and the words don't give them.
+fn UnitsLine.accept(edit self, edit words: Words) -> Bool {
+  if @is_awaited() and words.accept("units") {
+    self = :unknown  // This stands if the next word is refused.
+    self = :given(words.units())
+    words.finish()
+    return true
   }
+
+  if self is :due {
+    self = :missed
+    fail words.expected("`units mm` or `units in` first")
+  }
+
+  false
 }
 
 // NAME at EAST NORTH UP size EAST NORTH UP end SIDE faces SIDE SIDE

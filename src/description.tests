@@ -85,6 +85,18 @@ test "what isn't plain text is refused" {
   expect mistakes_of(() => parse([[0xff]])) == ["1: the line isn't UTF-8 text"]
 }
 
+test "a line with several flaws is refused for just one" {
+  expect mistakes_after(post, "P", "\u{1b} # \u{0}\u{b}\rx")
+    == ["2: lines must end with LF or CR LF, and not CR alone"]
+  expect mistakes_after(post, "P", "\u{1b} # \u{0}\u{b}")
+    == ["2: lines must end with LF or CR LF, and not a vertical tab"]
+}
+
+test "a tab or a form feed separates words, but a vertical tab doesn't" {
+  expect mistakes_after(post, " ", each("\t", "\u{c}")) == []
+  expect mistakes_after(post, " ", "\u{b}") == ["2: the line has a control character in it"]
+}
+
 test "a joint after a line separator isn't lost in the comment before it" {
   expect line_mistakes("units mm\n{post}\n# The tie\u{2028}{joint}")
     == ["3: lines must end with LF or CR LF, and not a Unicode line separator"]

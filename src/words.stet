@@ -3,7 +3,7 @@ import ./lengths { Length, Units }
 import ./mistakes { Mistake }
 import ./space { Side }
 
-pub type Words { pub readonly line: Int, rest: Deque<Text> }
+pub type Words { pub readonly line: Int, rest: Deque<[u8]> }
 
 // An editor may show any of these as the start of a new line.
 table StrayBreak      | mark: Str  | title: Str {
@@ -14,8 +14,11 @@ table StrayBreak      | mark: Str  | title: Str {
   paragraph_separator | "\u{2029}" | "a Unicode paragraph separator"
 }
 
+// These are where `words()` splits a line.
+const white_space: [Char; 5] = [' ', '\t', '\n', '\r', '\u{c}']
+
 // The words that haven't been read yet.
-pub spec fn Words.unread(self) -> [[u8]] { @rest.items().map(word => word.bytes) }
+pub spec fn Words.unread(self) -> [[u8]] { @rest.items() }
 
 pub spec fn words_of(line: [u8]) -> [[u8]] { line.cut('#').0.word_list() }
 
@@ -24,43 +27,49 @@ pub spec fn Words.has_advanced(self, from: Words, count: Int) -> Bool {
   @line == from.line and 0 <= count <= from.unread().size and @unread() == from.unread()[count..]
 }
 
-// Splits a line into words, and leaves out its comment.
+// Splits a line into words, and leaves out its comment. If `flaw_in` finds a flaw in the line, its
+// words may still be matched with keywords, but can't be read as names or lengths.
 pub fn Words.new(line: Int, bytes: [u8]) -> Words {
-  claim if succeeds { result.line == line and result.unread() == words_of(bytes) }
-  claim if succeeds { not bytes.has(0) }
-  claim if fails Mistake(mistake) { mistake.line == line }
+  claim result.line == line and result.unread() == words_of(bytes)
 
   var words = Words { line, rest: Deque() }
-
-  // An editor may show a lone CR as a line break, so a comment could hide the joint after one.
-  if bytes.has('\r') {
-    fail words.mistake("lines must end with LF or CR LF, and not CR alone")
-  }
-
-  // So could these. Outside a comment they hide nothing, since every word there is read.
-  (statement, comment) = bytes.cut('#')
-  if comment is some(note)
-      and StrayBreak.all.first_where(each => note.contains(each.mark)) is some(stray) {
-    fail words.mistake("lines must end with LF or CR LF, and not {stray.title}")
-  }
-
-  text = statement.utf8() else fail words.mistake("the line isn't UTF-8 text")
-  for word in text.words() {
+  for word in bytes.cut('#').0.words() {
     invariant words.line == line and words.unread() + _rest.remaining() == words_of(bytes)
-
-    if word.chars.any(char => char.is_unsafe_to_print()) {
-      fail words.mistake("the line has a control character in it")
-    }
 
     words.rest.push_back(word)
   }
 
-  // A crash can leave NULs in place of whole lines. Outside a comment, they've been refused above.
-  if bytes.has(0) {
-    fail words.mistake("the comment has a NUL in it, so the file may be damaged")
-  }
-
   words
+}
+
+// Says what keeps a line from being plain text, if anything does.
+pub fn flaw_in(line: [u8]) -> Text? {
+  claim if result is none { not line.has(0) }
+
+  // An editor may show a lone CR as a line break, so a comment could hide the joint after one.
+  if line.has('\r') { return "lines must end with LF or CR LF, and not CR alone" }
+
+  (statement, comment) = line.cut('#')
+  flaw = flaw_in_statement(statement)
+
+  // A comment can hide statements behind a stray line break, or under the NULs that a crash leaves.
+  // The break is named before the statement's own flaw, and a NUL after it.
+  if comment is some(note)
+      and StrayBreak.all.first_where(each => note.contains(each.mark)) is some(stray) {
+    "lines must end with LF or CR LF, and not {stray.title}"
+  } else if flaw is none and line.has(0) {
+    "the comment has a NUL in it, so the file may be damaged"
+  } else {
+    flaw
+  }
+}
+
+fn flaw_in_statement(statement: [u8]) -> Text? {
+  text = statement.utf8() else return "the line isn't UTF-8 text"
+
+  // Control characters that are white space only separate words, so they're never printed.
+  has_control = text.chars.any(char => char.is_unsafe_to_print() and not white_space.has(char))
+  if has_control { "the line has a control character in it" } else { none }
 }
 
 pub fn Words.mistake(self, message: Str) -> Mistake { Mistake { line: @line, message } }
@@ -70,7 +79,7 @@ pub fn Words.is_finished(self) -> Bool { @rest.is_empty() }
 // Returns the mistake of having something other than `wanted` next.
 pub fn Words.expected(self, wanted: Str) -> Mistake {
   found = @rest.first() else return @mistake("expected {wanted}, but the line ends")
-  @mistake("expected {wanted}, but found `{found}`")
+  @mistake("expected {wanted}, but found `{found.utf8_lossy()}`")
 }
 
 // Skips the next word if it's this one.
@@ -105,7 +114,8 @@ pub fn Words.word(edit self, wanted: Str) -> Text {
 
   claim if fails Mistake(mistake) { mistake.line == old @line }
 
-  @rest.pop_front() else fail @expected(wanted)
+  word = @rest.pop_front() else fail @expected(wanted)
+  word.utf8() else panic("no name or length is read from a line that has a flaw")
 }
 
 pub fn Words.units(edit self) -> Units {
