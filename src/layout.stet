@@ -3,8 +3,7 @@ part printing
 
 import unicode
 import ./lengths { Units, spells }
-import ./pegs { Blind }
-import ./sheets { Cut, Hole, OnceCut, Position, Sheet }
+import ./sheets { BlindHole, Cut, Hole, OnceCut, Position, Sheet }
 import ./space { Side, Span, opposite, thickness }
 import ./timbers { Marks }
 
@@ -114,8 +113,7 @@ fn write_drill(marks: Marks, hole: Hole, units: Units) -> Text {
   face = side_name(marks, hole.square_to)
   drawbore = write_drawbore(hole.drawbore, units)
   depth = write_depth(marks, hole.blind, units)
-  once_cut = write_once_cut(hole.once_cut, units)
-  "  Peg {hole.peg}: {diameter} diameter, square to {face}{drawbore}{depth}{once_cut}\n"
+  "  Peg {hole.peg}: {diameter} diameter, square to {face}{drawbore}{depth}\n"
 }
 
 fn write_drawbore(drawbore: Int, units: Units) -> Text {
@@ -124,11 +122,12 @@ fn write_drawbore(drawbore: Int, units: Units) -> Text {
   if drawbore > 0 { ", drawbore of {units.write(drawbore)} included" } else { "" }
 }
 
-fn write_depth(marks: Marks, blind: Blind?, units: Units) -> Text {
+fn write_depth(marks: Marks, blind: BlindHole?, units: Units) -> Text {
   claim gives_depth(result, marks, blind)
 
   hole = blind else return ""
-  ", {units.write(hole.depth)} deep from {side_name(marks, hole.face)}"
+  once_cut = write_once_cut(hole.once_cut, units)
+  ", {units.write(hole.depth)} deep from {side_name(marks, hole.face)}{once_cut}"
 }
 
 fn write_once_cut(once_cut: OnceCut?, units: Units) -> Text {

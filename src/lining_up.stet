@@ -200,7 +200,7 @@ pub proof fn blind_holes_stop_inside(
   require sheets.has(sheet), sheet.mortises.has(mortise), mortise.joint == joint.name
 
   claim every hole in mortise.holes {
-    any peg in frame.pegs { peg.name == hole.peg and peg.blind == hole.blind }
+    any peg in frame.pegs { peg.name == hole.peg and is_as_asked(hole.blind, peg) }
   }
 
   claim every hole in mortise.holes { stops_inside(joint, sheet, hole) }
@@ -221,7 +221,7 @@ pub proof fn blind_holes_stop_inside(
 }
 
 spec fn stops_inside(joint: Joint, sheet: Sheet, hole: Hole) -> Bool {
-  Blind { depth, face } = hole.blind else return true
+  BlindHole { depth, face, .. } = hole.blind else return true
   face.axis == hole.square_to.axis
     and level(sheet.stock, face) == level(joint.mortised.body, face)
     and (level(joint.mortise, face) - level(sheet.stock, face)).abs() < depth
@@ -231,13 +231,13 @@ spec fn stops_inside(joint: Joint, sheet: Sheet, hole: Hole) -> Bool {
 
 proof fn hole_stops_inside(joints: [Joint], joint: Joint, peg: Peg, sheet: Sheet, hole: Hole) {
   require sheet.timber == joint.mortised, is_stock_of(sheet.stock, sheet.timber, joints)
-  require is_held_by(joint, peg), hole.blind == peg.blind, hole.square_to.axis == peg.axis
+  require is_held_by(joint, peg), is_as_asked(hole.blind, peg), hole.square_to.axis == peg.axis
   claim stops_inside(joint, sheet, hole)
 }
 
 // The center of a blind hole's floor isn't in any mortise, or even on its wall.
 spec fn misses_every_mortise(joints: [Joint], sheet: Sheet, hole: Hole) -> Bool {
-  Blind { depth, face } = hole.blind else return true
+  BlindHole { depth, face, .. } = hole.blind else return true
   every floor: Point {
     if is_centered(sheet.stock, sheet.timber.marks, hole, floor)
         and depth_below(sheet.stock, face, floor) == depth {
@@ -247,12 +247,12 @@ spec fn misses_every_mortise(joints: [Joint], sheet: Sheet, hole: Hole) -> Bool 
 }
 
 proof fn floor_is_in_wood(frame: Frame, peg: Peg, sheet: Sheet, hole: Hole) {
-  require frame.pegs.has(peg), sheet.timber == peg.joint.mortised, hole.blind == peg.blind
+  require frame.pegs.has(peg), sheet.timber == peg.joint.mortised, is_as_asked(hole.blind, peg)
   require is_stock_of(sheet.stock, sheet.timber, frame.joints)
   require shows_hole(sheet.stock, sheet.timber.marks, hole, peg, peg.mortise_center)
   claim misses_every_mortise(frame.joints, sheet, hole)
 
-  Blind { depth, face } = hole.blind else return
+  BlindHole { depth, face, .. } = hole.blind else return
   prove every floor: Point {
     if is_centered(sheet.stock, sheet.timber.marks, hole, floor)
         and depth_below(sheet.stock, face, floor) == depth {
@@ -320,9 +320,10 @@ pub proof fn blind_holes_end_where_asked(
 }
 
 spec fn ends_alike(joints: [Joint], sheet: Sheet, hole: Hole) -> Bool {
+  blind = hole.blind else return true
   every entry: Point {
     if is_entry(entry, sheet, hole) {
-      (hole.once_cut is none or any joint in joints { takes_away(joint, sheet, entry) })
+      (blind.once_cut is none or any joint in joints { takes_away(joint, sheet, entry) })
         and every joint in joints {
           if takes_away(joint, sheet, entry) { allows_for(hole, joint, entry) }
         }
@@ -339,7 +340,7 @@ spec fn is_entry(point: Point, sheet: Sheet, hole: Hole) -> Bool {
 
 spec fn allows_for(hole: Hole, joint: Joint, entry: Point) -> Bool {
   hole.blind is some(blind)
-    and hole.once_cut is some(once_cut)
+    and blind.once_cut is some(once_cut)
     and once_cut.mortise == joint.name
     and once_cut.depth > 0
     and depth_below(joint.mortise, opposite(blind.face), entry) + once_cut.depth == blind.depth
@@ -353,7 +354,7 @@ proof fn hole_ends_alike(frame: Frame, peg: Peg, sheet: Sheet, hole: Hole) {
   require frame.pegs.has(peg), sheet.timber == peg.joint.mortised
   require is_stock_of(sheet.stock, sheet.timber, frame.joints)
   require shows_hole(sheet.stock, sheet.timber.marks, hole, peg, peg.mortise_center)
-  require hole.blind == peg.blind, is_once_cut(hole.once_cut, peg, frame.joints)
+  require shows_blind(hole.blind, peg, frame.joints)
   claim ends_alike(frame.joints, sheet, hole)
 
   prove every entry: Point {
@@ -403,7 +404,7 @@ proof fn hole_allows_for(frame: Frame, peg: Peg, joint: Joint, hole: Hole, mouth
     frame.joints.has(joint),
     is_mouth_of(mouth, peg),
     starts_in(peg, joint)
-  require hole.blind == peg.blind, is_once_cut(hole.once_cut, peg, frame.joints)
+  require shows_blind(hole.blind, peg, frame.joints)
   claim allows_for(hole, joint, mouth)
 
   mouth_is_in_held_mortise(frame, peg, joint, mouth)

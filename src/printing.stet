@@ -115,14 +115,10 @@ spec fn gives_drill(line: [u8], marks: Marks, hole: Hole) -> Bool {
   any diameter: Text {
     any drawbore: Text {
       any depth: Text {
-        any once_cut: Text {
-          spells(diameter, hole.diameter)
-            and gives_drawbore(drawbore, hole.drawbore)
-            and gives_depth(depth, marks, hole.blind)
-            and gives_once_cut(once_cut, hole.once_cut)
-            and line
-              == "  Peg {hole.peg}: {diameter} diameter, square to {face}{drawbore}{depth}{once_cut}\n"
-        }
+        spells(diameter, hole.diameter)
+          and gives_drawbore(drawbore, hole.drawbore)
+          and gives_depth(depth, marks, hole.blind)
+          and line == "  Peg {hole.peg}: {diameter} diameter, square to {face}{drawbore}{depth}\n"
       }
     }
   }
@@ -135,10 +131,14 @@ spec fn gives_drawbore(note: [u8], drawbore: Int) -> Bool {
   }
 }
 
-spec fn gives_depth(note: [u8], marks: Marks, blind: Blind?) -> Bool {
+spec fn gives_depth(note: [u8], marks: Marks, blind: BlindHole?) -> Bool {
   hole = blind else return note.is_empty()
   any depth: Text {
-    spells(depth, hole.depth) and note == ", {depth} deep from {side_name(marks, hole.face)}"
+    any once_cut: Text {
+      spells(depth, hole.depth)
+        and gives_once_cut(once_cut, hole.once_cut)
+        and note == ", {depth} deep from {side_name(marks, hole.face)}{once_cut}"
+    }
   }
 }
 

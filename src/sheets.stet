@@ -17,6 +17,9 @@ pub data Position { from_end: Span, from_a: Span, from_b: Span }
 // A blind hole's depth once this mortise has taken away the face that it's bored from.
 pub data OnceCut { mortise: Text, depth: Int }
 
+// A hole that's bored in from `face` and stops. `depth` is from the uncut face.
+pub data BlindHole { face: Side, depth: Int, once_cut: OnceCut? }
+
 // A peg's hole. The drill is square to one reference face, and `face` is the other one. The center
 // is `from_end` and `from_face` in from the marks, and has already been moved by `drawbore`. Only a
 // mortise's hole can be blind.
@@ -24,8 +27,7 @@ pub data Hole {
   peg: Text,
   diameter: Int,
   drawbore: Int,
-  blind: Blind?,
-  once_cut: OnceCut?,
+  blind: BlindHole?,
   square_to: Side,
   from_end: Int,
   face: Side,
@@ -74,7 +76,6 @@ spec fn are_tenon_holes(stock: Block, holes: [Hole], joint: Joint, pegs: [Peg]) 
     shows_hole(stock, joint.tenoned.marks, holes[index], peg, peg.tenon_center)
       and holes[index].drawbore == peg.drawbore
       and holes[index].blind is none
-      and holes[index].once_cut is none
   }
 }
 
@@ -89,9 +90,18 @@ spec fn are_mortise_holes(
   holes.size == holding.size and every index, peg in holding {
     shows_hole(stock, joint.mortised.marks, holes[index], peg, peg.mortise_center)
       and holes[index].drawbore == 0
-      and holes[index].blind == peg.blind
-      and is_once_cut(holes[index].once_cut, peg, joints)
+      and shows_blind(holes[index].blind, peg, joints)
   }
+}
+
+// A hole is blind just when its peg is, and has the face and the depth that were asked for.
+spec fn is_as_asked(given: BlindHole?, peg: Peg) -> Bool {
+  Blind { depth, face } = peg.blind else return given is none
+  given is some(blind) and blind.depth == depth and blind.face == face
+}
+
+spec fn shows_blind(given: BlindHole?, peg: Peg, joints: [Joint]) -> Bool {
+  is_as_asked(given, peg) and if given is some(blind) { is_once_cut(blind.once_cut, peg, joints) }
 }
 
 // The peg holds this joint, whose mortise is open at the face that its blind hole is bored from.
@@ -214,33 +224,36 @@ fn tenon_cut(stock: Block, joint: Joint, pegs: [Peg]) -> Cut {
   position = position_of(joint.tenon, stock, marks)
   holes = pegs
     .filter(peg => peg.holds(joint))
-    .map(peg => hole_for(peg, peg.tenon_center, peg.drawbore, stock, marks))
+    .map(peg => hole_for(peg, peg.tenon_center, stock, marks, drawbore: peg.drawbore, blind: none))
   Cut { joint: joint.name, mate: joint.mortised.name, side: joint.end, position, holes }
 }
 
-fn mortise_cut(stock: Block, joint: Joint, joints: [Joint], pegs: [Peg]) -> Cut {
-  claim shows_mortise(stock, result, joint, joints, pegs)
+// `open` has those of the timber's joints whose mortises are open at a side.
+fn mortise_cut(stock: Block, joint: Joint, open: [Joint], pegs: [Peg]) -> Cut {
+  claim shows_mortise(stock, result, joint, open, pegs)
 
   marks = joint.mortised.marks
   position = position_of(joint.mortise, stock, marks)
-  holes = pegs.filter(peg => peg.holds(joint)).map(peg => Hole {
-    ..hole_for(peg, peg.mortise_center, 0, stock, marks),
-    blind: peg.blind,
-    once_cut: once_cut_for(peg, joints),
+  holes = pegs.filter(peg => peg.holds(joint)).map(peg => {
+    hole_for(peg, peg.mortise_center, stock, marks, drawbore: 0, blind: blind_hole_for(peg, open))
   })
 
   Cut { joint: joint.name, mate: joint.tenoned.name, side: opposite(joint.end), position, holes }
 }
 
-fn once_cut_for(peg: Peg, joints: [Joint]) -> OnceCut? {
-  claim is_once_cut(result, peg, joints)
+fn blind_hole_for(peg: Peg, open: [Joint]) -> BlindHole? {
+  claim shows_blind(result, peg, open)
 
   Blind { depth, face } = try peg.blind
   body = peg.joint.mortised.body
-  open =
-    try joints.first_where(joint => body.measure(joint.mortise, face).low == 0 and peg.holds(joint))
+  once_cut = open
+    .first_where(joint => body.measure(joint.mortise, face).low == 0 and peg.holds(joint))
+    .map(joint => OnceCut {
+      mortise: joint.name,
+      depth: depth - joint.mortise.span(face.axis).size(),
+    })
 
-  OnceCut { mortise: open.name, depth: depth - open.mortise.span(face.axis).size() }
+  BlindHole { face, depth, once_cut }
 }
 
 fn position_of(part: Block, stock: Block, marks: Marks) -> Position {
@@ -253,10 +266,16 @@ fn position_of(part: Block, stock: Block, marks: Marks) -> Position {
   }
 }
 
-// Returns a hole that goes right through.
-fn hole_for(peg: Peg, center: Point, drawbore: Int, stock: Block, marks: Marks) -> Hole {
+fn hole_for(
+  peg: Peg,
+  center: Point,
+  stock: Block,
+  marks: Marks,
+  drawbore: Int,
+  take blind: BlindHole?,
+) -> Hole {
   claim if peg.axis != marks.end.axis { shows_hole(stock, marks, result, peg, center) }
-  claim result.drawbore == drawbore and result.blind is none and result.once_cut is none
+  claim result.drawbore == drawbore and result.blind == old blind
 
   Marks { end, face_a, face_b } = marks
   (square_to, face) = if face_a.axis == peg.axis { (face_a, face_b) } else { (face_b, face_a) }
@@ -264,8 +283,7 @@ fn hole_for(peg: Peg, center: Point, drawbore: Int, stock: Block, marks: Marks) 
     peg: peg.name,
     diameter: peg.diameter,
     drawbore,
-    blind: none,
-    once_cut: none,
+    blind,
     square_to,
     from_end: stock.measure_point(center, end),
     face,
