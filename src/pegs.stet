@@ -171,47 +171,16 @@ pub fn place(request: PegRequest, joint: Joint) -> Peg {
 
   claim if fails Mistake(mistake) { mistake.line == request.line }
 
-  PegRequest { name, line, diameter, from_shoulder, side, from_side, drawbore, blind, .. } = request
   Joint { tenoned, mortised, .. } = joint
-  if side.axis != mortised.axis() {
-    end = mortised.marks.end
-    fail request.mistake(
-      "{side.name} doesn't point along {mortised.title()}, "
-        + "so measure from {end.name} or {opposite(end).name}"
-    )
-  }
-
   axis = axis_square_to(tenoned.axis(), mortised.axis())
-  if joint.mortise.span(axis) == mortised.body.span(axis) {
-    fail request.mistake(
-      "the mortise of joint {joint.name} is open on both sides, so there's nothing to peg through"
-    )
-  }
+  box = box_for(request, joint)
 
-  var box = box_for(request, joint)
-  if not fits_tenon(box, joint) {
-    fail Mistake {
-      line,
-      message: "peg {name} needs wood all round it in the tenon of joint {joint.name}",
-    }
-  }
+  // A peg with several faults is refused for the first, so the order of these matters.
+  check_fit(request, joint, axis, box)
+  check_blind(request, joint, axis)
+  check_drawbore(request, joint)
 
-  if blind is some(hole) {
-    check_blind(request, hole, joint, axis)
-    box = mortised.body.in_half_ticks().place(box, hole.face, Span { low: 0, high: 2 * hole.depth })
-  }
-
-  if drawbore > 0 and not has_shoulder(joint) and not tip_bears(joint) {
-    fail request.mistake(
-      "its drawbore has nothing to pull against, since the tenon of joint {joint.name} "
-        + "has no shoulder on {mortised.title()}, and its tip doesn't bear"
-    )
-  }
-
-  prove every peg: Peg {
-    if follows(peg, request) and peg.joint == joint { peg.box == box }
-  }
-
+  PegRequest { name, line, diameter, from_shoulder, side, from_side, drawbore, blind, .. } = request
   in_line = tenoned.body.place_point(mortised.body.corner(), side, from_side)
   mortise_center = tenoned.body.place_point(in_line, joint.end, -from_shoulder)
   tenon_center = tenoned.body.place_point(in_line, joint.end, drawbore - from_shoulder)
@@ -240,9 +209,35 @@ pub fn PegRequest.mistake(self, message: Str) -> Mistake {
   Mistake { line: @line, message: "peg {@name}: {message}" }
 }
 
-// Fails with a Mistake if a peg that runs along `axis` can't have this blind hole.
-fn check_blind(request: PegRequest, blind: Blind, joint: Joint, axis: Axis) {
-  Blind { depth, face } = blind
+// Fails with a Mistake unless a peg that runs along `axis`, and takes up `box`, is in the wood of
+// both timbers.
+fn check_fit(request: PegRequest, joint: Joint, axis: Axis, box: Block) {
+  timber = joint.mortised
+  if request.side.axis != timber.axis() {
+    end = timber.marks.end
+    fail request.mistake(
+      "{request.side.name} doesn't point along {timber.title()}, "
+        + "so measure from {end.name} or {opposite(end).name}"
+    )
+  }
+
+  if joint.mortise.span(axis) == timber.body.span(axis) {
+    fail request.mistake(
+      "the mortise of joint {joint.name} is open on both sides, so there's nothing to peg through"
+    )
+  }
+
+  if not fits_tenon(box, joint) {
+    fail Mistake {
+      line: request.line,
+      message: "peg {request.name} needs wood all round it in the tenon of joint {joint.name}",
+    }
+  }
+}
+
+// Fails with a Mistake if the peg asks for a blind hole that it can't have.
+fn check_blind(request: PegRequest, joint: Joint, axis: Axis) {
+  Blind { depth, face } = request.blind else return
   timber = joint.mortised
   if face.axis != axis {
     faces = Side.all.filter(side => side.axis == axis).map(side => side.name).join(" or ")
@@ -264,9 +259,19 @@ fn check_blind(request: PegRequest, blind: Blind, joint: Joint, axis: Axis) {
     )
   }
 
-  if not is_past(blind, joint) {
+  if not is_past(request.blind, joint) {
     fail request.mistake(
       "its blind hole doesn't get past the tenon of joint {joint.name}, into wood beyond"
+    )
+  }
+}
+
+// Fails with a Mistake if the peg has a drawbore, and nothing for it to pull against.
+fn check_drawbore(request: PegRequest, joint: Joint) {
+  if request.drawbore > 0 and not has_shoulder(joint) and not tip_bears(joint) {
+    fail request.mistake(
+      "its drawbore has nothing to pull against, since the tenon of joint {joint.name} "
+        + "has no shoulder on {joint.mortised.title()}, and its tip doesn't bear"
     )
   }
 }
@@ -289,22 +294,26 @@ fn tip_bears(joint: Joint) -> Bool {
   joint.mortise == joint.tenon and joint.mortised.body.measure(joint.mortise, joint.end).low > 0
 }
 
-// Returns the smallest box that holds both holes, right through the mortised timber, in half ticks.
+// Returns the smallest box that holds both holes, as far as the mortised timber is bored. It's in
+// half ticks.
 fn box_for(request: PegRequest, joint: Joint) -> Block {
   claim every peg: Peg {
-    if follows(peg, request) and peg.joint == joint {
-      result.span(peg.axis).low == 2 * joint.mortised.body.span(peg.axis).low
-        and result.span(peg.axis).high == 2 * joint.mortised.body.span(peg.axis).high
-        and every axis: Axis { axis == peg.axis or result.span(axis) == peg.box.span(axis) }
-    }
+    if follows(peg, request) and peg.joint == joint { result == peg.box }
   }
 
+  mortised = joint.mortised.body.in_half_ticks()
+  bored = match request.blind {
+    some(blind) => mortised.place(mortised, blind.face, Span { low: 0, high: 2 * blind.depth })
+    none => mortised
+  }
+
+  // The other two axes are set last, so that a blind hole from a wrong face doesn't spoil the fit.
   PegRequest { from_shoulder, side, from_side, drawbore, .. } = request
   radius = request.diameter  // It has as many half ticks as the diameter has whole ones.
   across = Span { low: 2 * from_side - radius, high: 2 * from_side + radius }
   along = Span { low: -2 * from_shoulder - radius, high: 2 * (drawbore - from_shoulder) + radius }
   tenoned = joint.tenoned.body.in_half_ticks()
-  slab = tenoned.place(joint.mortised.body.in_half_ticks(), side, across)
+  slab = tenoned.place(bored, side, across)
   tenoned.place(slab, joint.end, along)
 }
 
