@@ -1,5 +1,5 @@
 // Restates a frame's joints and pegs in each timber's own measurements.
-part lining_up
+part blind_holes, lining_up
 
 import ./frames { Frame }
 import ./joints { Joint }
