@@ -1,6 +1,6 @@
 // Parses the description language, which README.md documents. This checks each line by itself.
 import ./grammar
-import ./joints { Extent, Request }
+import ./joints { Extent, JointRequest }
 import ./lengths { Units }
 import ./mistakes { Mistake, Rejected, reject_if_any }
 import ./pegs { Blind, PegRequest }
@@ -11,7 +11,7 @@ import ./words { Words, flaw_in, words_of }
 pub data Description {
   units: Units,
   timbers: List<Timber>,
-  joints: List<Request>,
+  joints: List<JointRequest>,
   pegs: List<PegRequest>,
 }
 
@@ -25,7 +25,7 @@ type UnitsLine =
 type Parser {
   units: UnitsLine = :due,
   timbers: List<Timber> = [],
-  joints: List<Request> = [],
+  joints: List<JointRequest> = [],
   pegs: List<PegRequest> = [],
 }
 
@@ -252,7 +252,7 @@ fn read_marks(edit words: Words) -> Marks {
 }
 
 // NAME tenon TIMBER into TIMBER length LENGTH EXTENT EXTENT [depth LENGTH]
-fn read_joint(edit words: Words, units: Units) -> Request {
+fn read_joint(edit words: Words, units: Units) -> JointRequest {
   claim words.line == old words.line
   claim if succeeds and words.is_finished() {
     grammar.gives_joint((old words).unread(), units, result) and result.line == words.line
@@ -279,7 +279,16 @@ fn read_joint(edit words: Words, units: Units) -> Request {
     fail words.mistake("the mortise's depth must be at least the tenon's length")
   }
 
-  Request { name, line: words.line, tenoned, mortised, first, second, tenon_length, mortise_depth }
+  JointRequest {
+    name,
+    line: words.line,
+    tenoned,
+    mortised,
+    first,
+    second,
+    tenon_length,
+    mortise_depth,
+  }
 }
 
 // from SIDE LENGTH to LENGTH

@@ -192,7 +192,7 @@ test "just the lines that are at fault are blamed, however a file begins" {
 }
 
 test "a joint is read" {
-  request = Request {
+  request = JointRequest {
     name: "J",
     line: 3,
     tenoned: "B",
@@ -205,7 +205,7 @@ test "a joint is read" {
 
   expect description_of("units mm\n{post}\n{joint}").joints == [request]
   expect description_of("units mm\n{post}\n{joint} depth 105").joints
-    == [Request { ..request, mortise_depth: 840_000 }]
+    == [JointRequest { ..request, mortise_depth: 840_000 }]
 }
 
 test "a joint's words are checked" {

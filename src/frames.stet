@@ -1,7 +1,7 @@
 // Puts a description's timbers, joints and pegs together, and checks them against each other.
 import ./collisions
 import ./description { Description }
-import ./joints { Joint, Request }
+import ./joints { Joint, JointRequest }
 import ./lengths { Units }
 import ./mistakes { Mistake, Rejected, reject_if_any }
 import ./peg_collisions
@@ -70,10 +70,12 @@ spec fn joints_fit(description: Description, fitted: [Joint]) -> Bool {
     }
 }
 
-spec fn pegs_fit(requests: [PegRequest], fitted: [Joint], placed: [Peg]) -> Bool {
-  are_distinct(requests.map(request => request.name))
-    and placed.size == requests.size
-    and every index, peg in placed { pegs.follows(peg, requests[index]) and fitted.has(peg.joint) }
+spec fn pegs_fit(peg_requests: [PegRequest], fitted: [Joint], placed: [Peg]) -> Bool {
+  are_distinct(peg_requests.map(request => request.name))
+    and placed.size == peg_requests.size
+    and every index, peg in placed {
+      pegs.follows(peg, peg_requests[index]) and fitted.has(peg.joint)
+    }
 }
 
 // No cuts or pegs clash, and no timber is wider than it's long.
@@ -100,22 +102,20 @@ spec fn tell_of_bad_cuts(
     }
 }
 
-spec fn is_made_for(joint: Joint, request: Request, timbers: [Timber]) -> Bool {
+spec fn is_made_for(joint: Joint, request: JointRequest, timbers: [Timber]) -> Bool {
   joints.follows(joint, request) and timbers.has(joint.tenoned) and timbers.has(joint.mortised)
 }
 
 // The line repeats a name, or has a timber that overlaps an earlier one, a joint that can't be
 // made, or a peg that can't be placed.
 pub spec fn is_at_fault(line: Int, description: Description) -> Bool {
-  Description { timbers, joints: requests, .. } = description
+  Description { timbers, joints: joint_requests, pegs: peg_requests, .. } = description
   repeats_name(line, timbers.map(timber => (timber.name, timber.line)))
-    or repeats_name(line, requests.map(request => (request.name, request.line)))
-    or repeats_name(line, description.pegs.map(request => (request.name, request.line)))
+    or repeats_name(line, joint_requests.map(request => (request.name, request.line)))
+    or repeats_name(line, peg_requests.map(request => (request.name, request.line)))
     or overlaps_earlier(line, timbers)
-    or (any request in description.pegs {
-      request.line == line and is_misplaced(request, description)
-    })
-    or any request in requests {
+    or (any request in peg_requests { request.line == line and is_misplaced(request, description) })
+    or any request in joint_requests {
       request.line == line and every joint: Joint { not is_made_for(joint, request, timbers) }
     }
 }
@@ -186,11 +186,11 @@ pub fn assemble(description: Description) -> Frame {
         })
   }
 
-  Description { units, timbers, joints: requests, .. } = description
+  Description { units, timbers, joints: joint_requests, pegs: peg_requests } = description
   reject_if_any(
     repeated_names("timber", timbers.map(timber => (timber.name, timber.line)))
-      + repeated_names("joint", requests.map(request => (request.name, request.line)))
-      + repeated_names("peg", description.pegs.map(request => (request.name, request.line)))
+      + repeated_names("joint", joint_requests.map(request => (request.name, request.line)))
+      + repeated_names("peg", peg_requests.map(request => (request.name, request.line)))
   )
 
   (fitted, misfits) = fit_joints(description)
@@ -212,13 +212,13 @@ fn fit_joints(description: Description) -> (List<Joint>, List<Mistake>) {
   claim every joint in result.0 { is_described(joint, description) }
   claim every mistake in result.1 { is_at_fault(mistake.line, description) }
 
-  Description { units, timbers, joints: requests, .. } = description
+  Description { units, timbers, joints: joint_requests, .. } = description
   var mistakes = overlapping_timbers(timbers), fitted = List<Joint>()
-  for done, request in requests {
+  for done, request in joint_requests {
     invariant if mistakes.is_empty() {
       are_apart(timbers)
         and fitted.size == done
-        and every index, joint in fitted { is_made_for(joint, requests[index], timbers) }
+        and every index, joint in fitted { is_made_for(joint, joint_requests[index], timbers) }
     }
 
     invariant every wanted: List<Joint> {
@@ -341,7 +341,7 @@ fn overlapping_timbers(timbers: [Timber]) -> List<Mistake> {
   mistakes
 }
 
-fn fit_joint(request: Request, timbers: [Timber], units: Units) -> Joint {
+fn fit_joint(request: JointRequest, timbers: [Timber], units: Units) -> Joint {
   proved require are_distinct(timbers.map(timber => timber.name))
   claim if succeeds { is_made_for(result, request, timbers) }
   claim every joint: Joint {
@@ -359,7 +359,7 @@ fn fit_joint(request: Request, timbers: [Timber], units: Units) -> Joint {
   joints.fit(request, tenoned, mortised, units)
 }
 
-fn find_timber(request: Request, name: Str, timbers: [Timber]) -> Timber {
+fn find_timber(request: JointRequest, name: Str, timbers: [Timber]) -> Timber {
   proved require are_distinct(timbers.map(timber => timber.name))
   claim if succeeds { timbers.has(result) and result.name == name }
   claim every timber in timbers {

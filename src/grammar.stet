@@ -1,6 +1,6 @@
 // What each statement of a description means, word by word, as README.md gives it. This is only for
 // claims. The parser in description.stet is proved against it, and shares no code with it.
-import ./joints { Extent, Request }
+import ./joints { Extent, JointRequest }
 import ./lengths { Units, means }
 import ./pegs { Blind, PegRequest }
 import ./space { Block, Span }
@@ -12,7 +12,7 @@ pub spec fn describe(
   lines: [List<u8>],
   units: Units,
   timbers: [Timber],
-  joints: [Request],
+  joints: [JointRequest],
   pegs: [PegRequest],
 ) -> Bool {
   (any line in lines { states_units(words_of(line), units) })
@@ -42,7 +42,7 @@ pub spec fn is_statement(words: [[u8]]) -> Bool {
   words.is_empty() or any units: Units {
     states_units(words, units)
       or (any timber: Timber { states_timber(words, units, timber) })
-      or (any request: Request { states_joint(words, units, request) })
+      or (any request: JointRequest { states_joint(words, units, request) })
       or any request: PegRequest { states_peg(words, units, request) }
   }
 }
@@ -65,7 +65,7 @@ pub spec fn states_timber(words: [[u8]], units: Units, timber: Timber) -> Bool {
     and gives_timber(words[1..], units, timber)
 }
 
-pub spec fn states_joint(words: [[u8]], units: Units, request: Request) -> Bool {
+pub spec fn states_joint(words: [[u8]], units: Units, request: JointRequest) -> Bool {
   words.size > 0 and words[0] == "joint" and gives_joint(words[1..], units, request)
 }
 
@@ -104,7 +104,7 @@ pub spec fn gives_marks(words: [[u8]], marks: Marks) -> Bool {
 }
 
 // NAME tenon TIMBER into TIMBER length LENGTH EXTENT EXTENT [depth LENGTH]
-pub spec fn gives_joint(words: [[u8]], units: Units, request: Request) -> Bool {
+pub spec fn gives_joint(words: [[u8]], units: Units, request: JointRequest) -> Bool {
   words.size >= 17
     and words[0] == request.name
     and words[1] == "tenon"

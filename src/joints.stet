@@ -10,7 +10,7 @@ import ./timbers { Timber, are_square }
 pub data Extent { face: Side, distances: Span }
 
 // A joint as the description gives it. `tenoned` and `mortised` are timbers' names.
-pub data Request {
+pub data JointRequest {
   name: Text,
   line: Int,
   tenoned: Text,
@@ -56,7 +56,7 @@ pub type Joint {
   claim not @mortised.body.is_split_by(@mortise)
 
 // The joint is the one that was asked for.
-pub spec fn follows(joint: Joint, request: Request) -> Bool {
+pub spec fn follows(joint: Joint, request: JointRequest) -> Bool {
   joint.name == request.name
     and joint.line == request.line
     and joint.tenoned.name == request.tenoned
@@ -76,7 +76,7 @@ spec fn has_extent(joint: Joint, extent: Extent) -> Bool {
 }
 
 // Fails with a Mistake if the joint can't be made. `units` are only for its message.
-pub fn fit(request: Request, tenoned: Timber, mortised: Timber, units: Units) -> Joint {
+pub fn fit(request: JointRequest, tenoned: Timber, mortised: Timber, units: Units) -> Joint {
   require tenoned.name == request.tenoned, mortised.name == request.mortised
   claim if succeeds {
     follows(result, request) and result.tenoned == tenoned and result.mortised == mortised
@@ -109,12 +109,12 @@ pub fn fit(request: Request, tenoned: Timber, mortised: Timber, units: Units) ->
   Joint { name: request.name, line: request.line, tenoned, mortised, end, tenon, mortise }
 }
 
-pub fn Request.mistake(self, message: Str) -> Mistake {
+pub fn JointRequest.mistake(self, message: Str) -> Mistake {
   Mistake { line: @line, message: "joint {@name}: {message}" }
 }
 
 // Returns the end of `tenoned` that's level with a face of `mortised`.
-fn meeting_end(request: Request, tenoned: Timber, mortised: Timber, units: Units) -> Side {
+fn meeting_end(request: JointRequest, tenoned: Timber, mortised: Timber, units: Units) -> Side {
   if tenoned.axis() == mortised.axis() {
     fail request.mistake("{tenoned.title()} and {mortised.title()} aren't at right angles")
   }
@@ -137,7 +137,7 @@ fn meeting_end(request: Request, tenoned: Timber, mortised: Timber, units: Units
 }
 
 // Returns the timber's body, narrowed to the tenon's width and thickness.
-fn cross_section(request: Request, timber: Timber, units: Units) -> Block {
+fn cross_section(request: JointRequest, timber: Timber, units: Units) -> Block {
   if not are_square(timber.marks.end, request.first.face, request.second.face) {
     fail request.mistake(
       "the tenon must be measured from two adjacent faces of {timber.title()}, "
@@ -151,7 +151,7 @@ fn cross_section(request: Request, timber: Timber, units: Units) -> Block {
   timber.body.place(slab, request.second.face, request.second.distances)
 }
 
-fn check_extent(request: Request, extent: Extent, timber: Timber, units: Units) {
+fn check_extent(request: JointRequest, extent: Extent, timber: Timber, units: Units) {
   size = timber.body.span(extent.face.axis).size()
   if extent.distances.low < 0 or extent.distances.high > size {
     fail request.mistake(
@@ -162,7 +162,13 @@ fn check_extent(request: Request, extent: Extent, timber: Timber, units: Units) 
 }
 
 // Says where a mortise that doesn't fit its timber sticks out.
-fn overhang(request: Request, timber: Timber, mortise: Block, end: Side, units: Units) -> Mistake {
+fn overhang(
+  request: JointRequest,
+  timber: Timber,
+  mortise: Block,
+  end: Side,
+  units: Units,
+) -> Mistake {
   side = Side.all.first_where(each => timber.body.measure(mortise, each).low < 0)
     else panic("a block that another doesn't hold sticks out of one of its sides")
   excess = units.write(-timber.body.measure(mortise, side).low)
