@@ -9,7 +9,7 @@ import ./timbers { Timber }
 data Pair { earlier: Int, later: Int }
 
 // Some point is in both mortises of one timber, so there's no wood between them there.
-pub spec fn run_together(first: Joint, second: Joint) -> Bool {
+spec fn run_together(first: Joint, second: Joint) -> Bool {
   first.mortised.name == second.mortised.name
     and any point: Point { is_in(point, first.mortise) and is_in(point, second.mortise) }
 }
@@ -140,7 +140,7 @@ fn explain(earlier: Joint, later: Joint, units: Units) -> Mistake {
 }
 
 // One joint's mortise opens at a shoulder, and takes away wood that the other's tenon stands on.
-pub spec fn cuts_under(cutting: Joint, standing: Joint) -> Bool {
+spec fn cuts_under(cutting: Joint, standing: Joint) -> Bool {
   cutting.mortised == standing.tenoned
     and level(cutting.mortise, standing.end) == level(standing.tenoned.body, standing.end)
     and every axis: Axis {
