@@ -10,6 +10,8 @@ import ./samples { list_mistakes, sheets_of }
 // A side's axis is half its index, and the odd ones are on the high side.
 const side_names: List<Text> = ["west", "east", "south", "north", "bottom", "top"]
 
+fn opposite(side: Int) -> Int { side ^ 1 }
+
 type Triple = [Int; 3]
 data Solid { low: Triple, high: Triple }
 
@@ -135,7 +137,12 @@ fn describe_extent(body: Solid, part: Solid, side: Int) -> Text {
   "from {side_names[side]} {near} to {near + part.high[axis] - part.low[axis]}"
 }
 
-// The first joint is on line 7.
+// A description has the units, the hub, the four arms, the joints and then any pegs.
+const hub_line = 2
+const first_joint_line = hub_line + 5
+
+fn joint_line(index: Int) -> Int { first_joint_line + index }
+
 fn Plan.describe(self) -> Text {
   var text = "units mm\n" + describe_timber("hub", @whole_hub(), @hub_axis, @hub_marking)
   for arm, marking in @arm_markings {
@@ -185,7 +192,7 @@ fn follow(sheet: Str, stock: Solid, joint: Str) -> Solid {
   face_b = if words_after(sheet, "face B is on the") == ["left"] {
     left_face
   } else {
-    left_face ^ 1
+    opposite(left_face)
   }
 
   expect side_after(sheet, "Face B") == face_b
@@ -226,7 +233,7 @@ fn name_on(sheet: Str, side: Int) -> Str {
     ("Face B", "face B", "the face opposite B"),
   ] {
     if side == side_after(sheet, label) { return near }
-    if side == side_after(sheet, label) ^ 1 { return far }
+    if side == opposite(side_after(sheet, label)) { return far }
   }
 
   panic("the marks leave out a side")
@@ -251,7 +258,7 @@ fn check_mortise_words(sheet: Str, joint: Str, mate: Str, mortise: Solid, mouth:
   var remarks = List<Text>()
   for side in 0..6 {
     if side == mouth or mortise.level(side) != hub.level(side) { continue }
-    how = if side == mouth ^ 1 { "goes through to" } else { "is open at" }
+    how = if side == opposite(mouth) { "goes through to" } else { "is open at" }
     remarks.push("  It {how} {name_on(sheet, side)}.")
   }
 
@@ -280,7 +287,9 @@ fn Plan.collisions(self) -> List<Text> {
   for later, points in mortises {
     for earlier in 0..later {
       if points.has_any(mortises[earlier]) {
-        found.push("{later + 7}: joints J{earlier} (line {earlier + 7}) and J{later}")
+        found.push(
+          "{joint_line(later)}: joints J{earlier} (line {joint_line(earlier)}) and J{later}"
+        )
       }
     }
   }
@@ -288,7 +297,6 @@ fn Plan.collisions(self) -> List<Text> {
   found
 }
 
-// The hub is on line 2, and the arms follow it.
 fn Plan.wide_timbers(self) -> List<Text> {
   var timbers: List<(Text, Solid, Int)> = [("hub", @whole_hub(), @hub_axis)]
   for arm in 0..4 {
@@ -301,7 +309,7 @@ fn Plan.wide_timbers(self) -> List<Text> {
     width = max(sizes[(axis + 1) % 3], sizes[(axis + 2) % 3])
     if sizes[axis] >= width { continue }
     found.push(
-      "{index + 2}: {kind_along(axis)} {name} is {sizes[axis]} long but {width} wide: "
+      "{hub_line + index}: {kind_along(axis)} {name} is {sizes[axis]} long but {width} wide: "
         + "check its end and size"
     )
   }
@@ -342,7 +350,7 @@ fn check_plan(plan: Plan) {
       "J{index}",
       plan.arm(tenon.arm),
       plan.arm_stock(tenon.arm),
-      mouth ^ 1,
+      opposite(mouth),
     )
   }
 }
@@ -480,7 +488,7 @@ fn Plan.room(self, peg: Peg) -> Solid {
 fn Plan.gets_past(self, peg: Peg, tenon: Tenon) -> Bool {
   depth = peg.blind_depth else return true
   face = @bored_from(peg)
-  depth > (@mortise(tenon).level(face ^ 1) - hub.level(face)).abs() * 8
+  depth > (@mortise(tenon).level(opposite(face)) - hub.level(face)).abs() * 8
 }
 
 fn Plan.holds(self, peg: Peg, tenon: Tenon) -> Bool { @fits(peg, tenon) and @gets_past(peg, tenon) }
@@ -518,11 +526,11 @@ fn Plan.describe_peg(self, index: Int, peg: Peg) -> Text {
 fn Plan.blind_fault(self, peg: Peg) -> Text? {
   depth = try peg.blind_depth
   (face, tenon) = (@bored_from(peg), @tenons[peg.tenon])
-  if depth >= (hub.level(face) - hub.level(face ^ 1)).abs() * 8 {
-    "a blind hole that deep would break out of the {side_names[face ^ 1]} face "
+  if depth >= (hub.level(face) - hub.level(opposite(face))).abs() * 8 {
+    "a blind hole that deep would break out of the {side_names[opposite(face)]} face "
       + "of {kind_along(@hub_axis)} hub"
-  } else if @mortise(tenon).level(face ^ 1) == hub.level(face ^ 1) {
-    "the mortise of joint J{peg.tenon} is open at the {side_names[face ^ 1]}, "
+  } else if @mortise(tenon).level(opposite(face)) == hub.level(opposite(face)) {
+    "the mortise of joint J{peg.tenon} is open at the {side_names[opposite(face)]}, "
       + "so a blind hole from the {side_names[face]} has no wood to end in"
   } else if not @gets_past(peg, tenon) {
     "its blind hole doesn't get past the tenon of joint J{peg.tenon}, into wood beyond"
@@ -533,7 +541,7 @@ fn Plan.blind_fault(self, peg: Peg) -> Text? {
 
 // Returns the mistakes of the first round that has any. The pegs' lines follow the joints'.
 fn Plan.peg_mistakes(self, pegs: [Peg]) -> List<Text> {
-  first_line = 7 + @tenons.size
+  first_line = first_joint_line + @tenons.size
   var misfits = List<Text>(), clashes = @collisions()
   for index, peg in pegs {
     line = first_line + index
@@ -549,7 +557,7 @@ fn Plan.peg_mistakes(self, pegs: [Peg]) -> List<Text> {
       if @holds(peg, tenon) or not @room(peg).meets(@mortise(tenon).in_eighths()) { continue }
       clashes.push(
         "{line}: peg p{index} of joint J{peg.tenon} runs into the mortise of joint J{at} "
-          + "(line {7 + at}) inside {kind_along(@hub_axis)} hub"
+          + "(line {joint_line(at)}) inside {kind_along(@hub_axis)} hub"
       )
     }
 
@@ -633,25 +641,26 @@ fn check_pegs(plan: Plan, pegs: [Peg]) -> Text {
   text
 }
 
+// It fits a tenon that's 3 long and 3 wide, and leaves room for another beside it.
+const through_peg = Peg {
+  tenon: 0,
+  radius: 3,
+  from_shoulder: 9,
+  from_edge: 7,
+  drawbore: 2,
+  is_described_from_high_end: false,
+}
+
 test "a peg's holes line up for every way to turn and mark its two timbers" {
   set_time_limit(120s)
-  peg = Peg {
-    tenon: 0,
-    radius: 3,
-    from_shoulder: 9,
-    from_edge: 7,
-    drawbore: 2,
-    is_described_from_high_end: false,
-  }
-
-  other = Peg { ..peg, from_edge: 17, drawbore: 0, is_described_from_high_end: true }
+  other = Peg { ..through_peg, from_edge: 17, drawbore: 0, is_described_from_high_end: true }
   for hub_axis in 0..3 {
     for arm in 0..4 {
       tenon = Tenon { arm, offsets: [1, 0, 2], extras: [2, 2, 2], length: 3, described_from: 0 }
       for hub_marking in 0..16 {
         for arm_marking in 0..16 {
           plan = Plan { hub_axis, hub_marking, arm_markings: [arm_marking; 4], tenons: [tenon] }
-          expect check_pegs(plan, [peg, other]).count("  Peg ") == 4
+          expect check_pegs(plan, [through_peg, other]).count("  Peg ") == 4
         }
       }
     }
@@ -705,16 +714,7 @@ test "crowded pegs either line up, or are named in their mistakes" {
 }
 
 test "a blind hole has its face and depth for every way to turn and mark its timber" {
-  peg = Peg {
-    tenon: 0,
-    radius: 3,
-    from_shoulder: 9,
-    from_edge: 7,
-    drawbore: 2,
-    is_described_from_high_end: false,
-    blind_depth: 71,
-  }
-
+  peg = Peg { ..through_peg, blind_depth: 71 }
   other = Peg { ..peg, from_edge: 17, blind_depth: 58, is_bored_from_high_side: true }
   for hub_axis in 0..3 {
     for arm in 0..4 {
@@ -729,17 +729,7 @@ test "a blind hole has its face and depth for every way to turn and mark its tim
 
 // Only the hub's east side can be open, and these are the arms whose pegs run toward it.
 test "a blind hole from a mortise's open side has both depths, however its timber is marked" {
-  peg = Peg {
-    tenon: 0,
-    radius: 3,
-    from_shoulder: 9,
-    from_edge: 7,
-    drawbore: 2,
-    is_described_from_high_end: false,
-    blind_depth: 58,
-    is_bored_from_high_side: true,
-  }
-
+  peg = Peg { ..through_peg, blind_depth: 58, is_bored_from_high_side: true }
   for (hub_axis, arm) in [(1, 0), (1, 1), (2, 2), (2, 3)] {
     tenon = Tenon { arm, offsets: [5, 0, 2], extras: [2, 2, 2], length: 3, described_from: 0 }
     for hub_marking in 0..16 {
