@@ -4,6 +4,8 @@ import ./samples { lines_of, mistakes_of, one_joint, post_and_beam, tie_and_girt
 
 const bent: Str = embed "../examples/bent.frame"
 const bent_sheets: Str = embed "../examples/bent.sheets"
+const pegged: Str = embed "../examples/pegged.frame"
+const pegged_sheets: Str = embed "../examples/pegged.sheets"
 const collision: Str = embed "../examples/collision.frame"
 const expected_sheets = embed "../test/sheets/"
 
@@ -37,6 +39,12 @@ test "a frame is read from a file or from standard input" with scenarios {
   with_tool(() => {
     expect run_command("bent") == CommandResult { stdout: bent_sheets }
     expect run_command("-", input: bent) == CommandResult { stdout: bent_sheets }
+  })
+}
+
+test "README.md's example gives its sheets" with scenarios {
+  with_tool(() => {
+    expect run_command("-", input: pegged) == CommandResult { stdout: pegged_sheets }
   })
 }
 
@@ -459,17 +467,17 @@ fn check_outcome(input: [u8]) {
   }
 }
 
-const pegged: Text = bent + """
+const pegged_bent: Text = bent + """
   peg tie   in tie-left   diameter 1    from shoulder 1-1/2  from bottom 2  drawbore 1/8
   peg girt  in girt-left  diameter 3/4  from shoulder 1-1/2  from top 2
   peg stub  in tie-right  diameter 1    from shoulder 1-1/2  from top 2  blind 6 from south
   """
 
-expect convert(lines_of(pegged)).count("  Peg ") == 6
+expect convert(lines_of(pegged_bent)).count("  Peg ") == 6
 
 test "any one word can be wrong" {
   set_time_limit(120s)
-  words = pegged.replace("\n", " \n ").split(' ').filter(word => not word.is_empty())
+  words = pegged_bent.replace("\n", " \n ").split(' ').filter(word => not word.is_empty())
   for index in 0..words.size {
     for damage in Damage.all {
       check_outcome((words[..index] + [damage.word] + words[index + 1..]).join(" "))
@@ -478,8 +486,8 @@ test "any one word can be wrong" {
 }
 
 test "a NUL in place of any one byte is a mistake on its line" {
-  for position in 0..pegged.size {
-    var input = copy pegged.bytes
+  for position in 0..pegged_bent.size {
+    var input = copy pegged_bent.bytes
     input[position] = 0
     line = input[..position].count(byte => byte == '\n') + 1
     mistakes = mistakes_of(() => convert(input.split('\n').map(each => copy each)))
@@ -488,7 +496,7 @@ test "a NUL in place of any one byte is a mistake on its line" {
 }
 
 test "any bytes can be wrong" (changes: List<(u16, u8)>) {
-  var input = copy pegged.bytes
+  var input = copy pegged_bent.bytes
   for (position, byte) in changes { input[Int(position) % input.size] = byte }
   check_outcome(input)
 }
