@@ -1,14 +1,88 @@
 # joinery
 
-Turns a description of a timber frame into a cutting sheet for each post and beam, with every
-tenon, mortise and peg hole measured from that timber's own end and reference faces. It rejects a
-frame whose mortises or pegs run into each other.
+joinery is a command for people who build timber frames. You describe a frame's posts, beams, joints
+and pegs in a text file, and it prints a cutting sheet for each timber. A sheet gives every cut and
+hole in that timber's own measurements, so that pieces that are cut apart will fit together. If the
+file has a mistake, or two cuts would run into each other, it tells you where, and prints no sheets.
+
+## The words that it uses
+
+- A **timber** is a post, which stands upright, or a beam, which lies level.
+- A **tenon** is a tongue that's cut on the end of one timber. Its free end is its **tip**. Two of
+  them that go side by side into the same timber are **twins**.
+- A **mortise** is the pocket in another timber that a tenon fits into. The two make a **joint**. A
+  mortise is **open** at a side if it has no wall there.
+- A **shoulder** is the step that's left around the base of a tenon. It bears against the face of
+  the mortised timber.
+- A **cheek** is the wall of wood on either side of a mortise.
+- A **peg** is a wooden pin that's driven through the cheeks and the tenon, to lock the joint. A
+  **blind** peg's hole stops inside the timber, so that it shows on only one face.
+- A **drawbore** is a small offset between a peg's two holes. The tenon's hole is bored a little
+  nearer the shoulder, so that driving the peg pulls the joint tight.
+- A carpenter measures everything from one **marked end** of a timber, and from two adjacent sides.
+  Those are its **reference faces**, A and B.
+
+## Getting your sheets
+
+Build the program, and give it a frame's file. Run these from the top of this project:
 
     stet build -o tmp/joinery
-    tmp/joinery examples/bent.frame
+    tmp/joinery examples/pegged.frame
+
+That file describes one joint, with two pegs:
+
+    # A beam is tenoned into a post, and held by a drawbored peg and a blind one.
+    units mm
+    post P at 0 0 0 size 200 200 3000 end bottom faces south west
+    beam B at 200 0 2000 size 3000 150 200 end west faces top south
+    joint J tenon B into P length 100 from south 40 to 80 from top 0 to 200
+    peg a in J diameter 25 from shoulder 40 from top 50 drawbore 3
+    peg b in J diameter 25 from shoulder 40 from bottom 50 blind 185 from north
+
+It gives these two sheets:
+
+    ========================================================================
+    post P (sheet 1 of 2, in millimeters)
+    ========================================================================
+    Length      3000 overall
+    Marked end  bottom
+    Face A      south, 200 wide
+    Face B      west, 200 wide
+    Look along it from the marked end with face A up: face B is on the left.
+
+    J: mortise in the face opposite B, for the tenon of B
+      from marked end  2000  to  2200    200  long
+      from face A        40  to    80     40  wide
+      from face B       100  to   200    100  deep
+      Peg a: 25 diameter, square to face A
+        center 2150 from marked end, 160 from face B
+      Peg b: 25 diameter, square to face A, 185 deep from the face opposite A
+        center 2050 from marked end, 160 from face B
+
+    ========================================================================
+    beam B (sheet 2 of 2, in millimeters)
+    ========================================================================
+    Length      3100 overall, 3000 without tenons
+    Marked end  west
+    Face A      top, 150 wide
+    Face B      south, 200 wide
+    Look along it from the marked end with face A up: face B is on the right.
+
+    J: tenon on the marked end, into P
+      from marked end   0  to  100    100  long, shoulder at 100
+      from face A       0  to  200    200  across
+      from face B      40  to   80     40  across
+      Peg a: 25 diameter, square to face B, drawbore of 3 included
+        center 63 from marked end, 50 from face A
+      Peg b: 25 diameter, square to face B
+        center 60 from marked end, 150 from face A
+
+There's also [a larger frame in inches](examples/bent.frame), with
+[its sheets](examples/bent.sheets). To read a frame from standard input, give `-` as the file:
+
     tmp/joinery - < examples/collision.frame
 
-The first frame gives [these sheets](examples/bent.sheets). The second gives none, and this:
+Two of that frame's mortises collide, so it gets this message and no sheets:
 
     <stdin>:7: joints J1 (line 6) and J2 collide inside post corner: their mortises overlap by 30 east-west, 30 north-south, 200 vertically
 
@@ -16,11 +90,6 @@ The exit code is 0 if the sheets were printed, 1 if the frame was rejected, 2 fo
 line or a file that can't be read, and 3 if the sheets couldn't be written.
 
 ## Describing a frame
-
-    units mm
-    post P at 0 0 0 size 200 200 3000 end bottom faces south west
-    beam B at 200 0 2000 size 3000 150 200 end west faces top south
-    joint J tenon B into P length 100 from south 40 to 80 from top 0 to 200
 
 Each line has one statement, with its words in the order shown. `#` starts a comment. `units mm` or
 `units in` comes first, and the other lines may come in any order. A NAME is any one word. A SIDE
@@ -59,7 +128,7 @@ catches a wrong `end`:
 | `tenon`, `into` | The timber with the tenon, and the one with the mortise. They must be at right angles, with an end of the first exactly against a face of the second. |
 | `length` | How far the tenon reaches beyond its shoulder. |
 | `from` | Where the tenon begins and ends, measured in from a face of **its own** timber. Give two adjacent faces, which needn't be its reference faces. |
-| `depth` | The mortise's depth, to leave room beyond the tenon. It's the tenon's length if you leave it out. |
+| `depth` | The mortise's depth, to leave room beyond the tenon. It's the tenon's length if you leave it out, and can't be less. |
 
 You describe only the tenon, and the mortise is worked out from it. For twin tenons, write two
 joints. A mortise may go right through its timber, or be open at an end or a side. It may not reach
@@ -105,36 +174,12 @@ through, and a blind peg has to pass right through every tenon that it holds:
 
 ## Reading a sheet
 
-This is the post's sheet from the four lines above.
-
-    ========================================================================
-    post P (sheet 1 of 2, in millimeters)
-    ========================================================================
-    Length      3000 overall
-    Marked end  bottom
-    Face A      south, 200 wide
-    Face B      west, 200 wide
-    Look along it from the marked end with face A up: face B is on the left.
-
-    J: mortise in the face opposite B, for the tenon of B
-      from marked end  2000  to  2200    200  long
-      from face A        40  to    80     40  wide
-      from face B       100  to   200    100  deep
-
 Cut the timber to its overall length, and mark an end and faces A and B. Mind the "left" or "right",
 or you'll make the timber's mirror image. Each joint then has three pairs of distances, which box in
 the wood to chop out for a mortise, or to leave for a tenon. If the marked end has a tenon, measure
-from its tip (the longest one's, if there are several).
+from its tip (the longest one's, if there are several), and not from its shoulder.
 
-An entry ends with two lines for each peg that holds its joint, in the order of the file. With
-`peg a in J diameter 25 from shoulder 40 from top 50 drawbore 3`, the post and then the beam get:
-
-      Peg a: 25 diameter, square to face A
-        center 2150 from marked end, 160 from face B
-
-      Peg a: 25 diameter, square to face B, drawbore of 3 included
-        center 63 from marked end, 50 from face A
-
+A joint's entry ends with two lines for each peg that holds it, in the order of the file.
 Hold the drill square to the face that's named, and bore at the center as it's given. The tenon's
 center has already been moved by the drawbore. A peg through twin tenons is listed under both.
 
@@ -179,101 +224,82 @@ All of these get sheets with no warning, so look out for them yourself.
 - Names that only look alike are different. An invisible character, or another encoding of an
   accent, can give two sheets with what looks like one name.
 
-## What's proved, and what's tested
-
-`stet prove --list-claims` lists the claims. `is_schedule_for`, in src/main.stet, ties them together
-from the lines of the file to the text that's printed.
-
-Proved, when sheets are printed:
-- **The file is read as it's written.** Every line is blank, a comment, the units, or one of the
-  frame's timbers, joints or pegs, with the names, sides and lengths that its words give. Nothing is
-  added.
-- **No line has a NUL in it,** even in a comment.
-- **Nothing is rounded.** A length that's accepted is read exactly, in any notation, and one that's
-  written is spelled exactly.
-- **No length has 12 or more inches after its feet.**
-- **Each joint is the one that was asked for.** Its mortise has its tenon's cross-section, is at
-  least as deep, lies within its timber and doesn't cut right across it. With that mortise chopped
-  out, the timber is still one piece.
-- **Each peg is the one that was asked for.** It's at right angles to both timbers, fits its tenon,
-  and goes right through that and into a cheek. Its drawbore is at least 0, and less than half its
-  diameter.
-- **A drawbore has something to pull against.** With its own joint's mortise cut, there's wood that
-  stops the tenon's timber from going any farther in. Other joints' mortises aren't counted.
-- **The frame is sound.** No two timbers, joints or pegs share a name, no timbers overlap, no two
-  mortises in a timber overlap or touch, no mortise cuts under a tenon, and no timber is wider than
-  it's long with its tenons.
-- **Within a timber, no peg overlaps or touches another peg,** or a mortise that it doesn't hold. No
-  two holes through one joint's tenon meet, either. Pegs in different timbers aren't compared.
-- **Each timber has one sheet,** with all of its tenons and mortises and no others. Its stock has
-  the timber's own faces, and ends at the tip of the longest tenon on each end, or else where the
-  timber does. Its overall length is no less than either of its widths.
-- **A joint's halves line up.** Every point of a tenon, measured on its sheet's stock, is in the
-  mortise of the same name as measured on the other's, however the timbers are turned and marked.
-- **A peg's holes line up.** Both halves of a joint have a hole for each peg that holds it, and for
-  no other. Measured on their sheets' stock, the two are drilled the same way and differ only by the
-  drawbore, which puts the tenon's nearer its shoulder, however the timbers are turned and marked.
-- **A blind hole starts in the face that was named, and is as deep as was asked,** from the uncut
-  face. No other hole is given a depth.
-- **A blind hole gets past the tenon of each joint that it's listed under, into wood beyond.** The
-  center of its floor is clear of every mortise, and short of the opposite face, however the timber
-  is turned and marked.
-- **A blind hole ends in the same place whether you bore or chop first.** Just when a mortise takes
-  away the spot where the drill starts, the hole names that mortise and has a second depth. Measured
-  from that mortise's far wall, it ends where the first depth does.
-- **The text is those sheets,** one page each. A page has its stock's length, widths and marks, the
-  true hand of face B, and one entry for each cut. An entry names its joint, its side and its mate,
-  and ends with the two lines for each of its holes. Its three pairs of distances are proved right
-  up to the last step, which sets them in columns.
-- **Every sheet names the units that the file gave:** millimeters for `mm`, and inches for `in`.
-- The sheets are written once, all together, and the exit code is 0 just when that succeeded.
-
-Proved, about rejections:
-- Every line that has a NUL, or isn't a statement in either mm or inches, is reported by its number.
-- Once its lines have been read without a mistake, **a frame that keeps all the rules above is
-  accepted.** Those include the rules for joints and pegs under "Describing a frame".
-- If the lines are read, but names are repeated, timbers overlap, a joint can't be made or a peg
-  can't be placed, at least one line is blamed, and only lines that have such a fault. A peg isn't
-  blamed for a joint that can't be made.
-- Once all of those mistakes are mended, **every pair of mortises that collide is reported, with
-  both joints' names.** So is every peg that runs into another or into a mortise that it doesn't
-  hold, with both names, and every timber that's wider than it's long, by its name and line. No
-  collision, undercut or wide timber is reported that isn't there.
-- Each mistake that's found is printed with its line, the exit code is 1, and there are no sheets.
-  Mending those may bring others to light.
-
-Only tested:
-- That a well-written line or length is accepted, and isn't blamed for a wrong line above it. The
-  proofs would let the parser refuse too much.
-- That a line is reported if it has another stray character, hides a line break in its comment, uses
-  feet in a file of mm, or gives the units out of turn.
-- Reading the command line, opening the file and splitting it into lines.
-- That setting an entry's distances in columns, which a library does, loses or changes none.
-- The rest of a sheet: the length without tenons, a tenon's shoulder, the words "long", "wide" and
-  "deep", where a mortise breaks out, the order of the sheets, the cuts and the pegs, when inches
-  are written as fractions, and that nothing else is on the page.
-- That the sheets of a file without pegs are the same as before there were pegs, and likewise for
-  blind pegs.
-- That every undercut, repeated name, overlap, impossible joint and misplaced peg is listed when
-  there are several, which of a peg's faults is named, that a wide timber or a peg's collision is
-  listed just once, and the wording and amounts in messages.
-
-A separate model follows the printed sheets as a carpenter would, and checks their numbers and
-words, for all 3,072 ways to turn and mark two joined timbers, and for random crowded joints. It
-also works out which timbers of random lengths are too wide, and their messages. It follows the peg
-holes for the same 3,072 ways, and works out the holes or the mistakes of 3,000 sets of crowded
-pegs. It follows blind holes for the 192 ways to turn a joint and mark its mortised timber, and for
-10,000 crowded pairs of pegs. Another model bores every depth through every row of mortises across
-a small timber, both before and after they're chopped.
-
-Overflow and indexes are checked at run time, and the proofs are about runs that don't stop at such
-a check. Tests on damaged files and the largest lengths find none that does.
-
-A timber is proved to stay in one piece for only one mortise at a time. That it does with all of its
-mortises and peg holes cut is neither proved nor tested. It should, since mortises don't touch and
-each hole has wood all round it.
+## Time and memory
 
 The time that it takes grows with the square of the frame's size, and is a second or two for 10,000
 timbers and 10,000 joints, or about five with 10,000 pegs as well. Each pair that collides gets a
 message, so 3,000 joints in the same spot give 4.5 million messages, and take 1.5 GB of memory. The
 same number of pegs in one spot give as many messages, and take 0.8 GB.
+
+## What's proved, and what's tested
+
+What's proved holds for every file, while a test tries only some. `stet prove --thorough` checks the
+proofs, and `stet test --thorough --scripts` runs the tests. To read the claims, start from
+`is_schedule_for` in src/main.stet, which leads from the file's lines to the text that's printed.
+
+### Proved, when you get sheets
+
+**Your file was read as you wrote it.** The frame has just the timbers, joints and pegs that its
+lines give, and no length is rounded as it's read or printed. No line has a NUL in it, and no length
+has 12 or more inches after its feet.
+
+**The frame keeps the rules under "Describing a frame".**
+- No two things of one kind share a name. No timbers overlap, and none is wider than it's long.
+- Each joint and peg is the one that you asked for. No mortise touches another in its timber or cuts
+  under a tenon, and no mortise by itself leaves its timber in two pieces.
+- Within a mortised timber, no peg touches another, or a mortise that it doesn't hold. No two holes
+  through one joint's tenon meet.
+- A drawbore has wood to pull against, if only its own joint's mortise is cut.
+
+**The pieces line up,** however the timbers are turned and marked.
+- Every point of a tenon, as its sheet gives it, is in the mortise of the same name on the other.
+- Both halves of a joint have a hole for each peg that holds it, and for no other. The two holes
+  differ in place only by the drawbore, which puts the tenon's nearer its shoulder.
+- A blind hole starts in the face that you named, and ends at the depth that you asked for, whether
+  you bore or chop first. It gets past each tenon that it's listed for, and the center of its floor
+  is clear of every mortise and short of the opposite face. No other hole is given a depth.
+
+**The sheets are complete.**
+- Each timber has one sheet, which names the units that you gave. It has the timber's marks, its
+  widths, the true hand of face B, and an overall length that's just enough for its tenons.
+- A sheet has one entry for each of its timber's tenons and mortises, and no others. An entry names
+  its joint, its side and its mate, and ends with its holes. Its three pairs of distances are proved
+  right up to the last step, which sets them in columns.
+- The sheets are written once, all together, and the exit code is 0 just when that succeeded.
+
+### Proved, about mistakes
+
+**A sound frame is accepted,** once its lines have been read without a mistake.
+
+**Mistakes are reported.** Each one that's found is printed with its line, the exit code is 1, and
+there are no sheets. They're looked for in this order, so mending some may bring others to light.
+1. Every line that has a NUL, or isn't a statement in either mm or inches, is reported.
+2. If names are repeated, timbers overlap, a joint can't be made or a peg can't be placed, at least
+   one line is blamed, and only lines that have such a fault.
+3. Every collision of mortises or pegs is reported with both names, and every timber that's too wide
+   with its own. No collision, undercut or wide timber is reported that isn't there.
+
+### Only tested
+
+- **Reading.** Tests show that a well-written line is accepted, and isn't blamed for a wrong one
+  above it. The proofs would let the parser refuse too much. Tests also cover the command line,
+  opening the file, splitting it into lines, and refusing other stray characters, line breaks in
+  comments, feet in a file of mm, and units that are given out of turn.
+- **The rest of a sheet.** That's the columns, the length without tenons, a tenon's shoulder, the
+  words "long", "wide" and "deep", where a mortise breaks out, the order of things, when inches are
+  written as fractions, and that nothing else is on the page.
+- **Messages.** That's their wording and amounts, which of a peg's faults is named, that none is
+  listed twice, and that all are listed when there are several undercuts or faults of step 2.
+- **That it doesn't crash.** Overflow, indexes and a few assumptions are checked as the program
+  runs, and the proofs are about runs that don't stop at such a check. Tests on damaged files and
+  the largest lengths find none that does.
+
+Three models follow the printed sheets as a carpenter would, with none of the program's geometry.
+src/workshop.tests follows a joint for all 3,072 ways to turn and mark its timbers, and also tries
+random crowded joints. src/peg_workshop.tests does the same for pegs, and tries blind ones too.
+src/boring.tests bores every depth through every row of mortises across a small timber.
+
+### Neither proved nor tested
+
+Nothing checks that a timber stays in one piece with all of its mortises and peg holes cut. It
+should, since mortises don't touch and each hole has wood all round it.
