@@ -1,12 +1,14 @@
 # Notes
 
 ## Rules that must always hold
-1. If I cut both halves of a joint as their sheets say, they line up, however either timber is
-   turned and whichever end and faces I marked.
+1. If I cut and bore both halves of a joint as their sheets say, they line up, however either timber
+   is turned and whichever end and faces I marked. A peg's holes differ only by the drawbore, which
+   always pulls the joint tight.
 2. Every timber has a sheet, and every joint is on two of them: once as a tenon, and once as a
    mortise. A sheet's stock has my timber's cross-section, and is just long enough for its tenons.
-3. I never get sheets for a frame in which two mortises run into each other, and I'm told both
-   joints' names. Mortises with wood between them aren't called a collision.
+3. I never get sheets for a frame in which two mortises run into each other, or a peg runs into
+   another peg or a mortise that it doesn't hold. I'm told both names. Mortises with wood between
+   them aren't called a collision.
 4. A mistake in my file is reported with its line, and then I get no sheets at all. A NUL anywhere
    is such a mistake, and so is a length with 12 or more inches after its feet.
 5. No measurement is ever rounded.
@@ -15,31 +17,26 @@
 8. A timber that's cut as its sheet says is still one piece.
 9. I never get a sheet whose overall length is less than either of its widths.
 10. Every sheet names the units that my file gave.
-11. Holes bored as the sheets say line up when assembled, apart from the drawbore, which always
-    pulls the joint tight, however either timber is turned and marked.
-12. I never get sheets with a peg that runs into another peg, or into a mortise that it doesn't
-    hold.
-13. A blind hole bored as its sheet says starts in the face that I named, ends at the depth that I
+11. A blind hole bored as its sheet says starts in the face that I named, ends at the depth that I
     asked for, and never breaks out of the opposite face. That's so however the timber is turned and
     marked, and whether I bore or chop first.
-14. A blind peg passes right through every tenon that it holds, into wood beyond.
+12. A blind peg passes right through every tenon that it holds, into wood beyond.
 
 ## Other rules that a user would notice
 - Names are case-sensitive. No two timbers may share one, and nor may two joints or two pegs, but
   things of different kinds may.
 - Mistakes are found in four rounds: each line by itself, repeated names, how timbers, joints and
   pegs fit, and last collisions of mortises and pegs together with timbers that are wider than
-  they're long. Only the first round that finds any is reported, in the order of the lines. So a
-  collision is named only once the earlier rounds find nothing.
-- A timber that's wider than it's long is reported once, on its own line, and never keeps a
-  collision from being named.
+  they're long. Only the first round that finds any is reported, in the order of the lines.
 - A first statement that's wrong or can't be read may have been the units, so the next one isn't
   blamed for the missing units. A refused line with only a comment counts as such a statement.
 - A file's first `units` line is never blamed for its place, and later lines are read in its units,
   even if its comment is refused. Any other `units` line is a mistake. Where the units aren't known,
   a length may be written in any way that inches allow.
-- A collision is reported on the later joint's line, once for each pair. A timber that overlaps
-  several earlier ones is reported with the first of them.
+- A collision is reported once for each pair: on the later line for two joints or two pegs, and on
+  the peg's line for a peg and a mortise. On one line, mortises come before pegs.
+- A timber that's too wide is reported once, on its own line. One that overlaps several earlier ones
+  is reported with the first of them.
 - Mortises that touch collide, in beams as in posts, even if it's only along an edge or at a corner.
 - A peg that can't be placed gets one message, for the first of these. It gets none if its joint
   exists but can't be made.
@@ -48,13 +45,9 @@
   2. Its blind hole starts in a face that it isn't square to, is as deep as the timber is thick, has
      a mortise that's open at the far side, or doesn't get past the tenon.
   3. Its drawbore has nothing to pull against.
-- A blind hole's depth of 0 or less is a mistake in the line by itself.
-- A peg's distance of 0 or less isn't a mistake in the line by itself. That peg doesn't fit.
-- A peg's collisions are reported on its own line, or the later peg's, once for each pair. On one
-  line, the mortises that it runs into come before the pegs.
+- A blind hole's depth of 0 or less is a mistake in the line by itself. A peg's distance of 0 or
+  less isn't, but that peg doesn't fit.
 - Half a peg's diameter is exact, even where that's finer than a length can be written.
-- Distances along a timber are from its tenon's tip, and not the shoulder. A tenon may end flush
-  with the far side of its mate, but doesn't stick out of it.
 - A length is accepted if it's a whole number of 8000ths of a unit, and refused if it isn't.
 - A fraction must be less than 1, since `11/2` is most likely a slip for `1-1/2`.
 - Inches after feet are compared with 12 only once they can be read, so `8'12-1/3` is "too fine".
