@@ -100,7 +100,7 @@ pub fn clashes(pegs: [Peg], joints: [Joint]) -> List<Mistake> {
   var mistakes = List<Mistake>()
   for later, peg in pegs {
     mistakes.append(mortises_hit(peg, joints))
-    mistakes.append(pegs_hit(peg, pegs[..later]))
+    mistakes.append(pegs_hit(peg, pegs[..later], joints))
   }
 
   mistakes
@@ -135,14 +135,14 @@ fn hits_mortise(peg: Peg, joint: Joint) -> Bool {
     and not peg.holds(joint)
 }
 
-// Which pegs collide doesn't depend on the frame's joints, for the reason that `collide` gives.
-fn pegs_hit(peg: Peg, earlier: [Peg]) -> List<Mistake> {
-  claim every joints: List<Joint> { names_pegs_hit(result, peg, earlier, joints) }
-  claim every joints: List<Joint> {
-    every mistake in result {
-      any other in earlier {
-        run_together(other, peg, joints) and tells_of_pegs(mistake, other, peg)
-      }
+// Only the claims use `joints`. They also count pegs whose holes meet in a tenon that both hold,
+// and `collide` shows why the code needn't look for those. Claiming this for every list of joints
+// instead makes the proof of `clashes` slow and unsteady.
+fn pegs_hit(peg: Peg, earlier: [Peg], joints: [Joint]) -> List<Mistake> {
+  claim names_pegs_hit(result, peg, earlier, joints)
+  claim every mistake in result {
+    any other in earlier {
+      run_together(other, peg, joints) and tells_of_pegs(mistake, other, peg)
     }
   }
 
