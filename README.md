@@ -288,8 +288,9 @@ there are no sheets. They're looked for in this order, so mending some may bring
 - **The rest of a sheet.** That's the columns, the length without tenons, a tenon's shoulder, the
   words "long", "wide" and "deep", where a mortise breaks out, the order of things, when inches are
   written as fractions, and that nothing else is on the page.
-- **Messages.** That's their wording and amounts, which of a peg's faults is named, that none is
-  listed twice, and that all are listed when there are several undercuts or faults of step 2.
+- **Messages.** That's their wording and amounts, which of a peg's faults is named, and that no
+  collision or wide timber is listed twice. It's also that every undercut, repeated name, overlap,
+  impossible joint and misplaced peg is listed when there are several.
 - **That it doesn't crash.** Overflow, indexes and a few assumptions are checked as the program
   runs, and the proofs are about runs that don't stop at such a check. Tests on damaged files and
   the largest lengths find none that does.
